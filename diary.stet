@@ -1,0 +1,3 @@
+// Keeps the diaries of a trade show's buyers and exhibitors.
+
+pub module
