@@ -1,3 +1,102 @@
 // Keeps the diaries of a trade show's buyers and exhibitors.
 
-pub module
+import ./meeting { Meeting, MeetingId, can_both_be_held }
+import ./person { Person, PersonId, Role, is_away, is_clear_of }
+import ./problem { Problem }
+import ./venue { Span, Venue }
+
+// All of the diaries of one trade show.
+pub type Show {
+  pub readonly venue: Venue,
+  pub readonly people: Map<PersonId, Person>,
+  pub readonly meetings: Map<MeetingId, Meeting>,
+  // Each person's meetings, so that no call has to look through the whole show's.
+  pub readonly booked: Map<PersonId, Set<MeetingId>>,
+}
+  // Nobody has two meetings at once, or too little time to walk between them.
+  claim every a_id, a in @meetings {
+    every b_id, b in @meetings { a_id == b_id or can_both_be_held(@venue, a, b) }
+  }
+  // Nobody has a meeting while they're away, or outside the show's slots.
+  claim every id, meeting in @meetings {
+    meeting.id == id and can_be_held(@venue, @people, meeting)
+  }
+  // `booked` has everyone's meetings, and no others.
+  claim every person: PersonId { @booked.has(person) == @people.has(person) }
+  claim every id, meeting in @meetings {
+    @booked.has(meeting.buyer)
+      and @booked[meeting.buyer].has(id)
+      and @booked.has(meeting.exhibitor)
+      and @booked[meeting.exhibitor].has(id)
+  }
+  claim every person, ids in @booked {
+    every id in ids { @meetings.has(id) and @meetings[id].involves(person) }
+  }
+  // A diary can't change unless its revision goes up, so it never has an earlier revision again.
+  claim every method {
+    every id, was in old @people {
+      @people.has(id) and (@people[id].revision > was.revision or same_diary(old self, self, id))
+    }
+  }
+
+// Says that a person's role, absences, revision and meetings are the same in both.
+spec fn same_diary(a: Show, b: Show, person: PersonId) -> Bool {
+  a.people.get(person) == b.people.get(person)
+    and (every id, meeting in a.meetings {
+      if meeting.involves(person) { b.meetings.get(id) == meeting }
+    })
+    and (every id, meeting in b.meetings {
+      if meeting.involves(person) { a.meetings.get(id) == meeting }
+    })
+}
+
+// Says that a meeting is at a real time and place, between a buyer and an exhibitor who are there.
+pub spec fn can_be_held(venue: Venue, people: Map<PersonId, Person>, meeting: Meeting) -> Bool {
+  venue.slots.has(meeting.slot)
+    and meeting.hall < venue.walks.size
+    and people.has(meeting.buyer)
+    and people.has(meeting.exhibitor)
+    and people[meeting.buyer].role is :buyer(_)
+    and people[meeting.exhibitor].role is :exhibitor
+    and is_clear_of(people[meeting.buyer].absences, meeting.slot)
+    and is_clear_of(people[meeting.exhibitor].absences, meeting.slot)
+}
+
+// Starts a show that has no people yet.
+export fn Show.new(take venue: Venue) -> Show {
+  Show { venue, people: Map(), meetings: Map(), booked: Map() }
+}
+
+// Gives a buyer or an exhibitor an empty diary.
+export fn Show.add_person(edit self, id: PersonId, role: Role) fails Problem {
+  claim fails == (old @people).has(id)
+
+  if @people.has(id) { fail :duplicate_person(id) }
+  @people[id] = Person { role, absences: [], revision: 0 }
+  @booked[id] = Set()
+}
+
+export fn Show.person(self, id: PersonId) -> Person fails Problem {
+  @people.get(id) else fail :unknown_person(id)
+}
+
+// Returns a person's meetings, earliest first.
+export fn Show.diary(self, person: PersonId) -> List<Meeting> fails Problem {
+  ids = @booked.get(person) else fail :unknown_person(person)
+  ids.map(id => @meetings[id]).sorted_by(meeting => meeting.slot.start)
+}
+
+// Replaces all of a person's absences. This is refused if they'd miss a meeting, so cancel that
+// first.
+export fn Show.set_absences(edit self, person: PersonId, take absences: List<Span>) fails Problem {
+  claim if succeeds { @people[person].absences == absences }
+
+  ids = @booked.get(person) else fail :unknown_person(person)
+  for id in ids {
+    if is_away(absences, @meetings[id].slot) { fail :away(person, id) }
+  }
+
+  if @people[person].absences == absences { return }
+  @people[person].absences = absences
+  @people[person].revision += 1
+}

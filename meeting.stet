@@ -1,9 +1,9 @@
 // A meeting, and the rule for when two of them can't both be held.
 
+import ./person { PersonId }
 import ./venue { Hall, Span, Venue }
 
-// The caller chooses the ids. Buyers and exhibitors share one set of them.
-pub type PersonId = distinct Int
+// The caller chooses the ids.
 pub type MeetingId = distinct Int
 
 pub data Meeting {

@@ -1,0 +1,30 @@
+// The people who have diaries.
+
+import ./venue { Span }
+
+// The caller chooses the ids. Buyers and exhibitors share one set of them.
+pub type PersonId = distinct Int
+
+// A buyer who isn't hosted has a quota of 0.
+pub type Role = buyer(quota: Size) | exhibitor
+
+// Goes up whenever a person's diary changes.
+pub type Revision = Int
+
+pub data Person {
+  role: Role,
+  // The times when they can't meet anyone. These may overlap, and be in any order.
+  absences: List<Span>,
+  revision: Revision,
+}
+
+pub spec fn is_clear_of(absences: [Span], slot: Span) -> Bool {
+  every away in absences { away.end <= slot.start or slot.end <= away.start }
+}
+
+// Returns true if any part of the slot is in one of the absences.
+pub fn is_away(absences: [Span], slot: Span) -> Bool {
+  claim result == not is_clear_of(absences, slot)
+
+  absences.any(away => away.overlaps(slot))
+}

@@ -1,0 +1,24 @@
+// A small show that several modules' tests start from.
+
+import ./diary { Show }
+import ./person { PersonId }
+import ./venue { Span, Venue }
+
+pub const ann = PersonId(1)
+pub const bob = PersonId(2)
+pub const cat = PersonId(3)
+pub const acme = PersonId(11)
+pub const bolt = PersonId(12)
+pub const cogs = PersonId(13)
+
+// The slots last 20 minutes, and one starts every half hour.
+pub fn slot(index: Int) -> Span { Span { start: i32(30 * index), end: i32(30 * index + 20) } }
+
+// Halls 0 and 1 are near enough for meetings in neighboring slots, and hall 2 isn't.
+pub fn sample_show(slot_count: Size) -> Show {
+  walks: List<List<u16>> = [[0, 10, 11], [10, 0, 11], [11, 11, 0]]
+  var show = Show.new(Venue { slots: List.filled_by(slot_count, i => slot(i)), walks })
+  for buyer in [ann, bob, cat] { show.add_person(buyer, :buyer(2)) }
+  for exhibitor in [acme, bolt, cogs] { show.add_person(exhibitor, :exhibitor) }
+  show
+}
