@@ -1,9 +1,11 @@
 // Keeps the diaries of a trade show's buyers and exhibitors.
 
+import ./changes { Changes, add_to_diaries, fits, put_all, raise_revisions }
 import ./meeting { Meeting, MeetingId, can_both_be_held }
 import ./person { Person, PersonId, Role, is_away, is_clear_of }
 import ./problem { Problem }
-import ./venue { Span, Venue }
+import ./proposal { Proposal, checked_changes }
+import ./venue { Minute, Span, Venue }
 
 // All of the diaries of one trade show.
 pub type Show {
@@ -99,4 +101,59 @@ export fn Show.set_absences(edit self, person: PersonId, take absences: List<Spa
   if @people[person].absences == absences { return }
   @people[person].absences = absences
   @people[person].revision += 1
+}
+
+// Books a proposal's meeting and makes its moves, or else changes nothing. It's refused as `stale`
+// if any diary that it touches has changed since it was made.
+export fn Show.accept(edit self, proposal: Proposal, now: Minute) fails Problem {
+  claim if fails { identical(self, old self) }
+
+  // No meeting is cancelled, or changed except in its time. Nor is that changed if it's pinned or
+  // has begun.
+  claim every id, was in old @meetings {
+    @meetings.has(id)
+      and @meetings[id] == Meeting { ..was, slot: @meetings[id].slot }
+      and (@meetings[id] == was or not was.is_pinned and was.slot.start > now)
+  }
+
+  // It does all that the proposal says, and no more.
+  claim if succeeds {
+    @meetings.get(proposal.booking.id) == proposal.booking
+      and every move in proposal.moves { @meetings.get(move.meeting.id) == move.moved() }
+  }
+
+  claim every id, meeting in @meetings {
+    (old @meetings).get(id) == meeting
+      or meeting.slot.start > now
+        and (id == proposal.booking.id or any move in proposal.moves { move.meeting.id == id })
+  }
+
+  // It only changes a diary that's still at the revision that the proposal has for it.
+  claim every id, was in old @people {
+    same_diary(old self, self, id) or proposal.revisions.get(id) == was.revision
+  }
+
+  @apply(checked_changes(self, proposal, now))
+}
+
+fn Show.apply(edit self, changes: Changes) {
+  proved require fits(self, changes)
+  proved require every id, meeting in changes {
+    meeting.id == id
+      and if @meetings.get(id) is some(was) {
+        was.buyer == meeting.buyer and was.exhibitor == meeting.exhibitor
+      }
+  }
+
+  claim every id: MeetingId {
+    @meetings.get(id) == if changes.has(id) { changes.get(id) } else { (old @meetings).get(id) }
+  }
+
+  claim every person, was in old @people {
+    @people.get(person) == was or any _, meeting in changes { meeting.involves(person) }
+  }
+
+  put_all(edit @meetings, changes)
+  add_to_diaries(edit @booked, changes)
+  raise_revisions(edit @people, changes)
 }

@@ -17,6 +17,15 @@ pub type Problem =
   | away(person: PersonId, meeting: MeetingId)
   // Someone couldn't attend both of these.
   | clash(MeetingId, MeetingId)
+  // This person's diary isn't the one that the proposal was made from. Ask for a new proposal.
+  | stale(PersonId)
+  // The meeting would be put in, or taken out of, a slot that has begun.
+  | too_late(MeetingId)
+  // The proposal would move a pinned meeting.
+  | pinned(MeetingId)
+  // The proposal's copy of this meeting isn't what's in the diaries.
+  | misquoted(MeetingId)
+  | moved_twice(MeetingId)
 
 Problem is Shown {
   fn text(self) -> Text {
@@ -31,6 +40,11 @@ Problem is Shown {
       :not_an_exhibitor(id) => "person {Int(id)} isn't an exhibitor"
       :away(person, meeting) => "person {Int(person)} would be away for meeting {Int(meeting)}"
       :clash(a, b) => "someone couldn't attend both meeting {Int(a)} and meeting {Int(b)}"
+      :stale(id) => "the diary of person {Int(id)} has changed since the proposal was made"
+      :too_late(id) => "a slot for meeting {Int(id)} has already begun"
+      :pinned(id) => "meeting {Int(id)} is pinned"
+      :misquoted(id) => "meeting {Int(id)} isn't as the proposal describes it"
+      :moved_twice(id) => "the proposal moves meeting {Int(id)} twice"
     }
   }
 }

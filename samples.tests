@@ -1,7 +1,9 @@
 // A small show that several modules' tests start from.
 
 import ./diary { Show }
+import ./meeting { Meeting, MeetingId }
 import ./person { PersonId }
+import ./proposal { Move, Proposal }
 import ./venue { Span, Venue }
 
 pub const ann = PersonId(1)
@@ -22,3 +24,23 @@ pub fn sample_show(slot_count: Size) -> Show {
   for exhibitor in [acme, bolt, cogs] { show.add_person(exhibitor, :exhibitor) }
   show
 }
+
+pub const before_opening: i32 = -1
+
+pub fn meeting_at(
+  id: Int,
+  buyer: PersonId,
+  exhibitor: PersonId,
+  index: Int,
+  hall: Size = 0,
+) -> Meeting {
+  Meeting { id: MeetingId(id), buyer, exhibitor, hall, slot: slot(index) }
+}
+
+// Makes a proposal by hand, from the diaries as they are now.
+pub fn draft(show: Show, booking: Meeting, moves: List<Move> = []) -> Proposal {
+  revisions = Map.of_pairs(show.people.map((id, person) => (id, person.revision)))
+  Proposal { booking, moves, revisions }
+}
+
+pub fn book(edit show: Show, booking: Meeting) { show.accept(draft(show, booking), before_opening) }

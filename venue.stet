@@ -8,6 +8,8 @@ pub data Span { start: Minute, end: Minute } where start < end
 
 pub fn Span.overlaps(self, other: Span) -> Bool { @start < other.end and other.start < @end }
 
+pub fn Span.has_begun(self, now: Minute) -> Bool { @start <= now }
+
 // A hall's position in the venue's table of walks.
 pub type Hall = Size
 

@@ -1,0 +1,151 @@
+// Decides whether some meetings can be put in the diaries, and puts them there. Every meeting
+// that's booked or moved has to get past this.
+
+import ./diary { Show, can_be_held }
+import ./meeting { Meeting, MeetingId, can_both_be_held, clash }
+import ./person { Person, PersonId, is_away }
+import ./problem { Problem }
+
+// Meetings that are put in all at once. Each is new, or replaces the one that has its id.
+pub type Changes = Map<MeetingId, Meeting>
+
+// Says that every meeting could still be held after the changes.
+pub spec fn fits(show: Show, changes: Changes) -> Bool {
+  every id, meeting in changes {
+    can_be_held(show.venue, show.people, meeting) and has_no_clash(show, changes, id, meeting)
+  }
+}
+
+pub spec fn has_no_clash(show: Show, changes: Changes, id: MeetingId, meeting: Meeting) -> Bool {
+  (every other_id, other in changes {
+    other_id == id or can_both_be_held(show.venue, meeting, other)
+  })
+    and (every other_id, other in show.meetings {
+      changes.has(other_id) or can_both_be_held(show.venue, meeting, other)
+    })
+}
+
+// Fails with the first reason why the changes don't fit.
+pub fn check_fit(show: Show, changes: Changes) fails Problem {
+  claim succeeds == fits(show, changes)
+
+  for _, meeting in changes { check_meeting(show, meeting) }
+  for id, meeting in changes {
+    invariant every key, done in changes {
+      _rest.has(key) or has_no_clash(show, changes, key, done)
+    }
+
+    check_clashes(show, changes, id, meeting)
+  }
+}
+
+fn check_clashes(show: Show, changes: Changes, id: MeetingId, meeting: Meeting) fails Problem {
+  claim succeeds == has_no_clash(show, changes, id, meeting)
+
+  for other_id, other in changes {
+    if other_id != id and clash(show.venue, meeting, other) { fail :clash(id, other_id) }
+  }
+
+  check_diary(show, meeting.buyer, meeting, changes)
+  check_diary(show, meeting.exhibitor, meeting, changes)
+}
+
+// Checks that there's such a hall, such a buyer and such an exhibitor.
+pub fn check_parties(show: Show, buyer: PersonId, exhibitor: PersonId, hall: Size) fails Problem {
+  if not show.venue.has_hall(hall) { fail :unknown_hall(hall) }
+  host = show.people.get(exhibitor) else fail :unknown_person(exhibitor)
+  guest = show.people.get(buyer) else fail :unknown_person(buyer)
+  if guest.role is not :buyer(_) { fail :not_a_buyer(buyer) }
+  if host.role is not :exhibitor { fail :not_an_exhibitor(exhibitor) }
+}
+
+fn check_meeting(show: Show, meeting: Meeting) fails Problem {
+  claim succeeds == can_be_held(show.venue, show.people, meeting)
+
+  check_parties(show, meeting.buyer, meeting.exhibitor, meeting.hall)
+  if not show.venue.slots.has(meeting.slot) { fail :unknown_slot(meeting.slot) }
+  for person in [meeting.buyer, meeting.exhibitor] {
+    if is_away(show.people[person].absences, meeting.slot) { fail :away(person, meeting.id) }
+  }
+}
+
+// Checks a meeting against those of one person's that aren't changing.
+fn check_diary(show: Show, person: PersonId, meeting: Meeting, changes: Changes) fails Problem {
+  require show.people.has(person), show.venue.has_hall(meeting.hall)
+  claim succeeds == every id, other in show.meetings {
+    if other.involves(person) {
+      changes.has(id) or can_both_be_held(show.venue, meeting, other)
+    }
+  }
+
+  for id in show.booked[person] {
+    if clash(show.venue, meeting, show.meetings[id]) and not changes.has(id) {
+      fail :clash(meeting.id, id)
+    }
+  }
+}
+
+// The functions from here on each bring one part of a Show up to date, once the changes are
+// checked.
+
+pub fn put_all(edit meetings: Map<MeetingId, Meeting>, changes: Changes) {
+  claim every id: MeetingId {
+    meetings.get(id) == if changes.has(id) { changes.get(id) } else { (old meetings).get(id) }
+  }
+
+  for id, meeting in changes { meetings[id] = meeting }
+}
+
+pub fn add_to_diaries(edit booked: Map<PersonId, Set<MeetingId>>, changes: Changes) {
+  claim every person: PersonId { booked.has(person) == (old booked).has(person) }
+  claim every person, ids in booked {
+    every id: MeetingId {
+      ids.has(id)
+        == ((old booked)[person].has(id) or changes.has(id) and changes[id].involves(person))
+    }
+  }
+
+  for id, meeting in changes {
+    invariant every person: PersonId { booked.has(person) == (old booked).has(person) }
+    invariant every person, ids in booked {
+      every done: MeetingId {
+        ids.has(done)
+          == ((old booked)[person].has(done)
+            or changes.has(done) and not _rest.has(done) and changes[done].involves(person))
+      }
+    }
+
+    booked[meeting.buyer].add(id)
+    booked[meeting.exhibitor].add(id)
+  }
+}
+
+pub fn raise_revisions(edit people: Map<PersonId, Person>, changes: Changes) {
+  claim every id: PersonId { people.has(id) == (old people).has(id) }
+  claim every id, was in old people {
+    people[id].role == was.role
+      and people[id].absences == was.absences
+      and people[id].revision >= was.revision
+  }
+
+  claim every id, was in old people {
+    (people[id].revision > was.revision) == any _, meeting in changes { meeting.involves(id) }
+  }
+
+  for _, meeting in changes {
+    invariant every id: PersonId { people.has(id) == (old people).has(id) }
+    invariant every id, was in old people {
+      people[id].role == was.role
+        and people[id].absences == was.absences
+        and people[id].revision >= was.revision
+    }
+
+    invariant every id, was in old people {
+      (people[id].revision > was.revision)
+        == any key, done in changes { not _rest.has(key) and done.involves(id) }
+    }
+
+    people[meeting.buyer].revision += 1
+    people[meeting.exhibitor].revision += 1
+  }
+}

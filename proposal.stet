@@ -1,0 +1,119 @@
+// A proposal, and the rules for when one may be accepted.
+
+import ./changes { Changes, check_fit, fits }
+import ./diary { Show }
+import ./meeting { Meeting }
+import ./person { PersonId, Revision }
+import ./problem { Problem }
+import ./venue { Minute, Span }
+
+pub data Move {
+  // The meeting as it stands, in the slot that it would leave.
+  meeting: Meeting,
+  to: Span,
+}
+
+pub fn Move.moved(self) -> Meeting { Meeting { ..@meeting, slot: @to } }
+
+// A way to fit in a new meeting. It's plain data, which can be stored or sent in a message.
+pub data Proposal {
+  booking: Meeting,
+  // These are made all at once, so two meetings may swap their slots.
+  moves: List<Move>,
+  // The revision of each diary that it touches, as of when it was made.
+  revisions: Map<PersonId, Revision>,
+}
+
+// Says that the proposal was made from both parties' diaries as they are now.
+pub spec fn has_seen(proposal: Proposal, show: Show, meeting: Meeting) -> Bool {
+  show.people.has(meeting.buyer)
+    and show.people.has(meeting.exhibitor)
+    and proposal.revisions.get(meeting.buyer) == show.people[meeting.buyer].revision
+    and proposal.revisions.get(meeting.exhibitor) == show.people[meeting.exhibitor].revision
+}
+
+// Returns the changes that the proposal asks for, or fails if they mustn't be made. It has been in
+// the caller's hands, so nothing in it is taken on trust.
+pub fn checked_changes(show: Show, proposal: Proposal, now: Minute) -> Changes fails Problem {
+  spec booking = proposal.booking
+
+  claim if succeeds { fits(show, result) }
+  claim if succeeds {
+    result.get(booking.id) == booking
+      and not show.meetings.has(booking.id)
+      and booking.slot.start > now
+  }
+
+  claim if succeeds {
+    every move in proposal.moves {
+      result.get(move.meeting.id) == move.moved() and may_be_made(show, move, now)
+    }
+  }
+
+  claim if succeeds {
+    every id, meeting in result {
+      meeting.id == id
+        and has_seen(proposal, show, meeting)
+        and (id == booking.id or any move in proposal.moves { move.meeting.id == id })
+    }
+  }
+
+  // A changed diary can cause any of the other problems, so it's looked for first.
+  check_seen(show, proposal, proposal.booking)
+  for move in proposal.moves { check_seen(show, proposal, move.meeting) }
+  prove every move in proposal.moves { has_seen(proposal, show, move.meeting) }
+
+  if show.meetings.has(proposal.booking.id) { fail :duplicate_meeting(proposal.booking.id) }
+  if proposal.booking.slot.has_begun(now) { fail :too_late(proposal.booking.id) }
+
+  var changes = Changes()
+  changes[proposal.booking.id] = proposal.booking
+  for at, move in proposal.moves {
+    invariant changes.get(booking.id) == booking
+    invariant every done in proposal.moves[..at] {
+      changes.get(done.meeting.id) == done.moved() and may_be_made(show, done, now)
+    }
+
+    invariant every id, meeting in changes {
+      meeting.id == id and has_seen(proposal, show, meeting)
+    }
+
+    invariant every id, _ in changes {
+      id == booking.id or any done in proposal.moves { done.meeting.id == id }
+    }
+
+    prove has_seen(proposal, show, move.moved())
+    check_move(show, move, now)
+    if changes.has(move.meeting.id) { fail :moved_twice(move.meeting.id) }
+    changes[move.meeting.id] = move.moved()
+  }
+
+  check_fit(show, changes)
+  changes
+}
+
+fn check_seen(show: Show, proposal: Proposal, meeting: Meeting) fails Problem {
+  claim succeeds == has_seen(proposal, show, meeting)
+
+  for id in [meeting.buyer, meeting.exhibitor] {
+    person = show.people.get(id) else fail :unknown_person(id)
+    if proposal.revisions.get(id) != person.revision { fail :stale(id) }
+  }
+}
+
+pub spec fn may_be_made(show: Show, move: Move, now: Minute) -> Bool {
+  show.meetings.get(move.meeting.id) == move.meeting
+    and not move.meeting.is_pinned
+    and move.meeting.slot.start > now
+    and move.to.start > now
+}
+
+fn check_move(show: Show, move: Move, now: Minute) fails Problem {
+  claim succeeds == may_be_made(show, move, now)
+
+  id = move.meeting.id
+  meeting = show.meetings.get(id) else fail :unknown_meeting(id)
+  if meeting != move.meeting { fail :misquoted(id) }
+  if meeting.is_pinned { fail :pinned(id) }
+  if meeting.slot.has_begun(now) or move.to.has_begun(now) { fail :too_late(id) }
+}

@@ -1,0 +1,109 @@
+import ./meeting { MeetingId }
+import ./samples {
+  acme, ann, before_opening, bob, bolt, book, cat, cogs, draft, meeting_at, sample_show, slot,
+}
+
+fn bob_and_acme() -> Meeting { meeting_at(1, bob, acme, 0) }
+
+fn show_with(first: Meeting) -> Show {
+  var show = sample_show(3)
+  book(edit show, first)
+  show
+}
+
+// Gives Bob's slot with Acme to Ann.
+fn displacing(show: Show) -> Proposal {
+  draft(show, meeting_at(2, ann, acme, 0), [
+    Move { meeting: show.meetings[MeetingId(1)], to: slot(1) },
+  ])
+}
+
+test "a booking and its moves go into everyone's diaries, once" {
+  var show = show_with(bob_and_acme())
+  proposal = displacing(show)
+  show.accept(proposal, before_opening)
+  expect show.diary(acme) == [meeting_at(2, ann, acme, 0), meeting_at(1, bob, acme, 1)]
+  expect show.diary(bob) == [meeting_at(1, bob, acme, 1)]
+  expect show.accept(proposal, before_opening) fails :stale(ann)
+}
+
+test "a change to any diary that it touches makes a proposal stale, even if it's undone" {
+  var show = show_with(bob_and_acme())
+  proposal = displacing(show)
+  person = each(ann, acme, bob)
+  show.set_absences(person, [slot(2)])
+  show.set_absences(person, [])
+  expect show.accept(proposal, before_opening) fails :stale(person)
+}
+
+test "a change to other diaries doesn't" {
+  var show = show_with(bob_and_acme())
+  proposal = displacing(show)
+  book(edit show, meeting_at(3, cat, cogs, 0))
+  show.accept(proposal, before_opening)
+}
+
+test "a proposal can't leave out a diary that it touches" {
+  var show = show_with(bob_and_acme()), proposal = displacing(show)
+  proposal.revisions.swap_remove(bob)
+  expect show.accept(proposal, before_opening) fails :stale(bob)
+}
+
+test "a pinned meeting isn't moved, even by a proposal that says it isn't pinned" {
+  var show = show_with(Meeting { ..bob_and_acme(), is_pinned: true }), proposal = displacing(show)
+  expect show.accept(proposal, before_opening) fails :pinned(MeetingId(1))
+  proposal.moves[0].meeting.is_pinned = false
+  expect show.accept(proposal, before_opening) fails :misquoted(MeetingId(1))
+}
+
+test "a meeting can't be moved twice, or onto another, or if it isn't booked" {
+  var show = show_with(bob_and_acme())
+  booking = meeting_at(2, ann, acme, 1)
+  onto = Move { meeting: bob_and_acme(), to: slot(1) }
+  unbooked = Move { meeting: meeting_at(9, bob, acme, 0), to: slot(2) }
+  expect show.accept(draft(show, booking, [onto, onto]), before_opening) fails :moved_twice(
+    MeetingId(1)
+  )
+  expect show.accept(draft(show, booking, [onto]), before_opening) fails :clash(
+    MeetingId(2),
+    MeetingId(1),
+  )
+  expect show.accept(draft(show, booking, [unbooked]), before_opening) fails :unknown_meeting(
+    MeetingId(9)
+  )
+}
+
+test "a slot that has begun is closed" {
+  var show = show_with(meeting_at(1, bob, acme, 1))
+  booking = meeting_at(2, ann, bolt, 2)
+  move = Move { meeting: show.meetings[MeetingId(1)], to: slot(2) }
+  expect show.accept(draft(show, booking), 60) fails :too_late(MeetingId(2))
+  expect show.accept(draft(show, booking, [move]), 30) fails :too_late(MeetingId(1))
+  expect show.accept(draft(show, booking, [Move { ..move, to: slot(0) }]), 0) fails :too_late(
+    MeetingId(1)
+  )
+  show.accept(draft(show, booking, [move]), 29)
+}
+
+test "a booking that can't be held is refused" {
+  var show = show_with(bob_and_acme())
+  show.set_absences(cogs, [Span { start: 49, end: 60 }])
+  (booking, problem) = each(
+    (meeting_at(1, ann, bolt, 0), Problem.duplicate_meeting(MeetingId(1))),
+    (meeting_at(2, ann, acme, 0), Problem.clash(MeetingId(2), MeetingId(1))),
+    (meeting_at(2, bob, bolt, 1, hall: 2), Problem.clash(MeetingId(2), MeetingId(1))),
+    (meeting_at(2, ann, cogs, 1), Problem.away(cogs, MeetingId(2))),
+    (meeting_at(2, ann, bolt, 3), Problem.unknown_slot(slot(3))),
+    (meeting_at(2, ann, bolt, 0, hall: 3), Problem.unknown_hall(3)),
+    (meeting_at(2, cogs, bolt, 0), Problem.not_a_buyer(cogs)),
+    (meeting_at(2, ann, ann, 0), Problem.not_an_exhibitor(ann)),
+    (meeting_at(2, ann, PersonId(99), 0), Problem.unknown_person(PersonId(99))),
+  )
+  expect book(edit show, booking) fails problem
+}
+
+test "an absence can't cover a meeting" {
+  var show = show_with(bob_and_acme())
+  expect show.set_absences(bob, [Span { start: 19, end: 30 }]) fails :away(bob, MeetingId(1))
+  show.set_absences(bob, [Span { start: 20, end: 30 }, Span { start: -10, end: 0 }])
+}
