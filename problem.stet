@@ -26,6 +26,8 @@ pub type Problem =
   // The proposal's copy of this meeting isn't what's in the diaries.
   | misquoted(MeetingId)
   | moved_twice(MeetingId)
+  // The pair can't be fitted in.
+  | no_room
 
 Problem is Shown {
   fn text(self) -> Text {
@@ -45,6 +47,7 @@ Problem is Shown {
       :pinned(id) => "meeting {Int(id)} is pinned"
       :misquoted(id) => "meeting {Int(id)} isn't as the proposal describes it"
       :moved_twice(id) => "the proposal moves meeting {Int(id)} twice"
+      :no_room => "there's no room for the meeting"
     }
   }
 }

@@ -4,6 +4,7 @@ import ./diary { Show }
 import ./meeting { Meeting, MeetingId }
 import ./person { PersonId }
 import ./proposal { Move, Proposal }
+import ./search { Request }
 import ./venue { Span, Venue }
 
 pub const ann = PersonId(1)
@@ -44,3 +45,7 @@ pub fn draft(show: Show, booking: Meeting, moves: List<Move> = []) -> Proposal {
 }
 
 pub fn book(edit show: Show, booking: Meeting) { show.accept(draft(show, booking), before_opening) }
+
+pub fn request_for(id: Int, buyer: PersonId, exhibitor: PersonId, hall: Size = 0) -> Request {
+  Request { id: MeetingId(id), buyer, exhibitor, hall }
+}
