@@ -1,0 +1,80 @@
+//! Calls the library as the organizer's service would.
+use std::{sync::Mutex, thread};
+use stet_diary::{stet::Error, *};
+
+const NOW: i32 = -1;
+const ACME: PersonId = PersonId(100);
+
+fn slot(index: i32) -> Span {
+    Span { start: 30 * index, end: 30 * index + 20 }
+}
+
+/// Returns a show with one hall, one exhibitor and buyers 0 to 7.
+fn show_with_slots(count: i32) -> Show {
+    let venue = Venue { slots: (0..count).map(slot).collect(), walks: vec![vec![0]] };
+    let mut show = Show::new(&venue).unwrap();
+    show.add_person(ACME, &Role::Exhibitor).unwrap();
+    for buyer in 0..8 {
+        show.add_person(PersonId(buyer), &Role::Buyer { quota: 1 }).unwrap();
+    }
+    show
+}
+
+fn request(buyer: i64) -> Request {
+    Request::with_defaults(MeetingId(buyer), PersonId(buyer), ACME, 0)
+}
+
+#[test]
+fn the_second_of_two_proposals_for_one_diary_is_stale() {
+    let mut show = show_with_slots(2);
+    let first = show.propose(&request(0), NOW).unwrap();
+    let second = show.propose(&request(1), NOW).unwrap();
+    show.accept(&first, NOW).unwrap();
+
+    let refusal = show.accept(&second, NOW).unwrap_err();
+    assert!(matches!(refusal, Error::Failed(Problem::Stale(ACME))));
+    assert_eq!(
+        refusal.to_string(),
+        "the diary of person 100 has changed since the proposal was made"
+    );
+    assert_eq!(show.diary(ACME).unwrap(), [first.booking]);
+}
+
+#[test]
+fn a_malformed_argument_is_rejected_and_the_show_survives() {
+    let ragged = Venue { slots: vec![], walks: vec![vec![0, 5], vec![5]] };
+    assert!(Show::new(&ragged).is_err());
+
+    let mut show = show_with_slots(1);
+    let backward = Span { start: 10, end: 0 };
+    assert!(matches!(show.set_absences(ACME, &[backward]), Err(Error::Call(_))));
+    assert!(show.propose(&request(0), NOW).is_ok());
+}
+
+#[test]
+fn buyers_who_race_for_an_exhibitor_get_one_slot_each_until_they_run_out() {
+    let show = Mutex::new(show_with_slots(5));
+    let all_proposed = std::sync::Barrier::new(8);
+    thread::scope(|scope| {
+        for buyer in 0..8 {
+            let (show, all_proposed) = (&show, &all_proposed);
+            scope.spawn(move || {
+                let propose = || show.lock().unwrap().propose(&request(buyer), NOW);
+                let mut answer = propose();
+                all_proposed.wait();
+                while let Ok(proposal) = &answer {
+                    let outcome = show.lock().unwrap().accept(proposal, NOW);
+                    match outcome {
+                        Err(Error::Failed(Problem::Stale(_))) => answer = propose(),
+                        other => return other.unwrap(),
+                    }
+                }
+                assert!(matches!(answer, Err(Error::Failed(Problem::NoRoom))));
+            });
+        }
+    });
+
+    let diary = show.lock().unwrap().diary(ACME).unwrap();
+    let slots: Vec<Span> = diary.into_iter().map(|meeting| meeting.slot).collect();
+    assert_eq!(slots, (0..5).map(slot).collect::<Vec<_>>());
+}
