@@ -5,7 +5,7 @@ import ./meeting { Meeting, MeetingId, can_both_be_held }
 import ./person { Person, PersonId, Role, is_away, is_clear_of }
 import ./problem { Problem }
 import ./proposal { Proposal, checked_changes }
-import ./search { Request, find_room }
+import ./search { Effort, Request, find_room }
 import ./venue { Minute, Span, Venue }
 
 // All of the diaries of one trade show.
@@ -104,10 +104,11 @@ export fn Show.set_absences(edit self, person: PersonId, take absences: List<Spa
   @people[person].revision += 1
 }
 
-// Works out how to fit in a meeting, and changes nothing. Slots that begin at or before `now` are
-// left as they are.
-export fn Show.propose(self, request: Request, now: Minute) -> Proposal fails Problem {
-  proposal = find_room(self, request, now)
+// Works out how to fit in a meeting with the fewest moves, and changes nothing. Slots that begin at
+// or before `now` are left as they are.
+export fn Show.propose(self, request: Request, now: Minute, effort: Effort = Effort {}) -> Proposal
+    fails Problem {
+  proposal = find_room(self, request, now, effort)
   _ = checked_changes(self, proposal, now) catch problem {
     panic("the search made a proposal that would be refused: {problem}")
   }

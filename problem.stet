@@ -26,8 +26,10 @@ pub type Problem =
   // The proposal's copy of this meeting isn't what's in the diaries.
   | misquoted(MeetingId)
   | moved_twice(MeetingId)
-  // The pair can't be fitted in.
+  // The pair can't be fitted in with `max_moves` moves or fewer.
   | no_room
+  // The search used up its `max_steps`, so there may be room that it didn't find.
+  | out_of_steps
 
 Problem is Shown {
   fn text(self) -> Text {
@@ -47,7 +49,8 @@ Problem is Shown {
       :pinned(id) => "meeting {Int(id)} is pinned"
       :misquoted(id) => "meeting {Int(id)} isn't as the proposal describes it"
       :moved_twice(id) => "the proposal moves meeting {Int(id)} twice"
-      :no_room => "there's no room for the meeting"
+      :no_room => "there's no room for the meeting within max_moves"
+      :out_of_steps => "the search used up max_steps before it found room"
     }
   }
 }

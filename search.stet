@@ -32,16 +32,134 @@ fn Request.at(self, slot: Span) -> Meeting {
   }
 }
 
-pub fn find_room(show: Show, request: Request, now: Minute) -> Proposal fails Problem {
+// How hard to look.
+pub data Effort {
+  // The most meetings that a proposal may move.
+  max_moves: u8 = 3,
+  // Bounds the time that a search takes. A step is one slot that's considered for one meeting.
+  max_steps: Size = 1_000_000,
+}
+
+// Returns a proposal with the fewest moves, and of those, the earliest slot for the new meeting.
+pub fn find_room(show: Show, request: Request, now: Minute, effort: Effort) -> Proposal
+    fails Problem {
   check_request(show, request, now)
+  if is_full(show, request.buyer, now) or is_full(show, request.exhibitor, now) { fail :no_room }
 
   slots = show.venue.slots.filter(slot => request.slot is none or request.slot == slot)
-  for slot in slots.sorted_by(slot => slot.start) {
-    booking = request.at(slot)
-    if is_free(show, booking, now) { return proposal_for(show, booking, []) }
+  bookings = slots.sorted_by(slot => slot.start).map(slot => request.at(slot))
+  var search = Search { now, steps_left: effort.max_steps }
+  openings = search.find_openings(show, bookings)
+
+  for max_moves in 0..=Int(effort.max_moves) {
+    (search.max_moves, search.needs_more_moves) = (max_moves, false)
+    if search.try_each(show, openings) { return search.proposal(show) }
+    if not search.needs_more_moves { break }
   }
 
   fail :no_room
+}
+
+// A meeting in a slot that it could have, if some others gave way.
+type Opening { meeting: Meeting, in_the_way: List<MeetingId> }
+
+// Putting a meeting in a slot displaces those that are in its way, and each of them then needs a
+// slot in turn. Once a meeting is placed, nothing later in the chain may displace it. That loses no
+// answer, since each meeting is tried in every slot, including the one where it would end up.
+type Search {
+  now: Minute,
+  steps_left: Size,
+  max_moves: Int = 0,
+  // True if a chain was given up just because it was too long.
+  needs_more_moves: Bool = false,
+  // The new meeting, and then as many of `displaced` as have been given slots, in the same order.
+  placed: List<Meeting> = [],
+  displaced: List<MeetingId> = [],
+  // These depend only on the show, so each meeting's are worked out once.
+  known_openings: Map<MeetingId, Frozen<List<Opening>>> = Map(),
+}
+
+// Returns true once one of the openings has led to a slot for every displaced meeting. If none
+// does, the chain is left as it was.
+fn Search.try_each(edit self, show: Show, openings: [Opening]) -> Bool fails Problem {
+  @spend(openings.size)
+  displaced_before = @displaced.size
+  for opening in openings {
+    moves = displaced_before + opening.in_the_way.count(id => not @displaced.has(id))
+    if moves > @max_moves {
+      @needs_more_moves = true
+      continue
+    }
+
+    if @placed.any(other => clash(show.venue, opening.meeting, other)) { continue }
+
+    @placed.push(opening.meeting)
+    for id in opening.in_the_way { @displaced.push_unique(id) }
+    next = @displaced.get(@placed.size - 1) else return true
+    elsewhere = @openings_for(show, next)
+    if @try_each(show, elsewhere) { return true }
+    _ = @placed.pop()
+    @displaced.truncate(displaced_before)
+  }
+
+  false
+}
+
+// Returns the other slots that a booked meeting could move to, with the nearest to its own first.
+fn Search.openings_for(edit self, show: Show, id: MeetingId) -> Frozen<List<Opening>>
+    fails Problem {
+  if @known_openings.get(id) is some(known) { return known }
+
+  meeting = show.meetings[id]
+  slots = show.venue.slots.filter(slot => slot != meeting.slot)
+  nearest = slots.sorted_by(slot => ((Int(slot.start) - meeting.slot.start).abs(), slot.start))
+  openings = Frozen.of(@find_openings(show, nearest.map(slot => Meeting { ..meeting, slot })))
+  @known_openings[id] = openings
+  openings
+}
+
+// Takes one meeting in several slots, and keeps those where both parties are available and all
+// that's in the way can be moved.
+fn Search.find_openings(edit self, show: Show, choices: [Meeting]) -> List<Opening> fails Problem {
+  @spend(choices.size)
+  first = choices.first() else return []
+  others = other_meetings(show, first)
+
+  var openings = List<Opening>()
+  for meeting in choices {
+    if not is_available(show, meeting.buyer, meeting.slot, @now) { continue }
+    if not is_available(show, meeting.exhibitor, meeting.slot, @now) { continue }
+    in_the_way = others.filter(other => clash(show.venue, meeting, other))
+    if in_the_way.any(other => other.is_pinned or other.slot.has_begun(@now)) { continue }
+    openings.push(Opening { meeting, in_the_way: in_the_way.map(other => other.id) })
+  }
+
+  openings
+}
+
+// Returns the other meetings that either party has, in an order that doesn't depend on when they
+// were booked.
+fn other_meetings(show: Show, meeting: Meeting) -> List<Meeting> {
+  ids = show.booked[meeting.buyer].union(show.booked[meeting.exhibitor])
+  others = ids.filter_map(id => if id == meeting.id { none } else { show.meetings[id] })
+  others.sorted_by(other => Int(other.id))
+}
+
+fn Search.spend(edit self, steps: Size) fails Problem {
+  if steps > @steps_left { fail :out_of_steps }
+  @steps_left -= steps
+}
+
+fn Search.proposal(self, show: Show) -> Proposal {
+  var revisions = Map<PersonId, Revision>()
+  for meeting in @placed {
+    for person in [meeting.buyer, meeting.exhibitor] {
+      revisions[person] = show.people[person].revision
+    }
+  }
+
+  moves = @placed[1..].map(moved => Move { meeting: show.meetings[moved.id], to: moved.slot })
+  Proposal { booking: @placed[0], moves, revisions }
 }
 
 fn check_request(show: Show, request: Request, now: Minute) fails Problem {
@@ -52,25 +170,14 @@ fn check_request(show: Show, request: Request, now: Minute) fails Problem {
   if slot.has_begun(now) { fail :too_late(request.id) }
 }
 
-fn is_free(show: Show, meeting: Meeting, now: Minute) -> Bool {
-  [meeting.buyer, meeting.exhibitor].all(person => {
-    is_available(show, person, meeting.slot, now)
-      and not show.booked[person].any(id => clash(show.venue, meeting, show.meetings[id]))
-  })
+// Returns true if a person has a meeting for every slot that they could still use. No moves can
+// help then, and a search would take all of its steps to find that out.
+fn is_full(show: Show, person: PersonId, now: Minute) -> Bool {
+  to_come = show.booked[person].count(id => not show.meetings[id].slot.has_begun(now))
+  to_come >= show.venue.slots.count(slot => is_available(show, person, slot, now))
 }
 
 // Returns true if the person could use the slot, were it not for their other meetings.
 fn is_available(show: Show, person: PersonId, slot: Span, now: Minute) -> Bool {
   not slot.has_begun(now) and not is_away(show.people[person].absences, slot)
-}
-
-fn proposal_for(show: Show, booking: Meeting, take moves: List<Move>) -> Proposal {
-  var revisions = Map<PersonId, Revision>()
-  for meeting in [booking] + moves.map(move => move.meeting) {
-    for person in [meeting.buyer, meeting.exhibitor] {
-      revisions[person] = show.people[person].revision
-    }
-  }
-
-  Proposal { booking, moves, revisions }
 }

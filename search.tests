@@ -1,5 +1,5 @@
 import ./samples {
-  acme, ann, before_opening, bob, bolt, book, meeting_at, request_for, sample_show, slot,
+  acme, ann, before_opening, bob, bolt, book, cat, cogs, meeting_at, request_for, sample_show, slot,
 }
 import ./venue { Venue }
 
@@ -51,4 +51,83 @@ test "a request that makes no sense is refused" {
     (Request { ..request_for(2, ann, acme), slot: slot(0) }, Problem.too_late(MeetingId(2))),
   )
   expect show.propose(request, 0) fails problem
+}
+
+// Ann is only there for slot 0. Acme's meetings fill all but the last slot, and each of their
+// buyers can only move one slot later.
+fn show_with_queue(length: Size) -> Show {
+  var show = sample_show(length + 1)
+  show.set_absences(ann, [Span { start: slot(1).start, end: 100_000 }])
+  for index in 0..length {
+    buyer = PersonId(100 + index)
+    show.add_person(buyer, :buyer(0))
+    show.set_absences(buyer, [
+      Span { start: -1, end: slot(index).start },
+      Span { start: slot(index + 1).end, end: 100_000 },
+    ])
+    book(edit show, meeting_at(100 + index, buyer, acme, index))
+  }
+
+  show
+}
+
+test "a chain may be as long as max_moves, and no longer" {
+  length = each(1, 3, 255)
+  var show = show_with_queue(length)
+  request = request_for(1, ann, acme)
+  expect show.propose(request, before_opening, Effort { max_moves: u8(length - 1) }) fails :no_room
+
+  proposal = show.propose(request, before_opening, Effort { max_moves: u8(length) })
+  expect proposal.moves.map(move => move.to) == List.filled_by(length, i => slot(i + 1))
+  show.accept(proposal, before_opening)
+}
+
+test "a search that runs out of steps doesn't say that there's no room" {
+  show = show_with_queue(3)
+  expect show.propose(request_for(1, ann, acme), before_opening, Effort {
+    max_steps: 10,
+  }) fails :out_of_steps
+}
+
+test "a full diary is noticed without a search" {
+  var show = show_with_queue(3)
+  book(edit show, meeting_at(2, bob, acme, 3))
+  expect show.propose(request_for(1, cat, acme), before_opening, Effort {
+    max_steps: 0,
+  }) fails :no_room
+}
+
+test "both parties' meetings can give way, each to the nearest slot, unless one is pinned" {
+  var show = sample_show(5)
+  is_pinned = each(false, true)
+  book(edit show, meeting_at(1, ann, bolt, 3))
+  book(edit show, Meeting { ..meeting_at(2, bob, acme, 3), is_pinned })
+  book(edit show, meeting_at(3, bob, cogs, 2))
+  request = Request { ..request_for(4, ann, acme), slot: slot(3) }
+  if is_pinned {
+    expect show.propose(request, before_opening) fails :no_room
+    return
+  }
+
+  proposal = show.propose(request, before_opening)
+  expect proposal.moves.map(move => move.moved())
+    == [meeting_at(1, ann, bolt, 2), meeting_at(2, bob, acme, 4)]
+  expect Set.of(proposal.revisions.keys()) == Set.of([ann, acme, bob, bolt])
+}
+
+test "two meetings can swap slots" {
+  var show = sample_show(2)
+  book(edit show, meeting_at(1, bob, acme, 0))
+  book(edit show, meeting_at(2, bob, bolt, 1))
+  show.set_absences(ann, [slot(1)])
+  show.accept(show.propose(request_for(3, ann, acme), before_opening), before_opening)
+  expect show.diary(bob) == [meeting_at(2, bob, bolt, 0), meeting_at(1, bob, acme, 1)]
+}
+
+test "a meeting can give way to leave time for a walk, unless it has begun" {
+  var show = sample_show(4)
+  book(edit show, meeting_at(1, ann, bolt, 0, hall: 2))
+  request = Request { ..request_for(2, ann, acme), slot: slot(1) }
+  expect show.propose(request, before_opening).moves.map(move => move.to) == [slot(3)]
+  expect show.propose(request, 0) fails :no_room
 }

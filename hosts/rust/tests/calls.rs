@@ -27,8 +27,8 @@ fn request(buyer: i64) -> Request {
 #[test]
 fn the_second_of_two_proposals_for_one_diary_is_stale() {
     let mut show = show_with_slots(2);
-    let first = show.propose(&request(0), NOW).unwrap();
-    let second = show.propose(&request(1), NOW).unwrap();
+    let first = show.propose(&request(0), NOW, &Effort::with_defaults()).unwrap();
+    let second = show.propose(&request(1), NOW, &Effort::with_defaults()).unwrap();
     show.accept(&first, NOW).unwrap();
 
     let refusal = show.accept(&second, NOW).unwrap_err();
@@ -48,7 +48,7 @@ fn a_malformed_argument_is_rejected_and_the_show_survives() {
     let mut show = show_with_slots(1);
     let backward = Span { start: 10, end: 0 };
     assert!(matches!(show.set_absences(ACME, &[backward]), Err(Error::Call(_))));
-    assert!(show.propose(&request(0), NOW).is_ok());
+    assert!(show.propose(&request(0), NOW, &Effort::with_defaults()).is_ok());
 }
 
 #[test]
@@ -59,7 +59,8 @@ fn buyers_who_race_for_an_exhibitor_get_one_slot_each_until_they_run_out() {
         for buyer in 0..8 {
             let (show, all_proposed) = (&show, &all_proposed);
             scope.spawn(move || {
-                let propose = || show.lock().unwrap().propose(&request(buyer), NOW);
+                let propose =
+                    || show.lock().unwrap().propose(&request(buyer), NOW, &Effort::with_defaults());
                 let mut answer = propose();
                 all_proposed.wait();
                 while let Ok(proposal) = &answer {
