@@ -104,6 +104,40 @@ export fn Show.set_absences(edit self, person: PersonId, take absences: List<Spa
   @people[person].revision += 1
 }
 
+// Takes a meeting out of both parties' diaries, even if it's pinned or over, and returns it.
+export fn Show.cancel(edit self, id: MeetingId) -> Meeting fails Problem {
+  claim succeeds == (old @meetings).has(id)
+  claim not @meetings.has(id)
+  claim every other: MeetingId {
+    other == id or @meetings.get(other) == (old @meetings).get(other)
+  }
+
+  meeting = @meetings.swap_remove(id) else fail :unknown_meeting(id)
+  @booked[meeting.buyer].swap_remove(id)
+  @booked[meeting.exhibitor].swap_remove(id)
+  @people[meeting.buyer].revision += 1
+  @people[meeting.exhibitor].revision += 1
+  meeting
+}
+
+// Pins a meeting, so that it's never moved to make room, or unpins it.
+export fn Show.set_pinned(edit self, id: MeetingId, is_pinned: Bool) fails Problem {
+  claim succeeds == (old @meetings).has(id)
+  claim if succeeds {
+    @meetings[id] == Meeting { ..(old @meetings)[id], is_pinned }
+  }
+
+  claim every other: MeetingId {
+    other == id or @meetings.get(other) == (old @meetings).get(other)
+  }
+
+  meeting = @meetings.get(id) else fail :unknown_meeting(id)
+  if meeting.is_pinned == is_pinned { return }
+  @meetings[id].is_pinned = is_pinned
+  @people[meeting.buyer].revision += 1
+  @people[meeting.exhibitor].revision += 1
+}
+
 // Works out how to fit in a meeting with the fewest moves, and changes nothing. Slots that begin at
 // or before `now` are left as they are.
 export fn Show.propose(self, request: Request, now: Minute, effort: Effort = Effort {}) -> Proposal

@@ -1,4 +1,6 @@
-import ./samples { acme, ann, sample_show, slot }
+import ./samples {
+  acme, ann, before_opening, bob, book, meeting_at, request_for, sample_show, slot,
+}
 
 test "a new person has an empty diary" {
   show = sample_show(2)
@@ -24,4 +26,33 @@ test "new absences change a diary, and the same ones don't" {
   show.set_absences(ann, [slot(0)])
   show.set_absences(ann, [slot(0)])
   expect show.person(ann).absences == [slot(0)] and show.person(ann).revision == 1
+}
+
+test "cancelling a meeting frees its slot, and changes both diaries" {
+  var show = sample_show(1)
+  book(edit show, meeting_at(1, ann, acme, 0))
+  expect show.cancel(MeetingId(1)) == meeting_at(1, ann, acme, 0)
+  for person in [ann, acme] {
+    expect show.diary(person).is_empty() and show.person(person).revision == 2
+  }
+
+  expect show.cancel(MeetingId(1)) fails :unknown_meeting(MeetingId(1))
+  book(edit show, meeting_at(2, bob, acme, 0))
+}
+
+test "pinning a meeting stops a proposal that would have moved it, and unpinning allows a new one" {
+  var show = sample_show(2)
+  book(edit show, meeting_at(1, bob, acme, 0))
+  show.set_absences(ann, [slot(1)])
+  request = request_for(2, ann, acme)
+  proposal = show.propose(request, before_opening)
+
+  show.set_pinned(MeetingId(1), true)
+  expect show.accept(proposal, before_opening) fails :stale(acme)
+  expect show.propose(request, before_opening) fails :no_room
+
+  show.set_pinned(MeetingId(1), false)
+  expect show.accept(proposal, before_opening) fails :stale(acme)
+  show.accept(show.propose(request, before_opening), before_opening)
+  expect show.set_pinned(MeetingId(9), true) fails :unknown_meeting(MeetingId(9))
 }

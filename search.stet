@@ -97,6 +97,8 @@ fn Search.try_each(edit self, show: Show, openings: [Opening]) -> Bool fails Pro
     for id in opening.in_the_way { @displaced.push_unique(id) }
     next = @displaced.get(@placed.size - 1) else return true
     elsewhere = @openings_for(show, next)
+
+    // allow(may-not-terminate): Each level makes one more move, and there are at most 255.
     if @try_each(show, elsewhere) { return true }
     _ = @placed.pop()
     @displaced.truncate(displaced_before)
