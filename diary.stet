@@ -5,6 +5,7 @@ import ./meeting { Meeting, MeetingId, can_both_be_held }
 import ./person { Person, PersonId, Role, is_away, is_clear_of }
 import ./problem { Problem }
 import ./proposal { Proposal, checked_changes }
+import ./quota { Shortfall, find_shortfalls, lists_the_short }
 import ./search { Effort, Request, find_room }
 import ./venue { Minute, Span, Venue }
 
@@ -138,16 +139,33 @@ export fn Show.set_pinned(edit self, id: MeetingId, is_pinned: Bool) fails Probl
   @people[meeting.exhibitor].revision += 1
 }
 
+// Returns the buyers who have fewer meetings than their quota, in the order they were added.
+export fn Show.shortfalls(self) -> List<Shortfall> {
+  claim lists_the_short(result, self, none)
+
+  find_shortfalls(self, none)
+}
+
+pub data Offer {
+  proposal: Proposal,
+  // The buyers who'd be short of their quota even if the proposal were accepted.
+  still_short: List<Shortfall>,
+}
+
 // Works out how to fit in a meeting with the fewest moves, and changes nothing. Slots that begin at
 // or before `now` are left as they are.
-export fn Show.propose(self, request: Request, now: Minute, effort: Effort = Effort {}) -> Proposal
+export fn Show.propose(self, request: Request, now: Minute, effort: Effort = Effort {}) -> Offer
     fails Problem {
+  claim if succeeds {
+    lists_the_short(result.still_short, self, result.proposal.booking.buyer)
+  }
+
   proposal = find_room(self, request, now, effort)
   _ = checked_changes(self, proposal, now) catch problem {
     panic("the search made a proposal that would be refused: {problem}")
   }
 
-  proposal
+  Offer { proposal, still_short: find_shortfalls(self, proposal.booking.buyer) }
 }
 
 // Books a proposal's meeting and makes its moves, or else changes nothing. It's refused as `stale`

@@ -45,7 +45,7 @@ test "pinning a meeting stops a proposal that would have moved it, and unpinning
   book(edit show, meeting_at(1, bob, acme, 0))
   show.set_absences(ann, [slot(1)])
   request = request_for(2, ann, acme)
-  proposal = show.propose(request, before_opening)
+  proposal = show.propose(request, before_opening).proposal
 
   show.set_pinned(MeetingId(1), true)
   expect show.accept(proposal, before_opening) fails :stale(acme)
@@ -53,6 +53,6 @@ test "pinning a meeting stops a proposal that would have moved it, and unpinning
 
   show.set_pinned(MeetingId(1), false)
   expect show.accept(proposal, before_opening) fails :stale(acme)
-  show.accept(show.propose(request, before_opening), before_opening)
+  show.accept(show.propose(request, before_opening).proposal, before_opening)
   expect show.set_pinned(MeetingId(9), true) fails :unknown_meeting(MeetingId(9))
 }

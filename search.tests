@@ -10,7 +10,7 @@ test "a pair gets the earliest slot that both have free, however the slots are l
   show.set_absences(ann, [slot(0)])
   book(edit show, meeting_at(1, ann, acme, 1))
 
-  proposal = show.propose(request_for(2, ann, acme), before_opening)
+  proposal = show.propose(request_for(2, ann, acme), before_opening).proposal
   expect proposal.booking == meeting_at(2, ann, acme, 2) and proposal.moves.is_empty()
   expect proposal.revisions == Map.of_pairs([(ann, 2), (acme, 1)])
 }
@@ -18,19 +18,21 @@ test "a pair gets the earliest slot that both have free, however the slots are l
 test "a slot is passed over if the walk to it is too long" {
   var show = sample_show(3)
   book(edit show, meeting_at(1, ann, bolt, 0))
-  expect show.propose(request_for(2, ann, acme, hall: 1), before_opening).booking.slot == slot(1)
-  expect show.propose(request_for(2, ann, acme, hall: 2), before_opening).booking.slot == slot(2)
+  expect show.propose(request_for(2, ann, acme, hall: 1), before_opening).proposal.booking.slot
+    == slot(1)
+  expect show.propose(request_for(2, ann, acme, hall: 2), before_opening).proposal.booking.slot
+    == slot(2)
 }
 
 test "a slot that has begun isn't offered" {
   show = sample_show(2)
-  expect show.propose(request_for(1, ann, acme), 0).booking.slot == slot(1)
+  expect show.propose(request_for(1, ann, acme), 0).proposal.booking.slot == slot(1)
   expect show.propose(request_for(1, ann, acme), 30) fails :no_room
 }
 
 test "a request can name its slot, and ask to be pinned" {
   request = Request { ..request_for(1, ann, acme), slot: slot(2), is_pinned: true }
-  expect sample_show(3).propose(request, before_opening).booking
+  expect sample_show(3).propose(request, before_opening).proposal.booking
     == Meeting { ..meeting_at(1, ann, acme, 2), is_pinned: true }
 }
 
@@ -77,7 +79,7 @@ test "a chain may be as long as max_moves, and no longer" {
   request = request_for(1, ann, acme)
   expect show.propose(request, before_opening, Effort { max_moves: u8(length - 1) }) fails :no_room
 
-  proposal = show.propose(request, before_opening, Effort { max_moves: u8(length) })
+  proposal = show.propose(request, before_opening, Effort { max_moves: u8(length) }).proposal
   expect proposal.moves.map(move => move.to) == List.filled_by(length, i => slot(i + 1))
   show.accept(proposal, before_opening)
 }
@@ -109,7 +111,7 @@ test "both parties' meetings can give way, each to the nearest slot, unless one 
     return
   }
 
-  proposal = show.propose(request, before_opening)
+  proposal = show.propose(request, before_opening).proposal
   expect proposal.moves.map(move => move.moved())
     == [meeting_at(1, ann, bolt, 2), meeting_at(2, bob, acme, 4)]
   expect Set.of(proposal.revisions.keys()) == Set.of([ann, acme, bob, bolt])
@@ -120,7 +122,7 @@ test "two meetings can swap slots" {
   book(edit show, meeting_at(1, bob, acme, 0))
   book(edit show, meeting_at(2, bob, bolt, 1))
   show.set_absences(ann, [slot(1)])
-  show.accept(show.propose(request_for(3, ann, acme), before_opening), before_opening)
+  show.accept(show.propose(request_for(3, ann, acme), before_opening).proposal, before_opening)
   expect show.diary(bob) == [meeting_at(2, bob, bolt, 0), meeting_at(1, bob, acme, 1)]
 }
 
@@ -128,6 +130,6 @@ test "a meeting can give way to leave time for a walk, unless it has begun" {
   var show = sample_show(4)
   book(edit show, meeting_at(1, ann, bolt, 0, hall: 2))
   request = Request { ..request_for(2, ann, acme), slot: slot(1) }
-  expect show.propose(request, before_opening).moves.map(move => move.to) == [slot(3)]
+  expect show.propose(request, before_opening).proposal.moves.map(move => move.to) == [slot(3)]
   expect show.propose(request, 0) fails :no_room
 }

@@ -27,8 +27,8 @@ fn request(buyer: i64) -> Request {
 #[test]
 fn the_second_of_two_proposals_for_one_diary_is_stale() {
     let mut show = show_with_slots(2);
-    let first = show.propose(&request(0), NOW, &Effort::with_defaults()).unwrap();
-    let second = show.propose(&request(1), NOW, &Effort::with_defaults()).unwrap();
+    let first = show.propose(&request(0), NOW, &Effort::with_defaults()).unwrap().proposal;
+    let second = show.propose(&request(1), NOW, &Effort::with_defaults()).unwrap().proposal;
     show.accept(&first, NOW).unwrap();
 
     let refusal = show.accept(&second, NOW).unwrap_err();
@@ -63,8 +63,8 @@ fn buyers_who_race_for_an_exhibitor_get_one_slot_each_until_they_run_out() {
                     || show.lock().unwrap().propose(&request(buyer), NOW, &Effort::with_defaults());
                 let mut answer = propose();
                 all_proposed.wait();
-                while let Ok(proposal) = &answer {
-                    let outcome = show.lock().unwrap().accept(proposal, NOW);
+                while let Ok(offer) = &answer {
+                    let outcome = show.lock().unwrap().accept(&offer.proposal, NOW);
                     match outcome {
                         Err(Error::Failed(Problem::Stale(_))) => answer = propose(),
                         other => return other.unwrap(),

@@ -1,0 +1,28 @@
+import ./meeting { MeetingId }
+import ./samples {
+  acme, ann, before_opening, bob, bolt, book, cat, meeting_at, request_for, sample_show,
+}
+
+fn short_by(buyer: PersonId, missing: Int) -> Shortfall { Shortfall { buyer, missing } }
+
+test "an offer lists those who'd still be short once it's accepted" {
+  var show = sample_show(3)
+  book(edit show, meeting_at(1, ann, acme, 0))
+  book(edit show, meeting_at(2, bob, acme, 1))
+  expect show.shortfalls() == [short_by(ann, 1), short_by(bob, 1), short_by(cat, 2)]
+
+  offer = show.propose(request_for(3, ann, bolt), before_opening)
+  expect offer.still_short == [short_by(bob, 1), short_by(cat, 2)]
+  show.accept(offer.proposal, before_opening)
+  expect show.shortfalls() == offer.still_short
+}
+
+test "a buyer who is over quota, or has none, isn't short, and a cancellation can make one so" {
+  var show = sample_show(3)
+  show.add_person(PersonId(4), :buyer(0))
+  for index in 0..3 { book(edit show, meeting_at(index, ann, acme, index)) }
+  expect show.shortfalls() == [short_by(bob, 2), short_by(cat, 2)]
+
+  for index in 0..2 { _ = show.cancel(MeetingId(index)) }
+  expect show.shortfalls()[0] == short_by(ann, 1)
+}
