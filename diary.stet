@@ -1,6 +1,8 @@
 // Keeps the diaries of a trade show's buyers and exhibitors.
 
-import ./changes { Changes, add_to_diaries, fits, put_all, raise_revisions }
+part storage
+
+import ./changes { Changes, add_to_diaries, check_fit, fits, put_all, raise_revisions }
 import ./meeting { Meeting, MeetingId, can_both_be_held }
 import ./person { Person, PersonId, Role, is_away, is_clear_of }
 import ./problem { Problem }
@@ -139,7 +141,7 @@ export fn Show.set_pinned(edit self, id: MeetingId, is_pinned: Bool) fails Probl
   @people[meeting.exhibitor].revision += 1
 }
 
-// Returns the buyers who have fewer meetings than their quota, in the order they were added.
+// Returns the buyers who have fewer meetings than their quota, in order of their ids.
 export fn Show.shortfalls(self) -> List<Shortfall> {
   claim lists_the_short(result, self, none)
 

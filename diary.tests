@@ -56,3 +56,37 @@ test "pinning a meeting stops a proposal that would have moved it, and unpinning
   show.accept(show.propose(request, before_opening).proposal, before_opening)
   expect show.set_pinned(MeetingId(9), true) fails :unknown_meeting(MeetingId(9))
 }
+
+test "a proposal outlives a restart, and so does its being stale" {
+  var show = sample_show(3)
+  stale = show.propose(request_for(2, ann, acme), before_opening).proposal
+  book(edit show, meeting_at(1, bob, acme, 2))
+  fresh = show.propose(request_for(2, ann, acme), before_opening).proposal
+
+  var restored = Show.restore(show.snapshot())
+  expect restored.snapshot() == show.snapshot() and restored.diary(bob) == show.diary(bob)
+  expect restored.accept(stale, before_opening) fails :stale(acme)
+  restored.accept(fresh, before_opening)
+}
+
+test "a snapshot that breaks a rule isn't restored" {
+  var show = sample_show(3)
+  book(edit show, meeting_at(1, ann, acme, 0))
+  book(edit show, meeting_at(2, bob, acme, 1, hall: 1))
+  var snapshot = show.snapshot()
+
+  snapshot.venue.walks[0][1] = 11
+  expect Show.restore(snapshot) fails :clash(MeetingId(2), MeetingId(1))
+  snapshot.meetings[1].id = MeetingId(1)
+  expect Show.restore(snapshot) fails :duplicate_meeting(MeetingId(1))
+  snapshot.people.swap_remove(ann)
+  expect Show.restore(snapshot) fails :unknown_person(ann)
+  snapshot.people[bob].revision = each(-1, Int.max_value())
+  expect Show.restore(snapshot) fails :impossible_revision(bob)
+}
+
+test "shortfalls come in order of id, whatever order the people were stored in" {
+  var snapshot = sample_show(1).snapshot()
+  snapshot.people = Map.of_pairs(snapshot.people.into_list().reversed())
+  expect Show.restore(snapshot).shortfalls() == sample_show(1).shortfalls()
+}

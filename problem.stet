@@ -30,6 +30,8 @@ pub type Problem =
   | no_room
   // The search used up its `max_steps`, so there may be room that it didn't find.
   | out_of_steps
+  // A snapshot gives this person a revision that no diary could have reached.
+  | impossible_revision(PersonId)
 
 Problem is Shown {
   fn text(self) -> Text {
@@ -51,6 +53,7 @@ Problem is Shown {
       :moved_twice(id) => "the proposal moves meeting {Int(id)} twice"
       :no_room => "there's no room for the meeting within max_moves"
       :out_of_steps => "the search used up max_steps before it found room"
+      :impossible_revision(id) => "the revision of person {Int(id)} is out of range"
     }
   }
 }

@@ -41,5 +41,6 @@ pub fn find_shortfalls(show: Show, newly_booked: PersonId?) -> List<Shortfall> {
     if missing > 0 { short.push(Shortfall { buyer: id, missing }) }
   }
 
+  short.sort_by_int(entry => Int(entry.buyer))
   short
 }
