@@ -1,0 +1,68 @@
+//! A small organizer: it books a morning's requests, and prints the messages that it would send.
+use std::error::Error;
+use stet_diary::{stet, Effort, MeetingId, PersonId, Problem, Request, Role, Show, Span, Venue};
+
+const NAMES: [&str; 6] = ["Ann", "Bob", "Cat", "Acme", "Bolt", "Cogs"];
+const ANN: PersonId = PersonId(0);
+const BOB: PersonId = PersonId(1);
+const CAT: PersonId = PersonId(2);
+const ACME: PersonId = PersonId(3);
+const BOLT: PersonId = PersonId(4);
+const COGS: PersonId = PersonId(5);
+
+// Times here are minutes since midnight.
+const NOW: i32 = 8 * 60;
+
+fn name(person: PersonId) -> &'static str {
+    NAMES[person.0 as usize]
+}
+
+fn clock(slot: &Span) -> String {
+    format!("{}:{:02}", slot.start / 60, slot.start % 60)
+}
+
+fn open_show() -> Result<Show, Box<dyn Error>> {
+    let slots = [540, 570, 600].map(|start| Span { start, end: start + 20 }).to_vec();
+    let mut show = Show::new(&Venue { slots, walks: vec![vec![0, 15], vec![15, 0]] })?;
+    for buyer in [ANN, BOB, CAT] {
+        show.add_person(buyer, &Role::Buyer { quota: 2 })?;
+    }
+    for exhibitor in [ACME, BOLT, COGS] {
+        show.add_person(exhibitor, &Role::Exhibitor)?;
+    }
+    show.set_absences(ANN, &[Span { start: 560, end: 720 }])?;
+    Ok(show)
+}
+
+fn arrange(show: &mut Show, request: &Request) -> Result<(), Box<dyn Error>> {
+    print!("{} with {}: ", name(request.buyer), name(request.exhibitor));
+    let offer = match show.propose(request, NOW, &Effort::with_defaults()) {
+        Err(stet::Error::Failed(problem @ (Problem::NoRoom | Problem::OutOfSteps))) => {
+            println!("{problem}");
+            return Ok(());
+        }
+        answer => answer?,
+    };
+
+    // A real service would ask the people involved first, and propose again if this were stale.
+    show.accept(&offer.proposal, NOW)?;
+
+    println!("{}", clock(&offer.proposal.booking.slot));
+    for step in &offer.proposal.moves {
+        let (buyer, exhibitor) = (name(step.meeting.buyer), name(step.meeting.exhibitor));
+        let (from, to) = (clock(&step.meeting.slot), clock(&step.to));
+        println!("  {buyer} with {exhibitor} moves from {from} to {to}");
+    }
+    let short: Vec<_> = offer.still_short.iter().map(|entry| name(entry.buyer)).collect();
+    println!("  still short: {}", short.join(", "));
+    Ok(())
+}
+
+fn main() -> Result<(), Box<dyn Error>> {
+    let mut show = open_show()?;
+    let wanted = [(BOB, ACME, 0), (BOB, COGS, 1), (ANN, ACME, 0), (ANN, BOLT, 0), (CAT, ACME, 0)];
+    for (id, (buyer, exhibitor, hall)) in (1..).zip(wanted) {
+        arrange(&mut show, &Request::with_defaults(MeetingId(id), buyer, exhibitor, hall))?;
+    }
+    Ok(())
+}
