@@ -1,0 +1,141 @@
+//! Books a show as large as the largest real ones, and takes the search to its limits.
+use std::time::{Duration, Instant};
+use stet_diary::{stet::Error, *};
+
+const BUYERS: i64 = 4_000;
+const EXHIBITORS: i64 = 3_000;
+const REQUESTS: i64 = 80_000;
+const HALLS: usize = 8;
+const DAY: i32 = 24 * 60;
+const NOW: i32 = -1;
+
+struct Random(u64);
+
+impl Random {
+    fn below(&mut self, limit: i64) -> i64 {
+        self.0 = self.0.wrapping_mul(6364136223846793005).wrapping_add(1442695040888963407);
+        (self.0 >> 33) as i64 % limit
+    }
+}
+
+/// Returns three days of 16 slots. Most buyers miss one day, and a walk of over three halls takes
+/// longer than the gap between slots.
+fn large_show(random: &mut Random) -> Show {
+    let starts = (0..48).map(|index| index / 16 * DAY + index % 16 * 30);
+    let slots = starts.map(|start| Span { start, end: start + 20 }).collect();
+    let walks_from = |from: usize| (0..HALLS).map(|to| 3 * from.abs_diff(to) as u16).collect();
+    let mut show =
+        Show::new(&Venue { slots, walks: (0..HALLS).map(walks_from).collect() }).unwrap();
+    for buyer in (0..BUYERS).map(PersonId) {
+        show.add_person(buyer, &Role::Buyer { quota: 16 }).unwrap();
+        let start = random.below(4) as i32 * DAY;
+        show.set_absences(buyer, &[Span { start, end: start + DAY }]).unwrap();
+    }
+    for exhibitor in (BUYERS..BUYERS + EXHIBITORS).map(PersonId) {
+        show.add_person(exhibitor, &Role::Exhibitor).unwrap();
+    }
+    show
+}
+
+fn assert_can_be_attended(diary: &[Meeting], absences: &[Span], venue: &Venue) {
+    for pair in diary.windows(2) {
+        let walk = i32::from(venue.walks[pair[0].hall][pair[1].hall]);
+        assert!(pair[0].slot.end + walk <= pair[1].slot.start);
+    }
+    for Meeting { slot, .. } in diary {
+        assert!(absences.iter().all(|away| away.end <= slot.start || slot.end <= away.start));
+    }
+}
+
+#[test]
+fn a_large_show_is_booked_and_restored() {
+    let mut random = Random(1);
+    let mut show = large_show(&mut random);
+    let (mut by_moves, mut no_room, mut out_of_steps) = ([0; 4], 0, 0);
+    let (began, mut slowest, mut pinned) = (Instant::now(), Duration::ZERO, vec![]);
+    for id in 0..REQUESTS {
+        // Some exhibitors are much more popular than others.
+        let stand = random.below(EXHIBITORS).min(random.below(EXHIBITORS));
+        let request = Request {
+            id: MeetingId(id),
+            buyer: PersonId(random.below(BUYERS)),
+            exhibitor: PersonId(BUYERS + stand),
+            hall: stand as usize % HALLS,
+            slot: None,
+            is_pinned: random.below(10) == 0,
+        };
+        let asked = Instant::now();
+        let answer = show.propose(&request, NOW, &Effort::with_defaults());
+        slowest = slowest.max(asked.elapsed());
+        match answer {
+            Ok(Offer { proposal, .. }) => {
+                show.accept(&proposal, NOW).unwrap();
+                by_moves[proposal.moves.len()] += 1;
+                pinned.extend(request.is_pinned.then_some(proposal.booking));
+            }
+            Err(Error::Failed(Problem::NoRoom)) => no_room += 1,
+            Err(Error::Failed(Problem::OutOfSteps)) => out_of_steps += 1,
+            Err(other) => panic!("{other}"),
+        }
+    }
+    println!("booked in {:?}, and the slowest search took {slowest:?}", began.elapsed());
+    println!("by moves: {by_moves:?}, no room: {no_room}, out of steps: {out_of_steps}");
+    assert!(by_moves.iter().all(|&count| count > 0));
+
+    let snapshot = show.snapshot().unwrap();
+    let began = Instant::now();
+    let restored = Show::restore(&snapshot).unwrap();
+    println!("restored in {:?}", began.elapsed());
+    assert_eq!(snapshot.meetings.len(), by_moves.iter().sum::<usize>());
+    assert_eq!(restored.shortfalls().unwrap(), show.shortfalls().unwrap());
+    for (&id, person) in &snapshot.people {
+        assert_can_be_attended(&restored.diary(id).unwrap(), &person.absences, &snapshot.venue);
+    }
+    for meeting in pinned {
+        assert!(restored.diary(meeting.buyer).unwrap().contains(&meeting));
+    }
+}
+
+#[test]
+fn the_longest_chain_fits_in_an_ordinary_threads_stack() {
+    let slots = (0..=255).map(|start| Span { start, end: start + 1 }).collect();
+    let mut show = Show::new(&Venue { slots, walks: vec![vec![0]] }).unwrap();
+    let exhibitor = PersonId(1_000);
+    show.add_person(exhibitor, &Role::Exhibitor).unwrap();
+
+    // Buyer n is there for slots n - 1 and n, and takes the earlier. Buyer 0 comes last, and pushes
+    // them all along.
+    for n in (1..=255).chain([0]) {
+        let buyer = PersonId(n.into());
+        show.add_person(buyer, &Role::Buyer { quota: 1 }).unwrap();
+        let absences = [Span { start: -9, end: n - 1 }, Span { start: n + 1, end: 999 }];
+        show.set_absences(buyer, &absences).unwrap();
+        let request = Request::with_defaults(MeetingId(n.into()), buyer, exhibitor, 0);
+        let effort = Effort { max_moves: 255, ..Effort::with_defaults() };
+        let proposal = show.propose(&request, NOW, &effort).unwrap().proposal;
+        assert_eq!(proposal.moves.len(), if n == 0 { 255 } else { 0 });
+        show.accept(&proposal, NOW).unwrap();
+    }
+}
+
+#[test]
+fn a_hopeless_search_stops_at_its_step_limit() {
+    // The slots overlap, so 24 meetings fill the exhibitor's day, though half the slots are unused.
+    let slots = (0..48).map(|start| Span { start, end: start + 2 }).collect();
+    let mut show = Show::new(&Venue { slots, walks: vec![vec![0]] }).unwrap();
+    let exhibitor = PersonId(1_000);
+    show.add_person(exhibitor, &Role::Exhibitor).unwrap();
+    let effort = Effort { max_moves: 255, ..Effort::with_defaults() };
+    for n in 0..=24 {
+        show.add_person(PersonId(n), &Role::Buyer { quota: 1 }).unwrap();
+        let request = Request::with_defaults(MeetingId(n), PersonId(n), exhibitor, 0);
+        let began = Instant::now();
+        let answer = show.propose(&request, NOW, &effort);
+        if n < 24 {
+            show.accept(&answer.unwrap().proposal, NOW).unwrap();
+        } else {
+            println!("gave up after {:?}", began.elapsed());
+            assert!(matches!(answer, Err(Error::Failed(Problem::OutOfSteps))));
+        }
+    }
+}
