@@ -40,6 +40,8 @@ pub fn check_fit(show: Show, changes: Changes) fails Problem {
 }
 
 fn check_clashes(show: Show, changes: Changes, id: MeetingId, meeting: Meeting) fails Problem {
+  proved require can_be_held(show.venue, show.people, meeting)
+  proved require every _, other in changes { other.hall < show.venue.walks.size }
   claim succeeds == has_no_clash(show, changes, id, meeting)
 
   for other_id, other in changes {

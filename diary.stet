@@ -6,7 +6,7 @@ import ./changes { Changes, add_to_diaries, check_fit, fits, put_all, raise_revi
 import ./meeting { Meeting, MeetingId, can_both_be_held }
 import ./person { Person, PersonId, Role, is_away, is_clear_of }
 import ./problem { Problem }
-import ./proposal { Proposal, checked_changes }
+import ./proposal { Proposal, checked_changes, has_seen }
 import ./quota { Shortfall, find_shortfalls, lists_the_short }
 import ./search { Effort, Request, find_room }
 import ./venue { Minute, Span, Venue }
@@ -37,6 +37,10 @@ pub type Show {
   }
   claim every person, ids in @booked {
     every id in ids { @meetings.has(id) and @meetings[id].involves(person) }
+  }
+  // A call that's refused changes nothing.
+  claim every method {
+    if fails { identical(self, old self) }
   }
   // A diary can't change unless its revision goes up, so it never has an earlier revision again.
   claim every method {
@@ -76,6 +80,7 @@ export fn Show.new(take venue: Venue) -> Show {
 // Gives a buyer or an exhibitor an empty diary.
 export fn Show.add_person(edit self, id: PersonId, role: Role) fails Problem {
   claim fails == (old @people).has(id)
+  claim identical(@meetings, old @meetings)
 
   if @people.has(id) { fail :duplicate_person(id) }
   @people[id] = Person { role, absences: [], revision: 0 }
@@ -96,6 +101,7 @@ export fn Show.diary(self, person: PersonId) -> List<Meeting> fails Problem {
 // first.
 export fn Show.set_absences(edit self, person: PersonId, take absences: List<Span>) fails Problem {
   claim if succeeds { @people[person].absences == absences }
+  claim identical(@meetings, old @meetings)
 
   ids = @booked.get(person) else fail :unknown_person(person)
   for id in ids {
@@ -162,6 +168,12 @@ export fn Show.propose(self, request: Request, now: Minute, effort: Effort = Eff
     lists_the_short(result.still_short, self, result.proposal.booking.buyer)
   }
 
+  // A proposal has the revisions that its diaries are at now, which `accept` later compares.
+  claim if succeeds {
+    has_seen(result.proposal, self, result.proposal.booking)
+      and every move in result.proposal.moves { has_seen(result.proposal, self, move.meeting) }
+  }
+
   proposal = find_room(self, request, now, effort)
   _ = checked_changes(self, proposal, now) catch problem {
     panic("the search made a proposal that would be refused: {problem}")
@@ -173,8 +185,6 @@ export fn Show.propose(self, request: Request, now: Minute, effort: Effort = Eff
 // Books a proposal's meeting and makes its moves, or else changes nothing. It's refused as `stale`
 // if any diary that it touches has changed since it was made.
 export fn Show.accept(edit self, proposal: Proposal, now: Minute) fails Problem {
-  claim if fails { identical(self, old self) }
-
   // No meeting is cancelled, or changed except in its time. Nor is that changed if it's pinned or
   // has begun.
   claim every id, was in old @meetings {

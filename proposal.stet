@@ -37,6 +37,7 @@ pub spec fn has_seen(proposal: Proposal, show: Show, meeting: Meeting) -> Bool {
 pub fn checked_changes(show: Show, proposal: Proposal, now: Minute) -> Changes fails Problem {
   spec booking = proposal.booking
 
+  claim never panics
   claim if succeeds { fits(show, result) }
   claim if succeeds {
     result.get(booking.id) == booking
