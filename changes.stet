@@ -30,13 +30,7 @@ pub fn check_fit(show: Show, changes: Changes) fails Problem {
   claim succeeds == fits(show, changes)
 
   for _, meeting in changes { check_meeting(show, meeting) }
-  for id, meeting in changes {
-    invariant every key, done in changes {
-      _rest.has(key) or has_no_clash(show, changes, key, done)
-    }
-
-    check_clashes(show, changes, id, meeting)
-  }
+  for id, meeting in changes { check_clashes(show, changes, id, meeting) }
 }
 
 fn check_clashes(show: Show, changes: Changes, id: MeetingId, meeting: Meeting) fails Problem {

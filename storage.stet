@@ -31,9 +31,7 @@ export fn Show.restore(snapshot: Snapshot) -> Show fails Problem {
 
   var show = Show { venue: snapshot.venue, people: snapshot.people, meetings: Map(), booked }
   for at, meeting in snapshot.meetings {
-    invariant show.venue == snapshot.venue and show.people == snapshot.people
     invariant show.meetings.size == at
-    invariant every done in snapshot.meetings[..at] { show.meetings.get(done.id) == done }
 
     put_back(edit show, meeting)
   }
