@@ -195,8 +195,9 @@ export fn Show.accept(edit self, proposal: Proposal, now: Minute) fails Problem 
 
   // It does all that the proposal says, and no more.
   claim if succeeds {
-    @meetings.get(proposal.booking.id) == proposal.booking
-      and every move in proposal.moves { @meetings.get(move.meeting.id) == move.moved() }
+    @meetings.get(proposal.booking.id) == proposal.booking and every move in proposal.moves {
+      @meetings.get(move.meeting.id) == Meeting { ..move.meeting, slot: move.to }
+    }
   }
 
   claim every id, meeting in @meetings {
