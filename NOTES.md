@@ -13,3 +13,16 @@
 5. A proposal is applied whole, exactly as it reads, or not at all.
 6. If a pair can be fitted in within the limits, they are, with the fewest moves.
 7. The buyers who are reported short of their quota are exactly those who are.
+
+## Other rules
+- A diary changes when a meeting in it is booked, moved, cancelled, pinned or unpinned, or its absences are replaced by a different list. Undoing the change doesn't revive a proposal. Setting a pin or absences to what they already are isn't a change.
+- A proposal touches the diaries of the new meeting's pair, and of both parties to each meeting that it moves. It reserves nothing.
+- A slot has begun from its first minute. To give people notice, pass a later `now`.
+- Any slot will do for any meeting, whatever its length. Slots may overlap, and may be listed in any order.
+- A move changes a meeting's slot, and never its hall. Slots nearer to the old one are tried first, but it may go to another day.
+- A request may name the only slot that will do. That binds the booking alone, so pin the meeting to keep it there.
+- A pinned meeting can still be cancelled by `cancel`, and so can one that's over.
+- Walking times apply to exhibitors as well as buyers, and may differ by direction. A hall's time to itself applies between two meetings in it. No walk is needed before or after an absence.
+- The walk has to fit between any two of a person's meetings, and not just neighbors, so that cancelling one between them never strands anyone.
+- An id is one person, so an exhibitor with two staff who meet separately needs two ids.
+- To change the slots, the walking times or a quota, edit a snapshot and restore it. That's refused if a meeting no longer fits. Such an edit raises no revision unless the caller does, but `accept` checks each proposal against the new venue.
