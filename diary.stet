@@ -48,6 +48,18 @@ pub type Show {
       @people.has(id) and (@people[id].revision > was.revision or same_diary(old self, self, id))
     }
   }
+  // The rules above are only as good as the slots and walks that they're judged by.
+  claim every method { identical(@venue, old @venue) }
+  // Nobody's role or quota ever changes, and only the calls for them change absences or add people.
+  claim every method {
+    every id, was in old @people { @people.get(id)?.role == was.role }
+  }
+  claim every method except [set_absences] {
+    every id, was in old @people { @people.get(id)?.absences == was.absences }
+  }
+  claim every method except [add_person] {
+    every id, _ in @people { (old @people).has(id) }
+  }
 
 // Says that a person's role, absences, revision and meetings are the same in both.
 spec fn same_diary(a: Show, b: Show, person: PersonId) -> Bool {
@@ -58,6 +70,11 @@ spec fn same_diary(a: Show, b: Show, person: PersonId) -> Bool {
     and (every id, meeting in b.meetings {
       if meeting.involves(person) { a.meetings.get(id) == meeting }
     })
+}
+
+// Says that nobody's revision has gone up but the two parties', so that no other proposal is stale.
+spec fn only_affects(meeting: Meeting, before: Show, after: Show) -> Bool {
+  every id, was in before.people { meeting.involves(id) or after.people.get(id) == was }
 }
 
 // Says that a meeting is at a real time and place, between a buyer and an exhibitor who are there.
@@ -74,12 +91,22 @@ pub spec fn can_be_held(venue: Venue, people: Map<PersonId, Person>, meeting: Me
 
 // Starts a show that has no people yet.
 export fn Show.new(take venue: Venue) -> Show {
+  claim result.venue == old venue and result.people.is_empty() and result.meetings.is_empty()
+
   Show { venue, people: Map(), meetings: Map(), booked: Map() }
 }
 
 // Gives a buyer or an exhibitor an empty diary.
 export fn Show.add_person(edit self, id: PersonId, role: Role) fails Problem {
   claim fails == (old @people).has(id)
+  claim if succeeds {
+    @people.get(id) == Person { role, absences: [], revision: 0 }
+  }
+
+  claim every other: PersonId {
+    other == id or @people.get(other) == (old @people).get(other)
+  }
+
   claim identical(@meetings, old @meetings)
 
   if @people.has(id) { fail :duplicate_person(id) }
@@ -88,6 +115,9 @@ export fn Show.add_person(edit self, id: PersonId, role: Role) fails Problem {
 }
 
 export fn Show.person(self, id: PersonId) -> Person fails Problem {
+  claim succeeds == @people.has(id)
+  claim if succeeds { result == @people[id] }
+
   @people.get(id) else fail :unknown_person(id)
 }
 
@@ -100,7 +130,16 @@ export fn Show.diary(self, person: PersonId) -> List<Meeting> fails Problem {
 // Replaces all of a person's absences. This is refused if they'd miss a meeting, so cancel that
 // first.
 export fn Show.set_absences(edit self, person: PersonId, take absences: List<Span>) fails Problem {
+  claim succeeds
+    == ((old @people).has(person) and every _, meeting in old @meetings {
+      if meeting.involves(person) { is_clear_of(absences, meeting.slot) }
+    })
+
   claim if succeeds { @people[person].absences == absences }
+  claim every id, was in old @people {
+    @people[id] == was or id == person and was.absences != absences
+  }
+
   claim identical(@meetings, old @meetings)
 
   ids = @booked.get(person) else fail :unknown_person(person)
@@ -117,6 +156,10 @@ export fn Show.set_absences(edit self, person: PersonId, take absences: List<Spa
 export fn Show.cancel(edit self, id: MeetingId) -> Meeting fails Problem {
   claim succeeds == (old @meetings).has(id)
   claim not @meetings.has(id)
+  claim if succeeds {
+    result == (old @meetings)[id] and only_affects(result, old self, self)
+  }
+
   claim every other: MeetingId {
     other == id or @meetings.get(other) == (old @meetings).get(other)
   }
@@ -134,7 +177,10 @@ export fn Show.set_pinned(edit self, id: MeetingId, is_pinned: Bool) fails Probl
   claim succeeds == (old @meetings).has(id)
   claim if succeeds {
     @meetings[id] == Meeting { ..(old @meetings)[id], is_pinned }
+      and only_affects(@meetings[id], old self, self)
   }
+
+  claim if (old @meetings).get(id)?.is_pinned == is_pinned { identical(self, old self) }
 
   claim every other: MeetingId {
     other == id or @meetings.get(other) == (old @meetings).get(other)

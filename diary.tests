@@ -90,3 +90,11 @@ test "shortfalls come in order of id, whatever order the people were stored in" 
   snapshot.people = Map.of_pairs(snapshot.people.into_list().reversed())
   expect Show.restore(snapshot).shortfalls() == sample_show(1).shortfalls()
 }
+
+test "pinning a meeting that's already pinned doesn't make a proposal stale" {
+  var show = sample_show(2)
+  book(edit show, Meeting { ..meeting_at(1, bob, acme, 0), is_pinned: true })
+  proposal = show.propose(request_for(2, ann, acme), before_opening).proposal
+  show.set_pinned(MeetingId(1), true)
+  show.accept(proposal, before_opening)
+}
