@@ -28,6 +28,7 @@ pub spec fn has_no_clash(show: Show, changes: Changes, id: MeetingId, meeting: M
 // Fails with the first reason why the changes don't fit.
 pub fn check_fit(show: Show, changes: Changes) fails Problem {
   claim succeeds == fits(show, changes)
+  claim never fails :stale(_)
 
   for _, meeting in changes { check_meeting(show, meeting) }
   for id, meeting in changes { check_clashes(show, changes, id, meeting) }
@@ -37,6 +38,7 @@ fn check_clashes(show: Show, changes: Changes, id: MeetingId, meeting: Meeting) 
   proved require can_be_held(show.venue, show.people, meeting)
   proved require every _, other in changes { other.hall < show.venue.walks.size }
   claim succeeds == has_no_clash(show, changes, id, meeting)
+  claim never fails :stale(_)
 
   for other_id, other in changes {
     if other_id != id and clash(show.venue, meeting, other) { fail :clash(id, other_id) }
@@ -57,6 +59,7 @@ pub fn check_parties(show: Show, buyer: PersonId, exhibitor: PersonId, hall: Siz
 
 fn check_meeting(show: Show, meeting: Meeting) fails Problem {
   claim succeeds == can_be_held(show.venue, show.people, meeting)
+  claim never fails :stale(_)
 
   check_parties(show, meeting.buyer, meeting.exhibitor, meeting.hall)
   if not show.venue.slots.has(meeting.slot) { fail :unknown_slot(meeting.slot) }

@@ -6,7 +6,7 @@ import ./changes { Changes, add_to_diaries, check_fit, fits, put_all, raise_revi
 import ./meeting { Meeting, MeetingId, can_both_be_held }
 import ./person { Person, PersonId, Role, is_away, is_clear_of }
 import ./problem { Problem }
-import ./proposal { Proposal, checked_changes, has_seen }
+import ./proposal { Proposal, checked_changes, is_fresh, is_stale_for, knows_everyone, touches }
 import ./quota { Shortfall, find_shortfalls, lists_the_short }
 import ./search { Effort, Request, find_room }
 import ./venue { Minute, Span, Venue }
@@ -215,10 +215,7 @@ export fn Show.propose(self, request: Request, now: Minute, effort: Effort = Eff
   }
 
   // A proposal has the revisions that its diaries are at now, which `accept` later compares.
-  claim if succeeds {
-    has_seen(result.proposal, self, result.proposal.booking)
-      and every move in result.proposal.moves { has_seen(result.proposal, self, move.meeting) }
-  }
+  claim if succeeds { is_fresh(result.proposal, self) }
 
   proposal = find_room(self, request, now, effort)
   _ = checked_changes(self, proposal, now) catch problem {
@@ -257,6 +254,22 @@ export fn Show.accept(edit self, proposal: Proposal, now: Minute) fails Problem 
     same_diary(old self, self, id) or proposal.revisions.get(id) == was.revision
   }
 
+  // A stale proposal is refused, and the refusal names a diary that has really changed.
+  claim if not is_fresh(proposal, old self) {
+    fails and if knows_everyone(old self, proposal) { fails :stale(_) }
+  }
+
+  claim if fails :stale(person) { is_stale_for(proposal, old self, person) }
+
+  // It raises the revisions of just the diaries that it touches, so it's stale if it's sent again.
+  claim if succeeds {
+    every id, was in old @people {
+      (@people[id].revision > was.revision) == touches(proposal, id)
+    }
+  }
+
+  claim if succeeds { not is_fresh(proposal, self) }
+
   @apply(checked_changes(self, proposal, now))
 }
 
@@ -275,6 +288,11 @@ fn Show.apply(edit self, changes: Changes) {
 
   claim every person, was in old @people {
     @people.get(person) == was or any _, meeting in changes { meeting.involves(person) }
+  }
+
+  claim every _, meeting in changes {
+    @people[meeting.buyer].revision > (old @people)[meeting.buyer].revision
+      and @people[meeting.exhibitor].revision > (old @people)[meeting.exhibitor].revision
   }
 
   put_all(edit @meetings, changes)

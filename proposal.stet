@@ -32,12 +32,40 @@ pub spec fn has_seen(proposal: Proposal, show: Show, meeting: Meeting) -> Bool {
     and proposal.revisions.get(meeting.exhibitor) == show.people[meeting.exhibitor].revision
 }
 
+// Says that the proposal was made from every diary that it touches as that diary is now.
+pub spec fn is_fresh(proposal: Proposal, show: Show) -> Bool {
+  has_seen(proposal, show, proposal.booking)
+    and every move in proposal.moves { has_seen(proposal, show, move.meeting) }
+}
+
+// Says that the proposal books or moves one of this person's meetings.
+pub spec fn touches(proposal: Proposal, person: PersonId) -> Bool {
+  proposal.booking.involves(person) or any move in proposal.moves { move.meeting.involves(person) }
+}
+
+// Says that the proposal touches this person's diary, and wasn't made from it as it is now.
+pub spec fn is_stale_for(proposal: Proposal, show: Show, person: PersonId) -> Bool {
+  touches(proposal, person)
+    and show.people.has(person)
+    and proposal.revisions.get(person) != show.people[person].revision
+}
+
+// Says that everyone whom the proposal touches is in the show.
+pub spec fn knows_everyone(show: Show, proposal: Proposal) -> Bool {
+  every person: PersonId {
+    if touches(proposal, person) { show.people.has(person) }
+  }
+}
+
 // Returns the changes that the proposal asks for, or fails if they mustn't be made. It has been in
 // the caller's hands, so nothing in it is taken on trust.
 pub fn checked_changes(show: Show, proposal: Proposal, now: Minute) -> Changes fails Problem {
   spec booking = proposal.booking
 
   claim never panics
+  claim if succeeds { is_fresh(proposal, show) }
+  claim if knows_everyone(show, proposal) and not is_fresh(proposal, show) { fails :stale(_) }
+  claim if fails :stale(person) { is_stale_for(proposal, show, person) }
   claim if succeeds { fits(show, result) }
   claim if succeeds {
     result.get(booking.id) == booking

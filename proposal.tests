@@ -27,6 +27,14 @@ test "a booking and its moves go into everyone's diaries, once" {
   expect show.accept(proposal, before_opening) fails :stale(ann)
 }
 
+test "a proposal that's sent again doesn't bring back a meeting that was cancelled" {
+  var show = sample_show(1)
+  proposal = draft(show, bob_and_acme())
+  show.accept(proposal, before_opening)
+  _ = show.cancel(MeetingId(1))
+  expect show.accept(proposal, before_opening) fails :stale(bob)
+}
+
 test "a change to any diary that it touches makes a proposal stale, even if it's undone" {
   var show = show_with(bob_and_acme())
   proposal = displacing(show)
