@@ -6,7 +6,9 @@ import ./changes { Changes, add_to_diaries, check_fit, fits, put_all, raise_revi
 import ./meeting { Meeting, MeetingId, can_both_be_held }
 import ./person { Person, PersonId, Role, is_away, is_clear_of }
 import ./problem { Problem }
-import ./proposal { Proposal, checked_changes, is_fresh, is_stale_for, knows_everyone, touches }
+import ./proposal {
+  Proposal, checked_changes, is_acceptable, is_fresh, is_stale_for, knows_everyone, touches,
+}
 import ./quota { Shortfall, find_shortfalls, lists_the_short }
 import ./search { Effort, Request, find_room }
 import ./venue { Minute, Span, Venue }
@@ -214,8 +216,8 @@ export fn Show.propose(self, request: Request, now: Minute, effort: Effort = Eff
     lists_the_short(result.still_short, self, result.proposal.booking.buyer)
   }
 
-  // A proposal has the revisions that its diaries are at now, which `accept` later compares.
-  claim if succeeds { is_fresh(result.proposal, self) }
+  // It could be accepted at once, so it has the revisions that its diaries are at now.
+  claim if succeeds { is_acceptable(result.proposal, self, now) }
 
   proposal = find_room(self, request, now, effort)
   _ = checked_changes(self, proposal, now) catch problem {
@@ -228,6 +230,8 @@ export fn Show.propose(self, request: Request, now: Minute, effort: Effort = Eff
 // Books a proposal's meeting and makes its moves, or else changes nothing. It's refused as `stale`
 // if any diary that it touches has changed since it was made.
 export fn Show.accept(edit self, proposal: Proposal, now: Minute) fails Problem {
+  claim succeeds == is_acceptable(proposal, old self, now)
+
   // No meeting is cancelled, or changed except in its time. Nor is that changed if it's pinned or
   // has begun.
   claim every id, was in old @meetings {

@@ -1,8 +1,8 @@
 // A proposal, and the rules for when one may be accepted.
 
 import ./changes { Changes, check_fit, fits }
-import ./diary { Show }
-import ./meeting { Meeting }
+import ./diary { Show, can_be_held }
+import ./meeting { Meeting, MeetingId, can_both_be_held }
 import ./person { PersonId, Revision }
 import ./problem { Problem }
 import ./venue { Minute, Span }
@@ -57,13 +57,47 @@ pub spec fn knows_everyone(show: Show, proposal: Proposal) -> Bool {
   }
 }
 
+// Says just when a proposal is accepted.
+pub spec fn is_acceptable(proposal: Proposal, show: Show, now: Minute) -> Bool {
+  is_fresh(proposal, show)
+    and not show.meetings.has(proposal.booking.id)
+    and proposal.booking.slot.start > now
+    and (every move in proposal.moves { may_be_made(show, move, now) })
+    and moves_each_once(proposal.moves)
+    and has_room(proposal, show, proposal.booking)
+    and every move in proposal.moves { has_room(proposal, show, move.moved()) }
+}
+
+pub spec fn moves_each_once(moves: [Move]) -> Bool {
+  every j in 0..moves.size {
+    every i in 0..j { moves[i].meeting.id != moves[j].meeting.id }
+  }
+}
+
+// Says that a meeting could be held beside all of the others, once the proposal was carried out.
+pub spec fn has_room(proposal: Proposal, show: Show, meeting: Meeting) -> Bool {
+  can_be_held(show.venue, show.people, meeting)
+    and (meeting.id == proposal.booking.id
+      or can_both_be_held(show.venue, meeting, proposal.booking))
+    and (every move in proposal.moves {
+      move.meeting.id == meeting.id or can_both_be_held(show.venue, meeting, move.moved())
+    })
+    and every id, other in show.meetings {
+      is_moved(proposal, id) or can_both_be_held(show.venue, meeting, other)
+    }
+}
+
+pub spec fn is_moved(proposal: Proposal, id: MeetingId) -> Bool {
+  any move in proposal.moves { move.meeting.id == id }
+}
+
 // Returns the changes that the proposal asks for, or fails if they mustn't be made. It has been in
 // the caller's hands, so nothing in it is taken on trust.
 pub fn checked_changes(show: Show, proposal: Proposal, now: Minute) -> Changes fails Problem {
   spec booking = proposal.booking
 
   claim never panics
-  claim if succeeds { is_fresh(proposal, show) }
+  claim succeeds == is_acceptable(proposal, show, now)
   claim if knows_everyone(show, proposal) and not is_fresh(proposal, show) { fails :stale(_) }
   claim if fails :stale(person) { is_stale_for(proposal, show, person) }
   claim if succeeds { fits(show, result) }
@@ -108,8 +142,10 @@ pub fn checked_changes(show: Show, proposal: Proposal, now: Minute) -> Changes f
     }
 
     invariant every id, _ in changes {
-      id == booking.id or any done in proposal.moves { done.meeting.id == id }
+      id == booking.id or any done in proposal.moves[..at] { done.meeting.id == id }
     }
+
+    invariant moves_each_once(proposal.moves[..at])
 
     prove has_seen(proposal, show, move.moved())
     check_move(show, move, now)
