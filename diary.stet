@@ -10,7 +10,7 @@ import ./proposal {
   Proposal, checked_changes, is_acceptable, is_fresh, is_stale_for, knows_everyone, touches,
 }
 import ./quota { Shortfall, find_shortfalls, lists_the_short }
-import ./search { Effort, Request, find_room }
+import ./search { Effort, Request, find_room, is_as_requested }
 import ./venue { Minute, Span, Venue }
 
 // All of the diaries of one trade show.
@@ -214,6 +214,11 @@ export fn Show.propose(self, request: Request, now: Minute, effort: Effort = Eff
     fails Problem {
   claim if succeeds {
     lists_the_short(result.still_short, self, result.proposal.booking.buyer)
+  }
+
+  claim if succeeds {
+    is_as_requested(result.proposal.booking, request)
+      and result.proposal.moves.size <= effort.max_moves
   }
 
   // It could be accepted at once, so it has the revisions that its diaries are at now.

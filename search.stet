@@ -32,6 +32,16 @@ fn Request.at(self, slot: Span) -> Meeting {
   }
 }
 
+// Says that a meeting is the one that was asked for.
+pub spec fn is_as_requested(booking: Meeting, request: Request) -> Bool {
+  booking.id == request.id
+    and booking.buyer == request.buyer
+    and booking.exhibitor == request.exhibitor
+    and booking.hall == request.hall
+    and booking.is_pinned == request.is_pinned
+    and (request.slot is none or request.slot == booking.slot)
+}
+
 // How hard to look.
 pub data Effort {
   // The most meetings that a proposal may move.
@@ -43,6 +53,10 @@ pub data Effort {
 // Returns a proposal with the fewest moves, and of those, the earliest slot for the new meeting.
 pub fn find_room(show: Show, request: Request, now: Minute, effort: Effort) -> Proposal
     fails Problem {
+  claim if succeeds {
+    is_as_requested(result.booking, request) and result.moves.size <= effort.max_moves
+  }
+
   check_request(show, request, now)
   if is_full(show, request.buyer, now) or is_full(show, request.exhibitor, now) { fail :no_room }
 
@@ -52,6 +66,8 @@ pub fn find_room(show: Show, request: Request, now: Minute, effort: Effort) -> P
   openings = search.find_openings(show, bookings)
 
   for max_moves in 0..=Int(effort.max_moves) {
+    invariant search.placed.is_empty() and search.displaced.is_empty()
+
     (search.max_moves, search.needs_more_moves) = (max_moves, false)
     if search.try_each(show, openings) { return search.proposal(show) }
     if not search.needs_more_moves { break }
@@ -82,9 +98,21 @@ type Search {
 // Returns true once one of the openings has led to a slot for every displaced meeting. If none
 // does, the chain is left as it was.
 fn Search.try_each(edit self, show: Show, openings: [Opening]) -> Bool fails Problem {
+  proved require @placed.size <= @displaced.size
+  claim @max_moves == old @max_moves and @now == old @now
+  claim if succeeds and not result { @placed == old @placed and @displaced == old @displaced }
+  claim if succeeds and result {
+    (old @placed).size < @placed.size <= @max_moves + 1
+      and (old @placed).is_prefix_of(@placed)
+      and any opening in openings { opening.meeting == @placed[(old @placed).size] }
+  }
+
   @spend(openings.size)
   displaced_before = @displaced.size
   for opening in openings {
+    invariant @placed == old @placed and @displaced == old @displaced
+    invariant @max_moves == old @max_moves and @now == old @now
+
     moves = displaced_before + opening.in_the_way.count(id => not @displaced.has(id))
     if moves > @max_moves {
       @needs_more_moves = true
@@ -94,7 +122,7 @@ fn Search.try_each(edit self, show: Show, openings: [Opening]) -> Bool fails Pro
     if @placed.any(other => clash(show.venue, opening.meeting, other)) { continue }
 
     @placed.push(opening.meeting)
-    for id in opening.in_the_way { @displaced.push_unique(id) }
+    displace(edit @displaced, opening.in_the_way)
     next = @displaced.get(@placed.size - 1) else return true
     elsewhere = @openings_for(show, next)
 
@@ -105,6 +133,19 @@ fn Search.try_each(edit self, show: Show, openings: [Opening]) -> Bool fails Pro
   }
 
   false
+}
+
+fn displace(edit displaced: List<MeetingId>, in_the_way: [MeetingId]) {
+  claim (old displaced).is_prefix_of(displaced)
+  claim displaced.size <= (old displaced).size + in_the_way.count(id => not (old displaced).has(id))
+
+  for at, id in in_the_way {
+    invariant (old displaced).is_prefix_of(displaced)
+    invariant displaced.size
+      <= (old displaced).size + in_the_way[..at].count(done => not (old displaced).has(done))
+
+    displaced.push_unique(id)
+  }
 }
 
 // Returns the other slots that a booked meeting could move to, with the nearest to its own first.
@@ -123,6 +164,10 @@ fn Search.openings_for(edit self, show: Show, id: MeetingId) -> Frozen<List<Open
 // Takes one meeting in several slots, and keeps those where both parties are available and all
 // that's in the way can be moved.
 fn Search.find_openings(edit self, show: Show, choices: [Meeting]) -> List<Opening> fails Problem {
+  claim if succeeds {
+    every opening in result { choices.has(opening.meeting) }
+  }
+
   @spend(choices.size)
   first = choices.first() else return []
   others = other_meetings(show, first)
