@@ -15,9 +15,13 @@ pub spec fn needed(show: Show, id: PersonId, newly_booked: PersonId?) -> Int {
   quota - show.booked[id].size - if newly_booked == id { 1 } else { 0 }
 }
 
-// Says that the list has everyone who is short, by the right amount, and nobody else.
+// Says that the list has everyone who is short, by the right amount, and nobody else. Their ids
+// rise, so nobody is listed twice.
 pub spec fn lists_the_short(list: [Shortfall], show: Show, newly_booked: PersonId?) -> Bool {
   (every entry in list { entry.missing == needed(show, entry.buyer, newly_booked) > 0 })
+    and (every j in 0..list.size {
+      every i in 0..j { Int(list[i].buyer) < Int(list[j].buyer) }
+    })
     and every id, _ in show.people {
       needed(show, id, newly_booked) <= 0 or any entry in list { entry.buyer == id }
     }
@@ -30,6 +34,8 @@ pub fn find_shortfalls(show: Show, newly_booked: PersonId?) -> List<Shortfall> {
   var short = List<Shortfall>()
   for id, person in show.people {
     invariant every entry in short { entry.missing == needed(show, entry.buyer, newly_booked) > 0 }
+    invariant every entry in short { not _rest.has(entry.buyer) }
+    invariant short.all_distinct(entry => entry.buyer)
     invariant every done, _ in show.people {
       _rest.has(done)
         or needed(show, done, newly_booked) <= 0
