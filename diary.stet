@@ -3,7 +3,7 @@
 part storage
 
 import ./changes { Changes, add_to_diaries, check_fit, fits, put_all, raise_revisions }
-import ./meeting { Meeting, MeetingId, can_both_be_held }
+import ./meeting { Meeting, MeetingId, arrives_in_time, can_both_be_held }
 import ./person { Person, PersonId, Role, is_away, is_clear_of }
 import ./problem { Problem }
 import ./proposal {
@@ -125,6 +125,23 @@ export fn Show.person(self, id: PersonId) -> Person fails Problem {
 
 // Returns a person's meetings, earliest first.
 export fn Show.diary(self, person: PersonId) -> List<Meeting> fails Problem {
+  claim succeeds == @people.has(person)
+  claim if succeeds {
+    (every meeting in result {
+      meeting.involves(person) and @meetings.get(meeting.id) == meeting
+    })
+      and every _, meeting in @meetings {
+        if meeting.involves(person) { result.has(meeting) }
+      }
+  }
+
+  // Whoever follows their diary from the top is never late, and has no meeting listed twice.
+  claim if succeeds {
+    every j in 0..result.size {
+      every i in 0..j { arrives_in_time(@venue, result[i], result[j]) }
+    }
+  }
+
   ids = @booked.get(person) else fail :unknown_person(person)
   ids.map(id => @meetings[id]).sorted_by(meeting => meeting.slot.start)
 }
