@@ -29,6 +29,7 @@ pub type Show {
   claim every id, meeting in @meetings {
     meeting.id == id and can_be_held(@venue, @people, meeting)
   }
+  claim every _, person in @people { person.revision >= 0 }
   // `booked` has everyone's meetings, and no others.
   claim every person: PersonId { @booked.has(person) == @people.has(person) }
   claim every id, meeting in @meetings {
@@ -143,7 +144,15 @@ export fn Show.diary(self, person: PersonId) -> List<Meeting> fails Problem {
   }
 
   ids = @booked.get(person) else fail :unknown_person(person)
-  ids.map(id => @meetings[id]).sorted_by(meeting => meeting.slot.start)
+  prove every id in ids { @meetings.has(id) }
+  meetings = ids.map(id => @meetings[id])
+  prove every meeting in meetings {
+    meeting.involves(person) and @meetings.get(meeting.id) == meeting
+  }
+
+  prove every id in ids { meetings.has(@meetings[id]) }
+  prove meetings.all_distinct(meeting => meeting.id)
+  meetings.sorted_by(meeting => meeting.slot.start)
 }
 
 // Replaces all of a person's absences. This is refused if they'd miss a meeting, so cancel that
