@@ -46,11 +46,7 @@ pub type Show {
     if fails { identical(self, old self) }
   }
   // A diary can't change unless its revision goes up, so it never has an earlier revision again.
-  claim every method {
-    every id, was in old @people {
-      @people.has(id) and (@people[id].revision > was.revision or same_diary(old self, self, id))
-    }
-  }
+  claim every method { comes_after(self, old self) }
   // The rules above are only as good as the slots and walks that they're judged by.
   claim every method { identical(@venue, old @venue) }
   // Nobody's role or quota ever changes, and only the calls for them change absences or add people.
@@ -64,8 +60,16 @@ pub type Show {
     every id, _ in @people { (old @people).has(id) }
   }
 
+// Says that everyone is still there, and that each diary is as it was or has a later revision.
+pub spec fn comes_after(later: Show, earlier: Show) -> Bool {
+  every id, was in earlier.people {
+    later.people.has(id)
+      and (later.people[id].revision > was.revision or same_diary(earlier, later, id))
+  }
+}
+
 // Says that a person's role, absences, revision and meetings are the same in both.
-spec fn same_diary(a: Show, b: Show, person: PersonId) -> Bool {
+pub spec fn same_diary(a: Show, b: Show, person: PersonId) -> Bool {
   a.people.get(person) == b.people.get(person)
     and (every id, meeting in a.meetings {
       if meeting.involves(person) { b.meetings.get(id) == meeting }

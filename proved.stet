@@ -1,0 +1,64 @@
+// Rules that span several calls. Nothing here is built into the library.
+
+import ./diary { Show, comes_after, has_possible_revisions, same_diary }
+import ./meeting { Meeting }
+import ./person { PersonId }
+import ./proposal { Proposal, is_acceptable, is_fresh, may_be_made, touches }
+import ./venue { Minute }
+
+// Each call leaves a show that comes after the one that it was given, so any series of calls does.
+pub proof fn calls_add_up(first: Show, second: Show, third: Show) {
+  require comes_after(second, first), comes_after(third, second)
+  claim comes_after(third, first)
+}
+
+// A restart changes no diary, so it can be anywhere in such a series.
+pub proof fn a_restart_changes_nothing(show: Show) {
+  require has_possible_revisions(show.people)
+  claim Show.restore(show.snapshot()) returns restored
+    and restored.venue == show.venue
+    and comes_after(restored, show)
+    and every person: PersonId { same_diary(show, restored, person) }
+}
+
+// Once a diary that a proposal touches has changed, it's refused for good, even if the change is
+// undone.
+pub proof fn a_changed_diary_refuses_a_proposal(
+  proposal: Proposal,
+  person: PersonId,
+  made_from: Show,
+  changed: Show,
+  later: Show,
+  now: Minute,
+) {
+  require is_fresh(proposal, made_from), touches(proposal, person)
+  require comes_after(changed, made_from), not same_diary(made_from, changed, person)
+  require comes_after(later, changed)
+  claim after_accepting(later, proposal, now) fails :stale(_)
+}
+
+// Whatever happens in other diaries, a proposal can be accepted until one of its slots begins,
+// unless another meeting takes its id.
+pub proof fn other_diaries_do_not_matter(
+  proposal: Proposal,
+  made_from: Show,
+  made_at: Minute,
+  later: Show,
+  now: Minute,
+) {
+  require is_acceptable(proposal, made_from, made_at), later.venue == made_from.venue
+  require every person: PersonId {
+    if touches(proposal, person) { same_diary(made_from, later, person) }
+  }
+
+  require not later.meetings.has(proposal.booking.id), proposal.booking.slot.start > now
+  require every move in proposal.moves { move.meeting.slot.start > now and move.to.start > now }
+  claim after_accepting(later, proposal, now) succeeds
+}
+
+// A claim can't make a call that edits its argument, so this makes it on a copy.
+fn after_accepting(show: Show, proposal: Proposal, now: Minute) -> Show {
+  var next = copy show
+  next.accept(proposal, now)
+  next
+}
