@@ -1,9 +1,10 @@
 // Rules that span several calls. Nothing here is built into the library.
 
 import ./diary { Show, comes_after, has_possible_revisions, same_diary }
-import ./meeting { Meeting }
+import ./meeting { Meeting, MeetingId }
 import ./person { PersonId }
-import ./proposal { Proposal, is_acceptable, is_fresh, may_be_made, touches }
+import ./proposal { Proposal, is_acceptable, is_fresh, touches }
+import ./quota { Shortfall, lists_the_short, needed }
 import ./venue { Minute }
 
 // Each call leaves a show that comes after the one that it was given, so any series of calls does.
@@ -54,6 +55,66 @@ pub proof fn other_diaries_do_not_matter(
   require not later.meetings.has(proposal.booking.id), proposal.booking.slot.start > now
   require every move in proposal.moves { move.meeting.slot.start > now and move.to.start > now }
   claim after_accepting(later, proposal, now) succeeds
+}
+
+// An offer's `still_short` is what `shortfalls` returns once the proposal has been accepted.
+pub proof fn an_offer_foretells_the_shortfalls(
+  show: Show,
+  proposal: Proposal,
+  now: Minute,
+  still_short: [Shortfall],
+) {
+  require is_acceptable(proposal, show, now),
+    lists_the_short(still_short, show, proposal.booking.buyer)
+  claim lists_the_short(still_short, after_accepting(show, proposal, now), none)
+
+  after = after_accepting(show, proposal, now)
+  prove has_one_more(after, show, proposal.booking)
+  prove every id: PersonId {
+    needed(after, id, none) == needed(show, id, proposal.booking.buyer)
+  } by {
+    counts_one_more(after, show, proposal.booking, id)
+  }
+}
+
+// Says that `after` has the same people and pairings as `before`, and one new meeting.
+spec fn has_one_more(after: Show, before: Show, new: Meeting) -> Bool {
+  (every id: PersonId { after.people.get(id)?.role == before.people.get(id)?.role })
+    and after.meetings.get(new.id) == new
+    and not before.meetings.has(new.id)
+    and (every id, _ in after.meetings { id == new.id or before.meetings.has(id) })
+    and every id, was in before.meetings {
+      after.meetings.get(id) is some(kept)
+        and kept.buyer == was.buyer
+        and kept.exhibitor == was.exhibitor
+    }
+}
+
+proof fn counts_one_more(after: Show, before: Show, new: Meeting, id: PersonId) {
+  require has_one_more(after, before, new)
+  claim needed(after, id, none) == needed(before, id, new.buyer)
+
+  :buyer(_) = before.people.get(id)?.role else return
+  prove after.people.has(id) and id != new.exhibitor
+  prove every meeting: MeetingId {
+    after.booked[id].has(meeting)
+      == (before.booked[id].has(meeting) or id == new.buyer and meeting == new.id)
+  }
+
+  if id == new.buyer {
+    same_size(after.booked[id].keys(), before.booked[id].keys() + [new.id])
+  } else {
+    same_size(after.booked[id].keys(), before.booked[id].keys())
+  }
+}
+
+proof fn same_size(a: [MeetingId], b: [MeetingId]) {
+  require a.all_distinct(id => id), b.all_distinct(id => id)
+  require every id: MeetingId { a.has(id) == b.has(id) }
+  claim a.size == b.size
+
+  pigeonhole(a, id => id, b)
+  pigeonhole(b, id => id, a)
 }
 
 // A claim can't make a call that edits its argument, so this makes it on a copy.
