@@ -254,6 +254,13 @@ export fn Show.propose(self, request: Request, now: Minute, effort: Effort = Eff
   // It could be accepted at once, so it has the revisions that its diaries are at now.
   claim if succeeds { is_acceptable(result.proposal, self, now) }
 
+  // The keys of its revisions are the people to tell.
+  claim if succeeds {
+    every person: PersonId {
+      result.proposal.revisions.has(person) == touches(result.proposal, person)
+    }
+  }
+
   proposal = find_room(self, request, now, effort)
   _ = checked_changes(self, proposal, now) catch problem {
     panic("the search made a proposal that would be refused: {problem}")

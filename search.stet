@@ -1,12 +1,14 @@
 // Looks for room for a new meeting. It only reads the show, and its answer is checked like any
-// other proposal.
+// other proposal. The terms and lemmas of its proof are in proofs/search.stet.
+
+part proofs/search
 
 import ./changes { check_parties }
-import ./diary { Show }
-import ./meeting { Meeting, MeetingId, clash }
+import ./diary { Show, can_be_held }
+import ./meeting { Meeting, MeetingId, can_both_be_held, clash }
 import ./person { PersonId, Revision, is_away }
 import ./problem { Problem }
-import ./proposal { Move, Proposal }
+import ./proposal { Move, Proposal, has_room, has_seen, is_acceptable, is_moved, touches }
 import ./venue { Hall, Minute, Span }
 
 pub data Request {
@@ -57,6 +59,11 @@ pub fn find_room(show: Show, request: Request, now: Minute, effort: Effort) -> P
     is_as_requested(result.booking, request) and result.moves.size <= effort.max_moves
   }
 
+  claim if succeeds { is_acceptable(result, show, now) }
+  claim if succeeds {
+    every person: PersonId { result.revisions.has(person) == touches(result, person) }
+  }
+
   check_request(show, request, now)
   if is_full(show, request.buyer, now) or is_full(show, request.exhibitor, now) { fail :no_room }
 
@@ -67,6 +74,7 @@ pub fn find_room(show: Show, request: Request, now: Minute, effort: Effort) -> P
 
   for max_moves in 0..=Int(effort.max_moves) {
     invariant search.placed.is_empty() and search.displaced.is_empty()
+    invariant search.now == now and is_remembered_rightly(show, now, search.known_openings)
 
     (search.max_moves, search.needs_more_moves) = (max_moves, false)
     if search.try_each(show, openings) { return search.proposal(show) }
@@ -98,7 +106,17 @@ type Search {
 // Returns true once one of the openings has led to a slot for every displaced meeting. If none
 // does, the chain is left as it was.
 fn Search.try_each(edit self, show: Show, openings: [Opening]) -> Bool fails Problem {
-  proved require @placed.size <= @displaced.size
+  proved require @placed.size <= @displaced.size and is_chain(show, @now, @placed, @displaced)
+  proved require is_remembered_rightly(show, @now, @known_openings)
+  proved require every opening in openings {
+    is_opening(show, @now, opening) and belongs_at(show, @displaced, @placed.size, opening.meeting)
+  }
+
+  claim if succeeds { is_remembered_rightly(show, @now, @known_openings) }
+  claim if succeeds and result {
+    is_chain(show, @now, @placed, @displaced) and @placed.size == @displaced.size + 1
+  }
+
   claim @max_moves == old @max_moves and @now == old @now
   claim if succeeds and not result { @placed == old @placed and @displaced == old @displaced }
   claim if succeeds and result {
@@ -112,6 +130,7 @@ fn Search.try_each(edit self, show: Show, openings: [Opening]) -> Bool fails Pro
   for opening in openings {
     invariant @placed == old @placed and @displaced == old @displaced
     invariant @max_moves == old @max_moves and @now == old @now
+    invariant is_remembered_rightly(show, @now, @known_openings)
 
     moves = displaced_before + opening.in_the_way.count(id => not @displaced.has(id))
     if moves > @max_moves {
@@ -123,6 +142,7 @@ fn Search.try_each(edit self, show: Show, openings: [Opening]) -> Bool fails Pro
 
     @placed.push(opening.meeting)
     displace(edit @displaced, opening.in_the_way)
+    proof chain_grows(show, @now, old @placed, old @displaced, opening, @displaced)
     next = @displaced.get(@placed.size - 1) else return true
     elsewhere = @openings_for(show, next)
 
@@ -137,10 +157,20 @@ fn Search.try_each(edit self, show: Show, openings: [Opening]) -> Bool fails Pro
 
 fn displace(edit displaced: List<MeetingId>, in_the_way: [MeetingId]) {
   claim (old displaced).is_prefix_of(displaced)
+  claim if (old displaced).all_distinct(id => id) { displaced.all_distinct(id => id) }
+  claim every id: MeetingId {
+    displaced.has(id) == ((old displaced).has(id) or in_the_way.has(id))
+  }
+
   claim displaced.size <= (old displaced).size + in_the_way.count(id => not (old displaced).has(id))
 
   for at, id in in_the_way {
     invariant (old displaced).is_prefix_of(displaced)
+    invariant if (old displaced).all_distinct(each => each) { displaced.all_distinct(each => each) }
+    invariant every done: MeetingId {
+      displaced.has(done) == ((old displaced).has(done) or in_the_way[..at].has(done))
+    }
+
     invariant displaced.size
       <= (old displaced).size + in_the_way[..at].count(done => not (old displaced).has(done))
 
@@ -151,12 +181,20 @@ fn displace(edit displaced: List<MeetingId>, in_the_way: [MeetingId]) {
 // Returns the other slots that a booked meeting could move to, with the nearest to its own first.
 fn Search.openings_for(edit self, show: Show, id: MeetingId) -> Frozen<List<Opening>>
     fails Problem {
+  proved require show.meetings.has(id) and is_remembered_rightly(show, @now, @known_openings)
+  claim if succeeds {
+    are_openings_for(show, @now, id, result) and is_remembered_rightly(show, @now, @known_openings)
+  }
+
   if @known_openings.get(id) is some(known) { return known }
 
   meeting = show.meetings[id]
   slots = show.venue.slots.filter(slot => slot != meeting.slot)
   nearest = slots.sorted_by(slot => ((Int(slot.start) - meeting.slot.start).abs(), slot.start))
-  openings = Frozen.of(@find_openings(show, nearest.map(slot => Meeting { ..meeting, slot })))
+  choices = nearest.map(slot => Meeting { ..meeting, slot })
+  prove every slot in show.venue.slots { slot == meeting.slot or nearest.has(slot) }
+  prove every slot in nearest { choices.has(Meeting { ..meeting, slot }) }
+  openings = Frozen.of(@find_openings(show, choices))
   @known_openings[id] = openings
   openings
 }
@@ -164,8 +202,20 @@ fn Search.openings_for(edit self, show: Show, id: MeetingId) -> Frozen<List<Open
 // Takes one meeting in several slots, and keeps those where both parties are available and all
 // that's in the way can be moved.
 fn Search.find_openings(edit self, show: Show, choices: [Meeting]) -> List<Opening> fails Problem {
+  proved require every meeting in choices {
+    is_in_the_show(show, meeting) and meeting == Meeting { ..choices[0], slot: meeting.slot }
+  }
+
   claim if succeeds {
-    every opening in result { choices.has(opening.meeting) }
+    every opening in result {
+      is_opening(show, @now, opening) and choices.has(opening.meeting)
+    }
+  }
+
+  claim if succeeds {
+    every meeting in choices {
+      if is_open(show, @now, meeting) { has_opening(result, meeting) }
+    }
   }
 
   @spend(choices.size)
@@ -173,22 +223,53 @@ fn Search.find_openings(edit self, show: Show, choices: [Meeting]) -> List<Openi
   others = other_meetings(show, first)
 
   var openings = List<Opening>()
-  for meeting in choices {
-    if not is_available(show, meeting.buyer, meeting.slot, @now) { continue }
-    if not is_available(show, meeting.exhibitor, meeting.slot, @now) { continue }
-    in_the_way = others.filter(other => clash(show.venue, meeting, other))
-    if in_the_way.any(other => other.is_pinned or other.slot.has_begun(@now)) { continue }
-    openings.push(Opening { meeting, in_the_way: in_the_way.map(other => other.id) })
+  for at, meeting in choices {
+    invariant every opening in openings {
+      is_opening(show, @now, opening) and choices[..at].has(opening.meeting)
+    }
+
+    invariant every done in choices[..at] {
+      if is_open(show, @now, done) { has_opening(openings, done) }
+    }
+
+    if opening_at(show, meeting, others, @now) is some(opening) { openings.push(opening) }
   }
 
   openings
 }
 
+fn opening_at(show: Show, meeting: Meeting, others: [Meeting], now: Minute) -> Opening? {
+  proved require is_in_the_show(show, meeting) and are_others_of(show, meeting, others)
+  claim (result is not none) == is_open(show, now, meeting)
+  claim if result is some(opening) {
+    opening.meeting == meeting and is_opening(show, now, opening)
+  }
+
+  if not is_available(show, meeting.buyer, meeting.slot, now) { return none }
+  if not is_available(show, meeting.exhibitor, meeting.slot, now) { return none }
+  in_the_way = others.filter(other => clash(show.venue, meeting, other))
+  prove every other in in_the_way {
+    blocks(show, other.id, meeting) and show.meetings[other.id] == other
+  }
+
+  prove every id, other in show.meetings {
+    if blocks(show, id, meeting) { in_the_way.has(other) }
+  }
+
+  if in_the_way.any(other => other.is_pinned or other.slot.has_begun(now)) { return none }
+  Opening { meeting, in_the_way: in_the_way.map(other => other.id) }
+}
+
 // Returns the other meetings that either party has, in an order that doesn't depend on when they
 // were booked.
 fn other_meetings(show: Show, meeting: Meeting) -> List<Meeting> {
+  claim are_others_of(show, meeting, result)
+
   ids = show.booked[meeting.buyer].union(show.booked[meeting.exhibitor])
   others = ids.filter_map(id => if id == meeting.id { none } else { show.meetings[id] })
+  prove every id in ids { show.meetings.has(id) }
+  prove every id in ids { id == meeting.id or others.has(show.meetings[id]) }
+  prove are_others_of(show, meeting, others)
   others.sorted_by(other => Int(other.id))
 }
 
@@ -198,15 +279,27 @@ fn Search.spend(edit self, steps: Size) fails Problem {
 }
 
 fn Search.proposal(self, show: Show) -> Proposal {
+  proved require is_chain(show, @now, @placed, @displaced) and @placed.size == @displaced.size + 1
+  claim carries_out(result, show, @placed) and is_acceptable(result, show, @now)
+  claim every person: PersonId { result.revisions.has(person) == touches(result, person) }
+
   var revisions = Map<PersonId, Revision>()
-  for meeting in @placed {
+  for at, meeting in @placed {
+    invariant every person: PersonId {
+      revisions.has(person) == any done in @placed[..at] { done.involves(person) }
+    }
+
+    invariant every person, revision in revisions { show.people.get(person)?.revision == revision }
+
     for person in [meeting.buyer, meeting.exhibitor] {
       revisions[person] = show.people[person].revision
     }
   }
 
   moves = @placed[1..].map(moved => Move { meeting: show.meetings[moved.id], to: moved.slot })
-  Proposal { booking: @placed[0], moves, revisions }
+  proposal = Proposal { booking: @placed[0], moves, revisions }
+  proof finished_chain_is_acceptable(show, @now, @placed, @displaced, proposal)
+  proposal
 }
 
 fn check_request(show: Show, request: Request, now: Minute) fails Problem {
