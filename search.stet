@@ -1,7 +1,7 @@
 // Looks for room for a new meeting. It only reads the show, and its answer is checked like any
 // other proposal. The terms and lemmas of its proof are in proofs/search.stet.
 
-part proofs/search
+part proofs/best, proofs/search
 
 import ./changes { check_parties }
 import ./diary { Show, can_be_held }
@@ -122,23 +122,38 @@ fn Search.try_each(edit self, show: Show, openings: [Opening]) -> Bool fails Pro
   claim if succeeds and result {
     (old @placed).size < @placed.size <= @max_moves + 1
       and (old @placed).is_prefix_of(@placed)
-      and any opening in openings { opening.meeting == @placed[(old @placed).size] }
+      and any at in 0..openings.size {
+        openings[at].meeting == @placed[(old @placed).size]
+          and @has_ruled_out(show, old @placed, openings[..at])
+      }
   }
+
+  claim if succeeds and not result { @has_ruled_out(show, old @placed, openings) }
+  claim if old @needs_more_moves { @needs_more_moves }
+  claim succeeds or fails :out_of_steps
 
   @spend(openings.size)
   displaced_before = @displaced.size
-  for opening in openings {
+  for at, opening in openings {
+    invariant @has_ruled_out(show, old @placed, openings[..at])
+    invariant if old @needs_more_moves { @needs_more_moves }
     invariant @placed == old @placed and @displaced == old @displaced
     invariant @max_moves == old @max_moves and @now == old @now
     invariant is_remembered_rightly(show, @now, @known_openings)
 
     moves = displaced_before + opening.in_the_way.count(id => not @displaced.has(id))
     if moves > @max_moves {
+      proof too_long(show, @now, @placed, @displaced, opening, @max_moves)
       @needs_more_moves = true
       continue
     }
 
-    if @placed.any(other => clash(show.venue, opening.meeting, other)) { continue }
+    if @placed.any(other => clash(show.venue, opening.meeting, other)) {
+      proof clashes_with_chain(
+        show, @now, @placed, @displaced, opening.meeting, @max_moves, @needs_more_moves,
+      )
+      continue
+    }
 
     @placed.push(opening.meeting)
     displace(edit @displaced, opening.in_the_way)
@@ -148,6 +163,7 @@ fn Search.try_each(edit self, show: Show, openings: [Opening]) -> Bool fails Pro
 
     // allow(may-not-terminate): Each level makes one more move, and there are at most 255.
     if @try_each(show, elsewhere) { return true }
+    proof nowhere_to_go(self, show, old @placed, opening.meeting, next, elsewhere)
     _ = @placed.pop()
     @displaced.truncate(displaced_before)
   }

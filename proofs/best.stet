@@ -1,0 +1,188 @@
+// Why the search misses nothing. Take any proposal that would be accepted. If it has all of a
+// chain's meetings in the same slots, it has to move all that the chain displaced, so it has the
+// next one in some opening, which the search goes on to try.
+
+part of search
+
+// Says that the proposal books this meeting, or moves it to this slot.
+spec fn puts(rival: Proposal, meeting: Meeting) -> Bool {
+  rival.booking == meeting or any move in rival.moves { move.moved() == meeting }
+}
+
+spec fn goes_through(rival: Proposal, show: Show, now: Minute, placed: [Meeting]) -> Bool {
+  is_acceptable(rival, show, now) and every meeting in placed { puts(rival, meeting) }
+}
+
+// Says that no proposal has `meeting` after the chain, except longer ones if `needs_more_moves`.
+spec fn is_dead_end(
+  show: Show,
+  now: Minute,
+  placed: [Meeting],
+  meeting: Meeting,
+  max_moves: Int,
+  needs_more_moves: Bool,
+) -> Bool {
+  every rival: Proposal {
+    if goes_through(rival, show, now, placed) and puts(rival, meeting) {
+      needs_more_moves and rival.moves.size > max_moves
+    }
+  }
+}
+
+spec fn Search.has_ruled_out(self, show: Show, placed: [Meeting], openings: [Opening]) -> Bool {
+  every opening in openings {
+    is_dead_end(show, @now, placed, opening.meeting, @max_moves, @needs_more_moves)
+  }
+}
+
+proof fn what_it_puts_has_room(rival: Proposal, show: Show, now: Minute, meeting: Meeting) {
+  require is_acceptable(rival, show, now), puts(rival, meeting)
+  claim has_room(rival, show, meeting) and meeting.slot.start > now
+}
+
+proof fn what_it_puts_can_be_held(
+  rival: Proposal,
+  show: Show,
+  now: Minute,
+  a: Meeting,
+  b: Meeting,
+) {
+  require is_acceptable(rival, show, now), puts(rival, a), puts(rival, b), a.id != b.id
+  claim can_both_be_held(show.venue, a, b)
+
+  what_it_puts_has_room(rival, show, now, a)
+}
+
+proof fn moves_what_blocks(
+  rival: Proposal,
+  show: Show,
+  now: Minute,
+  meeting: Meeting,
+  id: MeetingId,
+) {
+  require is_acceptable(rival, show, now), puts(rival, meeting), blocks(show, id, meeting)
+  claim is_moved(rival, id) and can_move(show.meetings[id], now)
+
+  what_it_puts_has_room(rival, show, now, meeting)
+}
+
+proof fn what_it_puts_is_open(rival: Proposal, show: Show, now: Minute, meeting: Meeting) {
+  require is_acceptable(rival, show, now), puts(rival, meeting)
+  claim is_open(show, now, meeting)
+
+  what_it_puts_has_room(rival, show, now, meeting)
+  prove every id, other in show.meetings {
+    if blocks(show, id, meeting) { can_move(other, now) }
+  } by {
+    moves_what_blocks(rival, show, now, meeting, id)
+  }
+}
+
+proof fn too_long(
+  show: Show,
+  now: Minute,
+  placed: [Meeting],
+  displaced: [MeetingId],
+  opening: Opening,
+  max_moves: Int,
+) {
+  require is_chain(show, now, placed, displaced), is_opening(show, now, opening)
+  require displaced.size + opening.in_the_way.count(id => not displaced.has(id)) > max_moves
+  claim is_dead_end(show, now, placed, opening.meeting, max_moves, true)
+
+  all = displaced + opening.in_the_way.filter(id => not displaced.has(id))
+  prove all.all_distinct(id => id) and all.size > max_moves
+  prove every rival: Proposal {
+    if goes_through(rival, show, now, placed) and puts(rival, opening.meeting) {
+      rival.moves.size > max_moves
+    }
+  } by {
+    prove every id in displaced { is_moved(rival, id) } by {
+      if placed.first_where(meeting => blocks(show, id, meeting)) is some(meeting) {
+        moves_what_blocks(rival, show, now, meeting, id)
+      }
+    }
+
+    prove every id in opening.in_the_way { is_moved(rival, id) } by {
+      moves_what_blocks(rival, show, now, opening.meeting, id)
+    }
+
+    at_least_as_many_moves(rival, all)
+  }
+}
+
+proof fn at_least_as_many_moves(rival: Proposal, ids: [MeetingId]) {
+  require ids.all_distinct(id => id), every id in ids { is_moved(rival, id) }
+  claim ids.size <= rival.moves.size
+
+  pigeonhole(ids, id => id, rival.moves.map(move => move.meeting.id))
+}
+
+proof fn clashes_with_chain(
+  show: Show,
+  now: Minute,
+  placed: [Meeting],
+  displaced: [MeetingId],
+  meeting: Meeting,
+  max_moves: Int,
+  needs_more_moves: Bool,
+) {
+  require is_chain(show, now, placed, displaced), belongs_at(show, displaced, placed.size, meeting)
+  require any other in placed { not can_both_be_held(show.venue, meeting, other) }
+  claim is_dead_end(show, now, placed, meeting, max_moves, needs_more_moves)
+
+  other = placed.first_where(each => not can_both_be_held(show.venue, meeting, each)) else return
+  prove other.id != meeting.id
+  prove every rival: Proposal {
+    if goes_through(rival, show, now, placed) { not puts(rival, meeting) }
+  } by {
+    if puts(rival, meeting) { what_it_puts_can_be_held(rival, show, now, meeting, other) }
+  }
+}
+
+// A proposal that goes through a chain puts each displaced meeting in one of its openings.
+proof fn takes_an_opening(
+  rival: Proposal,
+  show: Show,
+  now: Minute,
+  placed: [Meeting],
+  displaced: [MeetingId],
+  id: MeetingId,
+  openings: [Opening],
+) {
+  require is_chain(show, now, placed, displaced), goes_through(rival, show, now, placed)
+  require displaced.has(id), are_openings_for(show, now, id, openings)
+  claim any opening in openings { puts(rival, opening.meeting) }
+
+  blocked = placed.first_where(meeting => blocks(show, id, meeting)) else return
+  moves_what_blocks(rival, show, now, blocked, id)
+  move = rival.moves.first_where(each => each.meeting.id == id) else return
+  prove move.meeting == show.meetings[id] and puts(rival, move.moved())
+  what_it_puts_can_be_held(rival, show, now, blocked, move.moved())
+  what_it_puts_is_open(rival, show, now, move.moved())
+  prove move.to != move.meeting.slot and show.venue.slots.has(move.to)
+  prove has_opening(openings, move.moved())
+}
+
+proof fn nowhere_to_go(
+  search: Search,
+  show: Show,
+  placed: [Meeting],
+  meeting: Meeting,
+  id: MeetingId,
+  openings: [Opening],
+) {
+  require is_chain(show, search.now, placed + [meeting], search.displaced), search.displaced.has(id)
+  require are_openings_for(show, search.now, id, openings),
+    search.has_ruled_out(show, placed + [meeting], openings)
+  claim is_dead_end(show, search.now, placed, meeting, search.max_moves, search.needs_more_moves)
+
+  prove every rival: Proposal {
+    if goes_through(rival, show, search.now, placed) and puts(rival, meeting) {
+      search.needs_more_moves and rival.moves.size > search.max_moves
+    }
+  } by {
+    prove goes_through(rival, show, search.now, placed + [meeting])
+    takes_an_opening(rival, show, search.now, placed + [meeting], search.displaced, id, openings)
+  }
+}
