@@ -10,7 +10,7 @@ import ./proposal {
   Proposal, checked_changes, is_acceptable, is_fresh, is_stale_for, knows_everyone, touches,
 }
 import ./quota { Shortfall, find_shortfalls, lists_the_short }
-import ./search { Effort, Request, find_room, is_as_requested }
+import ./search { Effort, Request, find_room, is_as_requested, is_best, needs_more_than }
 import ./venue { Minute, Span, Venue }
 
 // All of the diaries of one trade show.
@@ -253,6 +253,10 @@ export fn Show.propose(self, request: Request, now: Minute, effort: Effort = Eff
 
   // It could be accepted at once, so it has the revisions that its diaries are at now.
   claim if succeeds { is_acceptable(result.proposal, self, now) }
+
+  // If there's a way within `max_moves`, it finds the best one, unless it runs out of steps.
+  claim if succeeds { is_best(result.proposal, self, request, now) }
+  claim succeeds or fails :out_of_steps or needs_more_than(effort.max_moves, self, request, now)
 
   // The keys of its revisions are the people to tell.
   claim if succeeds {

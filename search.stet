@@ -6,7 +6,7 @@ part proofs/best, proofs/search
 import ./changes { check_parties }
 import ./diary { Show, can_be_held }
 import ./meeting { Meeting, MeetingId, can_both_be_held, clash }
-import ./person { PersonId, Revision, is_away }
+import ./person { PersonId, Revision, is_away, is_clear_of }
 import ./problem { Problem }
 import ./proposal { Move, Proposal, has_room, has_seen, is_acceptable, is_moved, touches }
 import ./venue { Hall, Minute, Span }
@@ -44,6 +44,28 @@ pub spec fn is_as_requested(booking: Meeting, request: Request) -> Bool {
     and (request.slot is none or request.slot == booking.slot)
 }
 
+// Says that a proposal would be accepted, and would book the meeting that was asked for.
+pub spec fn would_do(rival: Proposal, show: Show, request: Request, now: Minute) -> Bool {
+  is_acceptable(rival, show, now) and is_as_requested(rival.booking, request)
+}
+
+// Says that there's no way to fit the meeting in with so many moves or fewer.
+pub spec fn needs_more_than(moves: Int, show: Show, request: Request, now: Minute) -> Bool {
+  every rival: Proposal {
+    if would_do(rival, show, request, now) { rival.moves.size > moves }
+  }
+}
+
+// Says that no other way has fewer moves, or as few and an earlier slot for the new meeting.
+pub spec fn is_best(proposal: Proposal, show: Show, request: Request, now: Minute) -> Bool {
+  needs_more_than(proposal.moves.size - 1, show, request, now) and every rival: Proposal {
+    if would_do(rival, show, request, now)
+        and rival.booking.slot.start < proposal.booking.slot.start {
+      rival.moves.size > proposal.moves.size
+    }
+  }
+}
+
 // How hard to look.
 pub data Effort {
   // The most meetings that a proposal may move.
@@ -64,20 +86,27 @@ pub fn find_room(show: Show, request: Request, now: Minute, effort: Effort) -> P
     every person: PersonId { result.revisions.has(person) == touches(result, person) }
   }
 
+  claim if succeeds { is_best(result, show, request, now) }
+  claim succeeds or fails :out_of_steps or needs_more_than(effort.max_moves, show, request, now)
+
   check_request(show, request, now)
   if is_full(show, request.buyer, now) or is_full(show, request.exhibitor, now) { fail :no_room }
 
-  slots = show.venue.slots.filter(slot => request.slot is none or request.slot == slot)
-  bookings = slots.sorted_by(slot => slot.start).map(slot => request.at(slot))
   var search = Search { now, steps_left: effort.max_steps }
-  openings = search.find_openings(show, bookings)
+  openings = search.first_openings(show, request)
 
   for max_moves in 0..=Int(effort.max_moves) {
     invariant search.placed.is_empty() and search.displaced.is_empty()
     invariant search.now == now and is_remembered_rightly(show, now, search.known_openings)
+    invariant needs_more_than(max_moves - 1, show, request, now)
 
     (search.max_moves, search.needs_more_moves) = (max_moves, false)
-    if search.try_each(show, openings) { return search.proposal(show) }
+    if search.try_each(show, openings) {
+      proof earlier_ones_ruled_out(search, show, request, openings, search.placed[0])
+      return search.proposal(show)
+    }
+
+    proof all_ruled_out(search, show, request, openings)
     if not search.needs_more_moves { break }
   }
 
@@ -194,6 +223,29 @@ fn displace(edit displaced: List<MeetingId>, in_the_way: [MeetingId]) {
   }
 }
 
+// Returns the slots that the new meeting could have, with the earliest first.
+fn Search.first_openings(edit self, show: Show, request: Request) -> List<Opening> fails Problem {
+  proved require every slot in show.venue.slots { is_in_the_show(show, request.at(slot)) }
+  claim if succeeds {
+    every opening in result { is_opening(show, @now, opening) }
+  }
+
+  claim if succeeds { are_first_openings(show, @now, request, result) }
+  claim succeeds or fails :out_of_steps
+
+  slots = show.venue.slots.filter(slot => request.slot is none or request.slot == slot)
+  earliest = slots.sorted_by(slot => slot.start)
+  choices = earliest.map(slot => request.at(slot))
+  prove every slot in earliest { choices.has(request.at(slot)) }
+  prove every meeting: Meeting {
+    if is_as_requested(meeting, request) and is_open(show, @now, meeting) { choices.has(meeting) }
+  } by {
+    prove earliest.has(meeting.slot) and meeting == request.at(meeting.slot)
+  }
+
+  @find_openings(show, choices)
+}
+
 // Returns the other slots that a booked meeting could move to, with the nearest to its own first.
 fn Search.openings_for(edit self, show: Show, id: MeetingId) -> Frozen<List<Opening>>
     fails Problem {
@@ -234,12 +286,16 @@ fn Search.find_openings(edit self, show: Show, choices: [Meeting]) -> List<Openi
     }
   }
 
+  claim if succeeds and is_earliest_first(choices) { is_in_time_order(result) }
+  claim succeeds or fails :out_of_steps
+
   @spend(choices.size)
   first = choices.first() else return []
   others = other_meetings(show, first)
 
   var openings = List<Opening>()
   for at, meeting in choices {
+    invariant if is_earliest_first(choices) { is_in_time_order(openings) }
     invariant every opening in openings {
       is_opening(show, @now, opening) and choices[..at].has(opening.meeting)
     }
@@ -329,6 +385,10 @@ fn check_request(show: Show, request: Request, now: Minute) fails Problem {
 // Returns true if a person has a meeting for every slot that they could still use. No moves can
 // help then, and a search would take all of its steps to find that out.
 fn is_full(show: Show, person: PersonId, now: Minute) -> Bool {
+  require show.people.has(person)
+  claim if result { is_beyond_help(show, person, now) }
+
+  proof no_spare_slot(show, person, now)
   to_come = show.booked[person].count(id => not show.meetings[id].slot.has_begun(now))
   to_come >= show.venue.slots.count(slot => is_available(show, person, slot, now))
 }

@@ -186,3 +186,159 @@ proof fn nowhere_to_go(
     takes_an_opening(rival, show, search.now, placed + [meeting], search.displaced, id, openings)
   }
 }
+
+// Says that the openings are all that the request could have, with the earliest first.
+spec fn are_first_openings(show: Show, now: Minute, request: Request, openings: [Opening]) -> Bool {
+  (every opening in openings { is_as_requested(opening.meeting, request) })
+    and is_in_time_order(openings)
+    and every meeting: Meeting {
+      if is_as_requested(meeting, request) and is_open(show, now, meeting) {
+        has_opening(openings, meeting)
+      }
+    }
+}
+
+spec fn is_earliest_first(meetings: [Meeting]) -> Bool {
+  every j in 0..meetings.size {
+    every i in 0..j { meetings[i].slot.start <= meetings[j].slot.start }
+  }
+}
+
+spec fn is_in_time_order(openings: [Opening]) -> Bool {
+  every j in 0..openings.size {
+    every i in 0..j {
+      openings[i].meeting.slot.start <= openings[j].meeting.slot.start
+    }
+  }
+}
+
+proof fn all_ruled_out(search: Search, show: Show, request: Request, openings: [Opening]) {
+  require are_first_openings(show, search.now, request, openings),
+    search.has_ruled_out(show, [], openings)
+  claim every rival: Proposal {
+    if would_do(rival, show, request, search.now) {
+      search.needs_more_moves and rival.moves.size > search.max_moves
+    }
+  } by {
+    what_it_puts_is_open(rival, show, search.now, rival.booking)
+    prove has_opening(openings, rival.booking) and goes_through(rival, show, search.now, [])
+  }
+}
+
+proof fn earlier_ones_ruled_out(
+  search: Search,
+  show: Show,
+  request: Request,
+  openings: [Opening],
+  booking: Meeting,
+) {
+  require are_first_openings(show, search.now, request, openings)
+  require any at in 0..openings.size {
+    openings[at].meeting == booking and search.has_ruled_out(show, [], openings[..at])
+  }
+
+  claim every rival: Proposal {
+    if would_do(rival, show, request, search.now)
+        and rival.booking.slot.start < booking.slot.start {
+      rival.moves.size > search.max_moves
+    }
+  } by {
+    what_it_puts_is_open(rival, show, search.now, rival.booking)
+    prove has_opening(openings, rival.booking) and goes_through(rival, show, search.now, [])
+  }
+}
+
+// Says that no proposal could book this person another meeting.
+spec fn is_beyond_help(show: Show, person: PersonId, now: Minute) -> Bool {
+  every rival: Proposal {
+    if is_acceptable(rival, show, now) { not rival.booking.involves(person) }
+  }
+}
+
+proof fn no_spare_slot(show: Show, person: PersonId, now: Minute) {
+  require show.people.has(person)
+
+  spec to_come = show.booked[person].keys().filter(id => show.meetings[id].slot.start > now)
+  spec slots = show.venue.slots.filter(
+    slot => slot.start > now and is_clear_of(show.people[person].absences, slot)
+  )
+  claim if to_come.size >= slots.size { is_beyond_help(show, person, now) }
+
+  prove every rival: Proposal {
+    if is_acceptable(rival, show, now) and rival.booking.involves(person) {
+      to_come.size < slots.size
+    }
+  } by {
+    needs_a_spare_slot(rival, show, now, person, to_come, slots)
+  }
+}
+
+// Where a booked meeting would be once the proposal was accepted.
+spec fn after(rival: Proposal, meeting: Meeting) -> Meeting {
+  move = rival.moves.first_where(each => each.meeting.id == meeting.id) else return meeting
+  move.moved()
+}
+
+// Each of a person's meetings to come needs a slot of its own, and so does the new one.
+proof fn needs_a_spare_slot(
+  rival: Proposal,
+  show: Show,
+  now: Minute,
+  person: PersonId,
+  to_come: [MeetingId],
+  slots: [Span],
+) {
+  require is_acceptable(rival, show, now), rival.booking.involves(person)
+  require to_come.all_distinct(id => id)
+  require every id in to_come {
+    show.meetings.has(id)
+      and show.meetings[id].involves(person)
+      and show.meetings[id].slot.start > now
+  }
+
+  require every slot in show.venue.slots {
+    if slot.start > now and is_clear_of(show.people[person].absences, slot) { slots.has(slot) }
+  }
+
+  claim to_come.size < slots.size
+
+  meetings = to_come.map(id => after(rival, show.meetings[id])) + [rival.booking]
+  prove every at, id in to_come {
+    meetings[at].id == id
+      and meetings[at].involves(person)
+      and slots.has(meetings[at].slot)
+      and can_both_be_held(show.venue, rival.booking, meetings[at])
+  } by {
+    is_still_held(rival, show, now, show.meetings[id])
+  }
+
+  prove every j in 0..to_come.size {
+    every i in 0..j { meetings[i].slot != meetings[j].slot }
+  } by {
+    are_still_apart(rival, show, now, show.meetings[to_come[i]], show.meetings[to_come[j]])
+  }
+
+  prove slots.has(rival.booking.slot)
+  pigeonhole(meetings, meeting => meeting.slot, slots)
+}
+
+proof fn is_still_held(rival: Proposal, show: Show, now: Minute, meeting: Meeting) {
+  require is_acceptable(rival, show, now),
+    show.meetings.get(meeting.id) == meeting,
+    meeting.slot.start > now
+  claim is_copy_of(show, meeting.id, after(rival, meeting))
+  claim can_be_held(show.venue, show.people, after(rival, meeting))
+    and after(rival, meeting).slot.start > now
+  claim can_both_be_held(show.venue, rival.booking, after(rival, meeting))
+}
+
+proof fn are_still_apart(rival: Proposal, show: Show, now: Minute, a: Meeting, b: Meeting) {
+  require is_acceptable(rival, show, now),
+    show.meetings.get(a.id) == a,
+    show.meetings.get(b.id) == b,
+    a.id != b.id
+  claim can_both_be_held(show.venue, after(rival, a), after(rival, b))
+
+  if is_moved(rival, a.id) { what_it_puts_has_room(rival, show, now, after(rival, a)) }
+  if is_moved(rival, b.id) { what_it_puts_has_room(rival, show, now, after(rival, b)) }
+}
