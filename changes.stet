@@ -96,6 +96,10 @@ pub fn put_all(edit meetings: Map<MeetingId, Meeting>, changes: Changes) {
 }
 
 pub fn add_to_diaries(edit booked: Map<PersonId, Set<MeetingId>>, changes: Changes) {
+  proved require every _, meeting in changes {
+    booked.has(meeting.buyer) and booked.has(meeting.exhibitor)
+  }
+
   claim every person: PersonId { booked.has(person) == (old booked).has(person) }
   claim every person, ids in booked {
     every id: MeetingId {
@@ -120,6 +124,10 @@ pub fn add_to_diaries(edit booked: Map<PersonId, Set<MeetingId>>, changes: Chang
 }
 
 pub fn raise_revisions(edit people: Map<PersonId, Person>, changes: Changes) {
+  proved require every _, meeting in changes {
+    people.has(meeting.buyer) and people.has(meeting.exhibitor)
+  }
+
   claim every id: PersonId { people.has(id) == (old people).has(id) }
   claim every id, was in old people {
     people[id].role == was.role

@@ -1,5 +1,8 @@
 // Keeps the diaries of a trade show's buyers and exhibitors.
 
+// A panic would cost the service its show, so each index, lookup and sum has to be proved.
+must only panic explicitly
+
 part storage
 
 import ./changes { Changes, add_to_diaries, check_fit, fits, put_all, raise_revisions }
@@ -257,6 +260,10 @@ export fn Show.propose(self, request: Request, now: Minute, effort: Effort = Eff
   // If there's a way within `max_moves`, it finds the best one, unless it runs out of steps.
   claim if succeeds { is_best(result.proposal, self, request, now) }
   claim succeeds or fails :out_of_steps or needs_more_than(effort.max_moves, self, request, now)
+
+  // So the check below never fails. The search recurses once for each move.
+  claim never panics except ["deep recursion"]
+  claim terminates
 
   // The keys of its revisions are the people to tell.
   claim if succeeds {

@@ -141,6 +141,7 @@ fn Search.try_each(edit self, show: Show, openings: [Opening]) -> Bool fails Pro
     is_opening(show, @now, opening) and belongs_at(show, @displaced, @placed.size, opening.meeting)
   }
 
+  decreases @max_moves - @placed.size
   claim if succeeds { is_remembered_rightly(show, @now, @known_openings) }
   claim if succeeds and result {
     is_chain(show, @now, @placed, @displaced) and @placed.size == @displaced.size + 1
@@ -189,8 +190,6 @@ fn Search.try_each(edit self, show: Show, openings: [Opening]) -> Bool fails Pro
     proof chain_grows(show, @now, old @placed, old @displaced, opening, @displaced)
     next = @displaced.get(@placed.size - 1) else return true
     elsewhere = @openings_for(show, next)
-
-    // allow(may-not-terminate): Each level makes one more move, and there are at most 255.
     if @try_each(show, elsewhere) { return true }
     proof nowhere_to_go(self, show, old @placed, opening.meeting, next, elsewhere)
     _ = @placed.pop()
@@ -253,6 +252,8 @@ fn Search.openings_for(edit self, show: Show, id: MeetingId) -> Frozen<List<Open
   claim if succeeds {
     are_openings_for(show, @now, id, result) and is_remembered_rightly(show, @now, @known_openings)
   }
+
+  claim succeeds or fails :out_of_steps
 
   if @known_openings.get(id) is some(known) { return known }
 
@@ -335,6 +336,7 @@ fn opening_at(show: Show, meeting: Meeting, others: [Meeting], now: Minute) -> O
 // Returns the other meetings that either party has, in an order that doesn't depend on when they
 // were booked.
 fn other_meetings(show: Show, meeting: Meeting) -> List<Meeting> {
+  proved require is_in_the_show(show, meeting)
   claim are_others_of(show, meeting, result)
 
   ids = show.booked[meeting.buyer].union(show.booked[meeting.exhibitor])
@@ -395,5 +397,7 @@ fn is_full(show: Show, person: PersonId, now: Minute) -> Bool {
 
 // Returns true if the person could use the slot, were it not for their other meetings.
 fn is_available(show: Show, person: PersonId, slot: Span, now: Minute) -> Bool {
+  require show.people.has(person)
+
   not slot.has_begun(now) and not is_away(show.people[person].absences, slot)
 }
