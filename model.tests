@@ -5,8 +5,9 @@ import random
 import ./diary { Show }
 import ./meeting { Meeting, MeetingId }
 import ./person { PersonId }
-import ./proposal { Proposal }
+import ./proposal { Move, Proposal }
 import ./quota { Shortfall }
+import ./samples { draft }
 import ./search { Effort, Request }
 import ./venue { Span, Venue }
 
@@ -81,6 +82,8 @@ fn Model.best(self, request: Request, max_moves: Int) -> (Int, Meeting)? {
   none
 }
 
+fn Model.has(self, id: MeetingId) -> Bool { @meetings.any(meeting => meeting.id == id) }
+
 fn Model.shortfalls(self, meetings: [Meeting]) -> List<Shortfall> {
   all = List.filled_by(buyer_count, number => {
     buyer = PersonId(number)
@@ -102,11 +105,16 @@ type Trial {
   seen: Set<Text> = Set(),
 }
 
-// The slots are out of order and may overlap, and a walk may be longer than a detour.
+// The slots are out of order, and may overlap, start together or be listed twice. A walk may be
+// longer than a detour.
 fn Trial.new(seed: u64) -> Trial {
   var rng = random.new(seed)
   var slots =
     List.filled_by(5, i => Span { start: i32(30 * i), end: i32(30 * i + 15 + rng.below(17)) })
+  if rng.below(4) == 0 {
+    slots.push(Span { ..slots[2], end: slots[2].end + i32(rng.below(2)) })
+  }
+
   rng.shuffle(edit slots)
   walks = List.filled_by(
     3,
@@ -135,6 +143,11 @@ fn Trial.propose(edit self, id: MeetingId) {
     is_pinned: @rng.below(10) == 0,
   }
 
+  if @model.has(id) {
+    expect @show.propose(request, @model.now) fails :duplicate_meeting(id)
+    return
+  }
+
   if request.slot is some(slot) and slot.start <= @model.now {
     expect @show.propose(request, @model.now) fails :too_late(id)
     return
@@ -151,8 +164,59 @@ fn Trial.propose(edit self, id: MeetingId) {
   expect offer.proposal.booking == booking and offer.proposal.moves.size == moves
   expect offer.still_short == @model.shortfalls(@model.meetings + [booking])
   @seen.add("{moves} moves")
+  @propose_in_a_hurry(request, effort, offer.proposal)
   @pending.push(Pending { proposal: offer.proposal, made_at: @model.history.size })
 }
+
+// With fewer steps, a search gives the same answer or says that it ran out.
+fn Trial.propose_in_a_hurry(edit self, request: Request, effort: Effort, proposal: Proposal) {
+  hurried = Effort { ..effort, max_steps: @rng.below(60) }
+  offer = @show.propose(request, @model.now, hurried) catch :out_of_steps {
+    @seen.add("out of steps")
+    return
+  }
+
+  expect offer.proposal == proposal
+}
+
+// Sends a proposal that's made up at random, to a copy of the show.
+fn Trial.accept_made_up(edit self, id: MeetingId) {
+  booking = Meeting {
+    id,
+    buyer: PersonId(@rng.below(buyer_count)),
+    exhibitor: PersonId(buyer_count + @rng.below(person_count - buyer_count)),
+    hall: @rng.below(3),
+    slot: @any_slot(),
+  }
+
+  var moves = List<Move>(), after = List<Meeting>()
+  for meeting in copy @model.meetings {
+    if @rng.below(4) == 0 {
+      moves.push(Move { meeting, to: @any_slot() })
+    } else {
+      after.push(meeting)
+    }
+  }
+
+  after.extend(moves.map(move => Meeting { ..move.meeting, slot: move.to }) + [booking])
+  var is_valid = booking.slot.start > @model.now and not @model.has(id) and moves.all(move => {
+    not move.meeting.is_pinned and min(move.meeting.slot.start, move.to.start) > @model.now
+  })
+
+  for at, meeting in after { is_valid = is_valid and @model.allows(meeting, after[..at]) }
+
+  var show = copy @show
+  if is_valid {
+    show.accept(draft(show, booking, moves), @model.now)
+    expect Set.of(show.snapshot().meetings) == Set.of(after)
+    if not moves.is_empty() { @seen.add("made up and accepted") }
+  } else {
+    expect show.accept(draft(show, booking, moves), @model.now) fails
+    expect show.snapshot() == @show.snapshot()
+  }
+}
+
+fn Trial.any_slot(edit self) -> Span { @model.venue.slots[@rng.below(@model.venue.slots.size)] }
 
 fn Trial.accept(edit self) {
   Pending { proposal, made_at } = @pending.pop() else return
@@ -163,6 +227,9 @@ fn Trial.accept(edit self) {
   if @model.history[made_at..].any(person => touched.has(person)) {
     expect @show.accept(proposal, @model.now) fails :stale(_)
     @seen.add("stale")
+  } else if @model.has(proposal.booking.id) {
+    expect @show.accept(proposal, @model.now) fails :duplicate_meeting(proposal.booking.id)
+    @seen.add("id taken")
   } else if (before + after).any(meeting => meeting.slot.start <= @model.now) {
     expect @show.accept(proposal, @model.now) fails :too_late(_)
   } else {
@@ -171,6 +238,7 @@ fn Trial.accept(edit self) {
     if made_at < @model.history.size { @seen.add("accepted after other changes") }
     @model.meetings = @model.meetings.filter(meeting => not before.has(meeting)) + after
     @model.history.extend(touched)
+    expect @show.accept(proposal, @model.now) fails :stale(_)
   }
 }
 
@@ -219,12 +287,15 @@ fn Trial.compare(self) {
 fn run_trial(seed: u64) -> Set<Text> {
   var trial = Trial.new(seed)
   for step in 0..40 {
+    // Now and then, a request has the id of the one before.
+    id = MeetingId(step - Int(trial.rng.below(8) == 0))
+    trial.accept_made_up(id)
     match trial.rng.below(20) {
       0..=9 => {
-        trial.propose(MeetingId(step))
+        trial.propose(id)
         trial.accept()
       }
-      10..=11 => trial.propose(MeetingId(step))
+      10..=11 => trial.propose(id)
       12..=13 => trial.accept()
       14..=15 => trial.cancel_or_pin()
       16..=17 => trial.set_absences()
@@ -248,7 +319,10 @@ test "the trials reach the hard cases" {
     "3 moves",
     "4 moves",
     "no room",
+    "out of steps",
     "stale",
+    "id taken",
+    "made up and accepted",
     "accepted after other changes",
   ] {
     expect seen.has(case)
