@@ -1,5 +1,5 @@
 import ./samples {
-  acme, ann, before_opening, bob, book, meeting_at, request_for, sample_show, slot,
+  acme, ann, before_opening, bob, bolt, book, meeting_at, request_for, sample_show, slot,
 }
 
 test "a new person has an empty diary" {
@@ -83,6 +83,24 @@ test "a snapshot that breaks a rule isn't restored" {
   expect Show.restore(snapshot) fails :unknown_person(ann)
   snapshot.people[bob].revision = each(-1, Int.max_value())
   expect Show.restore(snapshot) fails :impossible_revision(bob)
+}
+
+test "the highest revision that can be restored still has room to go up" {
+  var snapshot = sample_show(1).snapshot()
+  snapshot.people[ann].revision = 1 << 62
+  var show = Show.restore(snapshot)
+  book(edit show, meeting_at(1, ann, acme, 0))
+  expect Show.restore(show.snapshot()) fails :impossible_revision(ann)
+}
+
+test "a proposal from before the walks were lengthened is checked against the new ones" {
+  var show = sample_show(2)
+  book(edit show, meeting_at(1, ann, bolt, 0))
+  proposal = show.propose(request_for(2, ann, acme, hall: 1), before_opening).proposal
+  var snapshot = show.snapshot()
+  snapshot.venue.walks[0][1] = 11
+  var restored = Show.restore(snapshot)
+  expect restored.accept(proposal, before_opening) fails :clash(MeetingId(2), MeetingId(1))
 }
 
 test "shortfalls come in order of id, whatever order the people were stored in" {

@@ -46,6 +46,7 @@ test "a request that makes no sense is refused" {
   (request, problem) = each(
     (request_for(1, ann, acme), Problem.duplicate_meeting(MeetingId(1))),
     (request_for(2, PersonId(99), acme), Problem.unknown_person(PersonId(99))),
+    (request_for(2, ann, PersonId(99)), Problem.unknown_person(PersonId(99))),
     (request_for(2, acme, acme), Problem.not_a_buyer(acme)),
     (request_for(2, ann, bob), Problem.not_an_exhibitor(bob)),
     (request_for(2, ann, acme, hall: 3), Problem.unknown_hall(3)),
@@ -91,6 +92,26 @@ test "a search that runs out of steps doesn't say that there's no room" {
   }) fails :out_of_steps
 }
 
+test "a search takes one step each time that it considers a slot for a meeting" {
+  var show = sample_show(3)
+  book(edit show, meeting_at(1, bob, acme, 0))
+  request = Request { ..request_for(2, ann, acme), slot: slot(0) }
+
+  // Ann's one slot is listed, tried with no moves and tried with one. Bob's other two are listed,
+  // and then tried.
+  steps = 3 + 2 * 2
+  expect show.propose(request, before_opening, Effort { max_steps: steps }) succeeds
+  expect show.propose(request, before_opening, Effort { max_steps: steps - 1 }) fails :out_of_steps
+}
+
+test "a search that a longer chain couldn't help stops at once, whatever max_moves is" {
+  var show = sample_show(2)
+  book(edit show, meeting_at(1, bob, acme, 0))
+  for buyer in [ann, bob] { show.set_absences(buyer, [slot(1)]) }
+  effort = Effort { max_moves: 255, max_steps: 10 }
+  expect show.propose(request_for(2, ann, acme), before_opening, effort) fails :no_room
+}
+
 test "a full diary is noticed without a search" {
   var show = show_with_queue(3)
   book(edit show, meeting_at(2, bob, acme, 3))
@@ -115,6 +136,17 @@ test "both parties' meetings can give way, each to the nearest slot, unless one 
   expect proposal.moves.map(move => move.moved())
     == [meeting_at(1, ann, bolt, 2), meeting_at(2, bob, acme, 4)]
   expect Set.of(proposal.revisions.keys()) == Set.of([ann, acme, bob, bolt])
+}
+
+test "a meeting moves to the nearest slot, and to the earlier of two that are as near" {
+  var show = sample_show(7)
+  book(edit show, meeting_at(1, bob, acme, 3))
+  by_preference = [slot(2), slot(4), slot(1), slot(5)]
+  missed = each(0..4)
+  show.set_absences(bob, by_preference[..missed])
+  request = Request { ..request_for(2, ann, acme), slot: slot(3) }
+  expect show.propose(request, before_opening).proposal.moves.map(move => move.to)
+    == [by_preference[missed]]
 }
 
 test "two meetings can swap slots" {

@@ -41,6 +41,19 @@ fn the_second_of_two_proposals_for_one_diary_is_stale() {
 }
 
 #[test]
+fn a_proposal_is_accepted_after_a_restart_and_is_stale_after_the_next() {
+    let restart = |show: Show| Show::restore(&show.snapshot().unwrap()).unwrap();
+    let show = show_with_slots(2);
+    let proposal = show.propose(&request(0), NOW, &Effort::with_defaults()).unwrap().proposal;
+    let mut show = restart(show);
+    show.accept(&proposal, NOW).unwrap();
+    assert_eq!(show.cancel(MeetingId(0)).unwrap(), proposal.booking);
+
+    let refusal = restart(show).accept(&proposal, NOW).unwrap_err();
+    assert!(matches!(refusal, Error::Failed(Problem::Stale(PersonId(0)))));
+}
+
+#[test]
 fn a_malformed_argument_is_rejected_and_the_show_survives() {
     let ragged = Venue { slots: vec![], walks: vec![vec![0, 5], vec![5]] };
     assert!(Show::new(&ragged).is_err());

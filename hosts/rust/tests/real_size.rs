@@ -81,6 +81,7 @@ fn a_large_show_is_booked_and_restored() {
     println!("booked in {:?}, and the slowest search took {slowest:?}", began.elapsed());
     println!("by moves: {by_moves:?}, no room: {no_room}, out of steps: {out_of_steps}");
     assert!(by_moves.iter().all(|&count| count > 0));
+    assert_eq!(out_of_steps, 0, "the default steps should be enough for a real show");
 
     let snapshot = show.snapshot().unwrap();
     let began = Instant::now();
