@@ -97,7 +97,8 @@ pub fn find_room(show: Show, request: Request, now: Minute, effort: Effort) -> P
 
   for max_moves in 0..=Int(effort.max_moves) {
     invariant search.placed.is_empty() and search.displaced.is_empty()
-    invariant search.now == now and is_remembered_rightly(show, now, search.known_openings)
+
+    // Every shorter way has been ruled out, so the first that's found has the fewest moves.
     invariant needs_more_than(max_moves - 1, show, request, now)
 
     (search.max_moves, search.needs_more_moves) = (max_moves, false)
@@ -166,10 +167,7 @@ fn Search.try_each(edit self, show: Show, openings: [Opening]) -> Bool fails Pro
   displaced_before = @displaced.size
   for at, opening in openings {
     invariant @has_ruled_out(show, old @placed, openings[..at])
-    invariant if old @needs_more_moves { @needs_more_moves }
     invariant @placed == old @placed and @displaced == old @displaced
-    invariant @max_moves == old @max_moves and @now == old @now
-    invariant is_remembered_rightly(show, @now, @known_openings)
 
     moves = displaced_before + opening.in_the_way.count(id => not @displaced.has(id))
     if moves > @max_moves {
@@ -208,15 +206,8 @@ fn displace(edit displaced: List<MeetingId>, in_the_way: [MeetingId]) {
 
   claim displaced.size <= (old displaced).size + in_the_way.count(id => not (old displaced).has(id))
 
-  for at, id in in_the_way {
+  for id in in_the_way {
     invariant (old displaced).is_prefix_of(displaced)
-    invariant if (old displaced).all_distinct(each => each) { displaced.all_distinct(each => each) }
-    invariant every done: MeetingId {
-      displaced.has(done) == ((old displaced).has(done) or in_the_way[..at].has(done))
-    }
-
-    invariant displaced.size
-      <= (old displaced).size + in_the_way[..at].count(done => not (old displaced).has(done))
 
     displaced.push_unique(id)
   }
@@ -235,7 +226,6 @@ fn Search.first_openings(edit self, show: Show, request: Request) -> List<Openin
   slots = show.venue.slots.filter(slot => request.slot is none or request.slot == slot)
   earliest = slots.sorted_by(slot => slot.start)
   choices = earliest.map(slot => request.at(slot))
-  prove every slot in earliest { choices.has(request.at(slot)) }
   prove every meeting: Meeting {
     if is_as_requested(meeting, request) and is_open(show, @now, meeting) { choices.has(meeting) }
   } by {
@@ -296,13 +286,8 @@ fn Search.find_openings(edit self, show: Show, choices: [Meeting]) -> List<Openi
 
   var openings = List<Opening>()
   for at, meeting in choices {
-    invariant if is_earliest_first(choices) { is_in_time_order(openings) }
     invariant every opening in openings {
       is_opening(show, @now, opening) and choices[..at].has(opening.meeting)
-    }
-
-    invariant every done in choices[..at] {
-      if is_open(show, @now, done) { has_opening(openings, done) }
     }
 
     if opening_at(show, meeting, others, @now) is some(opening) { openings.push(opening) }
@@ -323,10 +308,6 @@ fn opening_at(show: Show, meeting: Meeting, others: [Meeting], now: Minute) -> O
   in_the_way = others.filter(other => clash(show.venue, meeting, other))
   prove every other in in_the_way {
     blocks(show, other.id, meeting) and show.meetings[other.id] == other
-  }
-
-  prove every id, other in show.meetings {
-    if blocks(show, id, meeting) { in_the_way.has(other) }
   }
 
   if in_the_way.any(other => other.is_pinned or other.slot.has_begun(now)) { return none }
@@ -362,8 +343,6 @@ fn Search.proposal(self, show: Show) -> Proposal {
     invariant every person: PersonId {
       revisions.has(person) == any done in @placed[..at] { done.involves(person) }
     }
-
-    invariant every person, revision in revisions { show.people.get(person)?.revision == revision }
 
     for person in [meeting.buyer, meeting.exhibitor] {
       revisions[person] = show.people[person].revision

@@ -40,19 +40,6 @@ proof fn what_it_puts_has_room(rival: Proposal, show: Show, now: Minute, meeting
   claim has_room(rival, show, meeting) and meeting.slot.start > now
 }
 
-proof fn what_it_puts_can_be_held(
-  rival: Proposal,
-  show: Show,
-  now: Minute,
-  a: Meeting,
-  b: Meeting,
-) {
-  require is_acceptable(rival, show, now), puts(rival, a), puts(rival, b), a.id != b.id
-  claim can_both_be_held(show.venue, a, b)
-
-  what_it_puts_has_room(rival, show, now, a)
-}
-
 proof fn moves_what_blocks(
   rival: Proposal,
   show: Show,
@@ -62,8 +49,6 @@ proof fn moves_what_blocks(
 ) {
   require is_acceptable(rival, show, now), puts(rival, meeting), blocks(show, id, meeting)
   claim is_moved(rival, id) and can_move(show.meetings[id], now)
-
-  what_it_puts_has_room(rival, show, now, meeting)
 }
 
 proof fn what_it_puts_is_open(rival: Proposal, show: Show, now: Minute, meeting: Meeting) {
@@ -71,11 +56,6 @@ proof fn what_it_puts_is_open(rival: Proposal, show: Show, now: Minute, meeting:
   claim is_open(show, now, meeting)
 
   what_it_puts_has_room(rival, show, now, meeting)
-  prove every id, other in show.meetings {
-    if blocks(show, id, meeting) { can_move(other, now) }
-  } by {
-    moves_what_blocks(rival, show, now, meeting, id)
-  }
 }
 
 proof fn too_long(
@@ -133,11 +113,6 @@ proof fn clashes_with_chain(
 
   other = placed.first_where(each => not can_both_be_held(show.venue, meeting, each)) else return
   prove other.id != meeting.id
-  prove every rival: Proposal {
-    if goes_through(rival, show, now, placed) { not puts(rival, meeting) }
-  } by {
-    if puts(rival, meeting) { what_it_puts_can_be_held(rival, show, now, meeting, other) }
-  }
 }
 
 // A proposal that goes through a chain puts each displaced meeting in one of its openings.
@@ -158,10 +133,8 @@ proof fn takes_an_opening(
   moves_what_blocks(rival, show, now, blocked, id)
   move = rival.moves.first_where(each => each.meeting.id == id) else return
   prove move.meeting == show.meetings[id] and puts(rival, move.moved())
-  what_it_puts_can_be_held(rival, show, now, blocked, move.moved())
   what_it_puts_is_open(rival, show, now, move.moved())
   prove move.to != move.meeting.slot and show.venue.slots.has(move.to)
-  prove has_opening(openings, move.moved())
 }
 
 proof fn nowhere_to_go(
@@ -182,7 +155,6 @@ proof fn nowhere_to_go(
       search.needs_more_moves and rival.moves.size > search.max_moves
     }
   } by {
-    prove goes_through(rival, show, search.now, placed + [meeting])
     takes_an_opening(rival, show, search.now, placed + [meeting], search.displaced, id, openings)
   }
 }
@@ -219,9 +191,6 @@ proof fn all_ruled_out(search: Search, show: Show, request: Request, openings: [
     if would_do(rival, show, request, search.now) {
       search.needs_more_moves and rival.moves.size > search.max_moves
     }
-  } by {
-    what_it_puts_is_open(rival, show, search.now, rival.booking)
-    prove has_opening(openings, rival.booking) and goes_through(rival, show, search.now, [])
   }
 }
 
@@ -242,9 +211,6 @@ proof fn earlier_ones_ruled_out(
         and rival.booking.slot.start < booking.slot.start {
       rival.moves.size > search.max_moves
     }
-  } by {
-    what_it_puts_is_open(rival, show, search.now, rival.booking)
-    prove has_opening(openings, rival.booking) and goes_through(rival, show, search.now, [])
   }
 }
 
@@ -318,7 +284,6 @@ proof fn needs_a_spare_slot(
     are_still_apart(rival, show, now, show.meetings[to_come[i]], show.meetings[to_come[j]])
   }
 
-  prove slots.has(rival.booking.slot)
   pigeonhole(meetings, meeting => meeting.slot, slots)
 }
 
@@ -339,6 +304,5 @@ proof fn are_still_apart(rival: Proposal, show: Show, now: Minute, a: Meeting, b
     a.id != b.id
   claim can_both_be_held(show.venue, after(rival, a), after(rival, b))
 
-  if is_moved(rival, a.id) { what_it_puts_has_room(rival, show, now, after(rival, a)) }
   if is_moved(rival, b.id) { what_it_puts_has_room(rival, show, now, after(rival, b)) }
 }
