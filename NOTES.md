@@ -13,10 +13,12 @@
 5. A proposal is applied whole, exactly as it reads, or not at all.
 6. If a pair can be fitted in within the limits, they are, with the fewest moves.
 7. The buyers who are reported short of their quota are exactly those who are.
+8. A proposal whose diaries haven't changed is accepted, unless one of its slots has begun or its id has been taken.
+9. No call changes the slots, the walking times, a role or a quota, and a restart changes nothing.
 
 ## Other rules
 - A diary changes when a meeting in it is booked, moved, cancelled, pinned or unpinned, or its absences are replaced by a different list. Undoing the change doesn't revive a proposal. Setting a pin or absences to what they already are isn't a change.
-- A proposal touches the diaries of the new meeting's pair, and of both parties to each meeting that it moves. It reserves nothing.
+- A proposal touches the diaries of the new meeting's pair, and of both parties to each meeting that it moves. It reserves nothing, not even its id: if another pair's meeting takes that first, it's refused as `DuplicateMeeting`.
 - A slot has begun from its first minute. To give people notice, pass a later `now`.
 - Any slot will do for any meeting, whatever its length. Slots may overlap, and may be listed in any order.
 - A move changes a meeting's slot, and never its hall. Slots nearer to the old one are tried first, but it may go to another day.

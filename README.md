@@ -46,22 +46,52 @@ In a test with 7,000 people, 48 slots and 80,000 requests, booking them all took
 
 ## What's proved
 These hold for every call that returns, even with a proposal or a snapshot that has been tampered with.
+
+**The diaries**
 - Nobody has two meetings at once, or too little time to walk between them.
 - Every meeting is in one of the show's slots, and outside both parties' absences.
+- No call changes the slots, the walking times, a role or a quota. Only `set_absences` changes absences, and only the named person's.
+- `add_person`, `set_absences`, `set_pinned` and `cancel` do just what they're asked. They're refused only for an id that's taken or unknown, or an absence over a meeting.
+- A call that's refused changes nothing.
+- `diary` lists each of a person's meetings once, earliest first, and no others.
+
+**Proposing**
+- A proposal books the id, pair, hall and pin that were asked for, and the slot if one was named. It's within `max_moves`, and would be accepted at once.
+- If any proposal within `max_moves` would be accepted for the request, `propose` returns one, or else `OutOfSteps`. No other has fewer moves, or as few and an earlier slot.
+- The keys of its `revisions` are just the people whose diaries it touches.
+
+**Accepting**
 - Accepting a proposal never cancels a meeting, and never moves one that's pinned or has begun. It books the meeting and makes the moves that the proposal lists, and changes no other meeting.
-- Any change to a diary raises its revision. A proposal records the revisions of the diaries that it touches, and can't change a diary that's at any other.
-- A call that's refused changes nothing, and checking a proposal can't panic.
-- A list of shortfalls has every buyer who is short, by the right number, and nobody else.
-- A restored show has just the venue, people, revisions and meetings that were in the snapshot.
+- Any change to a diary raises its revision, and a call leaves the revisions of those whom it doesn't concern.
+- Once a diary that a proposal touches has changed, the proposal is refused as `Stale`, whatever calls and restarts follow. So it can't be accepted twice.
+- Until then it's accepted, whatever happens in other diaries, unless one of its slots has begun or another meeting has taken its id.
+
+**Shortfalls and snapshots**
+- A list of shortfalls has every buyer who is short, once, by the right number and in order of id, and nobody else. An offer's list is the one that accepting it at once would leave.
+- A snapshot has just the show's venue, people, revisions and meetings, and a restored show has just the snapshot's.
+- A snapshot is restored exactly if its meetings keep the rules and its revisions are from 0 to 2^62. So one that wasn't edited always is, unless a revision has passed that.
+
+**Panics**
+- `propose` always ends. No call can panic, unless a revision passes 2^63 - 1, or the stack or the memory runs out.
+
+## Where the proofs stop
+- Staleness rests on revisions. The proof covers a restart from the latest snapshot, as it was taken. It doesn't cover an older or an edited one, or a proposal whose revisions were rewritten or came from another show. Every other rule is still applied to such a proposal.
+- Nothing is proved about how many steps a search takes, so `OutOfSteps` is always an allowed answer.
+- The time and the walking times are taken on trust.
 
 ## What's checked or tested
-The search isn't proved. Each proposal that it finds is checked on every call, by the same rules as `accept`.
+These are checked on every call:
+- A span ends after it starts, and the table of walks is square.
+- `propose` runs its answer through the same checks as `accept`, though it's proved to pass them.
 
-The rest is only tested, mostly against a model that tries every timetable of a small show:
-- The search finds room whenever its limits allow, for the meeting that was asked for, with the fewest moves and then the earliest slot.
-- A proposal is accepted if its diaries haven't changed and its slots haven't begun.
-- `diary` and `snapshot` report what the show holds, and a snapshot can always be restored.
+These are only tested:
+- A search keeps to `max_steps`, and gives the same answer with fewer steps unless it runs out. The default is enough for a show of 80,000 requests.
+- A moved meeting tries the nearest slots first.
+- Which `Problem` a refusal gives, apart from `Stale` and `OutOfSteps`.
+- A chain of 255 moves fits in an ordinary thread's stack.
 - Values cross to and from Rust intact, and callers on several threads can compete for one diary.
+
+Small shows are also run beside a model that tries every timetable and shares no code with the claims, in case a claim says the wrong thing.
 
 ## Layout
 | File | What it has |
@@ -71,5 +101,7 @@ The rest is only tested, mostly against a model that tries every timetable of a 
 | search.stet | The search for a chain of moves |
 | proposal.stet, changes.stet | What a proposal has to pass, and how it's applied |
 | quota.stet | Shortfalls |
+| proved.stet | The rules that span several calls |
+| proofs/ | Why the search's answers are acceptable (search.stet) and the best (best.stet), and the prover's saved proofs |
 | model.tests | The slow model |
 | hosts/rust/ | The Rust caller and its tests, which test/hosts.sh runs |

@@ -1,6 +1,6 @@
 // Keeps the diaries of a trade show's buyers and exhibitors.
 
-// A panic would cost the service its show, so each index, lookup and sum has to be proved.
+// A panic would cost the service its show, so each index and lookup has to be proved.
 must only panic explicitly
 
 part storage

@@ -1,5 +1,5 @@
 // Looks for room for a new meeting. It only reads the show, and its answer is checked like any
-// other proposal. The terms and lemmas of its proof are in proofs/search.stet.
+// other proposal. The terms and lemmas of its proof are in its two parts.
 
 part proofs/best, proofs/search
 

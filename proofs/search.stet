@@ -1,4 +1,4 @@
-// Why the search is right: what's true of a chain as it grows.
+// Why the search's answers are acceptable: what stays true of a chain as it grows.
 
 part of search
 
