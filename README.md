@@ -72,7 +72,8 @@ These hold for every call that returns, even with a proposal or a snapshot that 
 - A snapshot is restored exactly if its meetings keep the rules and its revisions are from 0 to 2^62. So one that wasn't edited always is, unless a revision has passed that.
 
 **Panics**
-- `propose` always ends. No call can panic, unless a revision passes 2^63 - 1, or the stack or the memory runs out.
+- `propose` always ends, and can't panic unless the stack or the memory runs out.
+- In the other calls, no index or lookup can fail.
 
 ## Where the proofs stop
 - Staleness rests on revisions. The proof covers a restart from the latest snapshot, as it was taken. It doesn't cover an older or an edited one, or a proposal whose revisions were rewritten or came from another show. Every other rule is still applied to such a proposal.
@@ -80,9 +81,10 @@ These hold for every call that returns, even with a proposal or a snapshot that 
 - The time and the walking times are taken on trust.
 
 ## What's checked or tested
-These are checked on every call:
-- A span ends after it starts, and the table of walks is square.
-- `propose` runs its answer through the same checks as `accept`, though it's proved to pass them.
+These are checked at run time:
+- Each span that comes from Rust ends after it starts, and the table of walks is square.
+- Raising a revision doesn't overflow, which would take 2^62 changes to one diary.
+- `propose` runs each answer through the same checks as `accept`, though it's proved to pass them.
 
 These are only tested:
 - A search keeps to `max_steps`, and gives the same answer with fewer steps unless it runs out. The default is enough for a show of 80,000 requests.
