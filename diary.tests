@@ -1,5 +1,5 @@
 import ./samples {
-  acme, ann, before_opening, bob, bolt, book, meeting_at, request_for, sample_show, slot,
+  acme, ann, before_opening, bob, bolt, book, cogs, meeting_at, request_for, sample_show, slot,
 }
 
 test "a new person has an empty diary" {
@@ -67,6 +67,37 @@ test "a proposal outlives a restart, and so does its being stale" {
   expect restored.snapshot() == show.snapshot() and restored.diary(bob) == show.diary(bob)
   expect restored.accept(stale, before_opening) fails :stale(acme)
   restored.accept(fresh, before_opening)
+}
+
+test "a proposal is stale if a crash lost part of a diary, though its revision comes round again" {
+  var show = sample_show(3)
+  stored = show.snapshot()
+  book(edit show, meeting_at(1, ann, bolt, 0))
+  proposal = show.propose(request_for(2, ann, acme), before_opening).proposal
+
+  var restored = Show.restore(stored)
+  book(edit restored, meeting_at(3, ann, cogs, 2))
+  expect restored.person(ann).revision == show.person(ann).revision
+  expect restored.accept(proposal, before_opening) fails :stale(ann)
+}
+
+test "a proposal is stale if a diary that it touches was edited in a snapshot" {
+  var show = sample_show(3)
+  book(edit show, meeting_at(1, ann, bolt, 0))
+  proposal = show.propose(request_for(2, ann, acme), before_opening).proposal
+
+  var snapshot = show.snapshot()
+  match each(0..6) {
+    0 => snapshot.meetings[0].slot = slot(2)
+    1 => snapshot.meetings[0].hall = 1
+    2 => snapshot.meetings[0].is_pinned = true
+    3 => snapshot.meetings.clear()
+    4 => snapshot.meetings.push(meeting_at(3, ann, cogs, 2))
+    else => snapshot.people[ann].absences.push(slot(2))
+  }
+
+  var restored = Show.restore(snapshot)
+  expect restored.accept(proposal, before_opening) fails :stale(ann)
 }
 
 test "a snapshot that breaks a rule isn't restored" {
