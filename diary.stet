@@ -73,10 +73,13 @@ pub spec fn comes_after(later: Show, earlier: Show) -> Bool {
 
 // Says that a person's role, absences, revision and meetings are the same in both.
 pub spec fn same_diary(a: Show, b: Show, person: PersonId) -> Bool {
-  a.people.get(person) == b.people.get(person)
-    and (every id, meeting in a.meetings {
-      if meeting.involves(person) { b.meetings.get(id) == meeting }
-    })
+  a.people.get(person) == b.people.get(person) and same_meetings(a, b, person)
+}
+
+pub spec fn same_meetings(a: Show, b: Show, person: PersonId) -> Bool {
+  (every id, meeting in a.meetings {
+    if meeting.involves(person) { b.meetings.get(id) == meeting }
+  })
     and (every id, meeting in b.meetings {
       if meeting.involves(person) { a.meetings.get(id) == meeting }
     })

@@ -1,9 +1,9 @@
 // Rules that span several calls. Nothing here is built into the library.
 
-import ./diary { Show, comes_after, has_possible_revisions, same_diary }
+import ./diary { Show, comes_after, has_possible_revisions, same_diary, same_meetings }
 import ./meeting { Meeting, MeetingId }
 import ./person { PersonId }
-import ./proposal { Proposal, is_acceptable, is_fresh, touches }
+import ./proposal { Proposal, is_acceptable, is_fresh, knows_everyone, touches }
 import ./quota { Shortfall, lists_the_short, needed }
 import ./venue { Minute }
 
@@ -36,6 +36,22 @@ pub proof fn a_changed_diary_refuses_a_proposal(
   require comes_after(changed, made_from), not same_diary(made_from, changed, person)
   require comes_after(later, changed)
   claim after_accepting(later, proposal, now) fails :stale(_)
+}
+
+// Nobody gets a meeting or a move that was worked out from meetings or absences other than those
+// that they have. `other` is any show at all, such as one from an older or an edited snapshot.
+pub proof fn a_different_diary_refuses_a_proposal(
+  proposal: Proposal,
+  person: PersonId,
+  made_from: Show,
+  other: Show,
+  now: Minute,
+) {
+  require is_fresh(proposal, made_from), touches(proposal, person)
+  require not same_meetings(made_from, other, person)
+    or made_from.people.get(person)?.absences != other.people.get(person)?.absences
+  claim after_accepting(other, proposal, now) fails
+  claim if knows_everyone(other, proposal) { after_accepting(other, proposal, now) fails :stale(_) }
 }
 
 // Whatever happens in other diaries, a proposal can be accepted until one of its slots begins,
