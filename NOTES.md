@@ -27,4 +27,4 @@
 - Walking times apply to exhibitors as well as buyers, and may differ by direction. A hall's time to itself applies between two meetings in it. No walk is needed before or after an absence.
 - The walk has to fit between any two of a person's meetings, and not just neighbors, so that cancelling one between them never strands anyone.
 - An id is one person, so an exhibitor with two staff who meet separately needs two ids.
-- To change the slots, the walking times or a quota, edit a snapshot and restore it. That's refused if a meeting no longer fits. Such an edit raises no revision unless the caller does, but `accept` checks each proposal against the new venue.
+- To change the slots, the walking times or a quota, edit a snapshot and restore it. That's refused if a meeting no longer fits. Such an edit makes no proposal stale, but `accept` checks each one against the new venue. Editing someone's meetings or absences does make the proposals that touch them stale.

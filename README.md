@@ -39,8 +39,8 @@ You choose the ids of people and meetings. Times are minutes from any moment tha
 
 - `Effort` limits a search, by default to 3 moves and 1,000,000 steps. `NoRoom` means that there's no way within that many moves. `OutOfSteps` means that the search stopped before it knew.
 - If `accept` fails with `Stale`, propose again.
-- A proposal is plain data, so it can wait in a message, even across a restart. The keys of its `revisions` are the people to tell.
-- Store each change, with its people's revisions, before you send out a proposal that was made after it. Otherwise a crash could let a revision be used twice, and a stale proposal pass as fresh. It would still be checked against every other rule.
+- A proposal is plain data, so it can wait in a message, even across a restart. The keys of its `diaries` are the people to tell.
+- A proposal holds a copy of each of those people's meetings and absences. So keep it within your service, and show people just its `booking` and `moves`.
 
 In a test with 7,000 people, 48 slots and 80,000 requests, booking them all took about 6 s, the slowest search 4 ms, and restoring the show 0.3 s. A search that used up the default steps took 10 ms.
 
@@ -58,13 +58,14 @@ These hold for every call that returns, even with a proposal or a snapshot that 
 **Proposing**
 - A proposal books the id, pair, hall and pin that were asked for, and the slot if one was named. It's within `max_moves`, and would be accepted at once.
 - If any proposal within `max_moves` would be accepted for the request, `propose` returns one, or else `OutOfSteps`. No other has fewer moves, or as few and an earlier slot.
-- The keys of its `revisions` are just the people whose diaries it touches.
+- The keys of its `diaries` are just the people whose diaries it touches.
 
 **Accepting**
 - Accepting a proposal never cancels a meeting, and never moves one that's pinned or has begun. It books the meeting and makes the moves that the proposal lists, and changes no other meeting.
 - Any change to a diary raises its revision, and a call leaves the revisions of those whom it doesn't concern.
-- Once a diary that a proposal touches has changed, the proposal is refused as `Stale`, whatever calls and restarts follow. So it can't be accepted twice.
-- Until then it's accepted, whatever happens in other diaries, unless one of its slots has begun or another meeting has taken its id.
+- Once a diary that a proposal touches has changed, the proposal is refused as `Stale`, whatever calls and restarts follow, even if the change is undone. So it can't be accepted twice.
+- Any show refuses it if the meetings or absences of someone it touches aren't those that it was made from. That includes a show from an older or an edited snapshot.
+- While the diaries it touches and the venue are unchanged it's accepted, whatever happens in other diaries, unless one of its slots has begun or another meeting has taken its id.
 
 **Shortfalls and snapshots**
 - A list of shortfalls has every buyer who is short, once, by the right number and in order of id, and nobody else. An offer's list is the one that accepting it at once would leave.
@@ -76,7 +77,8 @@ These hold for every call that returns, even with a proposal or a snapshot that 
 - In the other calls, no index or lookup can fail.
 
 ## Where the proofs stop
-- Staleness rests on revisions. The proof covers a restart from the latest snapshot, as it was taken. It doesn't cover an older or an edited one, or a proposal whose revisions were rewritten or came from another show. Every other rule is still applied to such a proposal.
+- An older or an edited snapshot can put a diary back exactly as a proposal saw it, revision and all. The show then knows of no change, and accepts the proposal, even one that was accepted before.
+- A proposal isn't signed. One that was rewritten, with its `diaries` as they are now, counts as a new one, and has to keep every other rule.
 - Nothing is proved about how many steps a search takes, so `OutOfSteps` is always an allowed answer.
 - The time and the walking times are taken on trust.
 

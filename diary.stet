@@ -10,7 +10,8 @@ import ./meeting { Meeting, MeetingId, arrives_in_time, can_both_be_held }
 import ./person { Person, PersonId, Role, is_away, is_clear_of }
 import ./problem { Problem }
 import ./proposal {
-  Proposal, checked_changes, is_acceptable, is_fresh, is_stale_for, knows_everyone, touches,
+  Proposal, checked_changes, has_seen_diary, is_acceptable, is_fresh, is_stale_for, knows_everyone,
+  touches,
 }
 import ./quota { Shortfall, find_shortfalls, lists_the_short }
 import ./search { Effort, Request, find_room, is_as_requested, is_best, needs_more_than }
@@ -257,7 +258,7 @@ export fn Show.propose(self, request: Request, now: Minute, effort: Effort = Eff
       and result.proposal.moves.size <= effort.max_moves
   }
 
-  // It could be accepted at once, so it has the revisions that its diaries are at now.
+  // It could be accepted at once, so it has its diaries as they are now.
   claim if succeeds { is_acceptable(result.proposal, self, now) }
 
   // If there's a way within `max_moves`, it finds the best one, unless it runs out of steps.
@@ -268,10 +269,10 @@ export fn Show.propose(self, request: Request, now: Minute, effort: Effort = Eff
   claim never panics except ["deep recursion"]
   claim terminates
 
-  // The keys of its revisions are the people to tell.
+  // The keys of its diaries are the people to tell.
   claim if succeeds {
     every person: PersonId {
-      result.proposal.revisions.has(person) == touches(result.proposal, person)
+      result.proposal.diaries.has(person) == touches(result.proposal, person)
     }
   }
 
@@ -309,9 +310,9 @@ export fn Show.accept(edit self, proposal: Proposal, now: Minute) fails Problem 
         and (id == proposal.booking.id or any move in proposal.moves { move.meeting.id == id })
   }
 
-  // It only changes a diary that's still at the revision that the proposal has for it.
-  claim every id, was in old @people {
-    same_diary(old self, self, id) or proposal.revisions.get(id) == was.revision
+  // It only changes a diary that's still as the proposal has it.
+  claim every id, _ in old @people {
+    same_diary(old self, self, id) or has_seen_diary(proposal, old self, id)
   }
 
   // A stale proposal is refused, and the refusal names a diary that has really changed.

@@ -100,6 +100,19 @@ test "a proposal is stale if a diary that it touches was edited in a snapshot" {
   expect restored.accept(proposal, before_opening) fails :stale(ann)
 }
 
+test "a proposal isn't stale if a snapshot is stored in another order, or has a new quota" {
+  var show = sample_show(3)
+  book(edit show, meeting_at(1, ann, bolt, 0))
+  book(edit show, meeting_at(2, ann, cogs, 1))
+  proposal = show.propose(request_for(3, ann, acme), before_opening).proposal
+
+  var snapshot = show.snapshot()
+  snapshot.meetings.reverse()
+  snapshot.people[ann].role = :buyer(3)
+  var restored = Show.restore(snapshot)
+  restored.accept(proposal, before_opening)
+}
+
 test "a snapshot that breaks a rule isn't restored" {
   var show = sample_show(3)
   book(edit show, meeting_at(1, ann, acme, 0))

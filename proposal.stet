@@ -3,7 +3,7 @@
 import ./changes { Changes, check_fit, fits }
 import ./diary { Show, can_be_held }
 import ./meeting { Meeting, MeetingId, can_both_be_held }
-import ./person { PersonId, Revision }
+import ./person { Person, PersonId, Revision }
 import ./problem { Problem }
 import ./venue { Minute, Span }
 
@@ -15,21 +15,59 @@ pub data Move {
 
 pub fn Move.moved(self) -> Meeting { Meeting { ..@meeting, slot: @to } }
 
+// One person's diary at some moment. The revision shows a change that was undone. The rest shows
+// one that the revision can't, since an older or an edited snapshot may give it to another diary.
+pub data DiaryCopy { revision: Revision, absences: List<Span>, meetings: Map<MeetingId, Meeting> }
+
+// Says that the copy is of this person's diary as it is now.
+pub spec fn is_current(diary: DiaryCopy, show: Show, person: PersonId) -> Bool {
+  show.people.has(person)
+    and diary.revision == show.people[person].revision
+    and diary.absences == show.people[person].absences
+    and (every id, meeting in diary.meetings {
+      meeting.involves(person) and show.meetings.get(id) == meeting
+    })
+    and every id, meeting in show.meetings {
+      if meeting.involves(person) { diary.meetings.has(id) }
+    }
+}
+
+pub fn copy_diary(show: Show, person: PersonId) -> DiaryCopy {
+  require show.people.has(person)
+  claim is_current(result, show, person)
+
+  var meetings = Map<MeetingId, Meeting>()
+  ids = show.booked[person].keys()
+  for at, id in ids {
+    invariant every done: MeetingId {
+      meetings.get(done) == if ids[..at].has(done) { show.meetings.get(done) } else { none }
+    }
+
+    meetings[id] = show.meetings[id]
+  }
+
+  Person { revision, absences, .. } = show.people[person]
+  DiaryCopy { revision, absences, meetings }
+}
+
 // A way to fit in a new meeting. It's plain data, which can be stored or sent in a message.
 pub data Proposal {
   booking: Meeting,
   // These are made all at once, so two meetings may swap their slots.
   moves: List<Move>,
-  // The revision of each diary that it touches, as of when it was made.
-  revisions: Map<PersonId, Revision>,
+  // Each diary that it touches, as of when it was made.
+  diaries: Map<PersonId, DiaryCopy>,
+}
+
+// Says that the proposal was made from this person's diary as it is now.
+pub spec fn has_seen_diary(proposal: Proposal, show: Show, person: PersonId) -> Bool {
+  proposal.diaries.has(person) and is_current(proposal.diaries[person], show, person)
 }
 
 // Says that the proposal was made from both parties' diaries as they are now.
 pub spec fn has_seen(proposal: Proposal, show: Show, meeting: Meeting) -> Bool {
-  show.people.has(meeting.buyer)
-    and show.people.has(meeting.exhibitor)
-    and proposal.revisions.get(meeting.buyer) == show.people[meeting.buyer].revision
-    and proposal.revisions.get(meeting.exhibitor) == show.people[meeting.exhibitor].revision
+  has_seen_diary(proposal, show, meeting.buyer)
+    and has_seen_diary(proposal, show, meeting.exhibitor)
 }
 
 // Says that the proposal was made from every diary that it touches as that diary is now.
@@ -47,7 +85,7 @@ pub spec fn touches(proposal: Proposal, person: PersonId) -> Bool {
 pub spec fn is_stale_for(proposal: Proposal, show: Show, person: PersonId) -> Bool {
   touches(proposal, person)
     and show.people.has(person)
-    and proposal.revisions.get(person) != show.people[person].revision
+    and not has_seen_diary(proposal, show, person)
 }
 
 // Says that everyone whom the proposal touches is in the show.
@@ -161,8 +199,8 @@ fn check_seen(show: Show, proposal: Proposal, meeting: Meeting) fails Problem {
   claim succeeds == has_seen(proposal, show, meeting)
 
   for id in [meeting.buyer, meeting.exhibitor] {
-    person = show.people.get(id) else fail :unknown_person(id)
-    if proposal.revisions.get(id) != person.revision { fail :stale(id) }
+    if not show.people.has(id) { fail :unknown_person(id) }
+    if proposal.diaries.get(id) != copy_diary(show, id) { fail :stale(id) }
   }
 }
 

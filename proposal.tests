@@ -53,7 +53,7 @@ test "a change to other diaries doesn't" {
 
 test "a proposal can't leave out a diary that it touches" {
   var show = show_with(bob_and_acme()), proposal = displacing(show)
-  proposal.revisions.swap_remove(bob)
+  proposal.diaries.swap_remove(bob)
   expect show.accept(proposal, before_opening) fails :stale(bob)
 }
 

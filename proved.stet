@@ -3,7 +3,7 @@
 import ./diary { Show, comes_after, has_possible_revisions, same_diary, same_meetings }
 import ./meeting { Meeting, MeetingId }
 import ./person { PersonId }
-import ./proposal { Proposal, is_acceptable, is_fresh, knows_everyone, touches }
+import ./proposal { Proposal, has_seen_diary, is_acceptable, is_fresh, knows_everyone, touches }
 import ./quota { Shortfall, lists_the_short, needed }
 import ./venue { Minute }
 
@@ -52,6 +52,10 @@ pub proof fn a_different_diary_refuses_a_proposal(
     or made_from.people.get(person)?.absences != other.people.get(person)?.absences
   claim after_accepting(other, proposal, now) fails
   claim if knows_everyone(other, proposal) { after_accepting(other, proposal, now) fails :stale(_) }
+
+  prove has_seen_diary(proposal, made_from, person)
+  prove not has_seen_diary(proposal, other, person)
+  prove not is_fresh(proposal, other)
 }
 
 // Whatever happens in other diaries, a proposal can be accepted until one of its slots begins,
@@ -71,6 +75,14 @@ pub proof fn other_diaries_do_not_matter(
   require not later.meetings.has(proposal.booking.id), proposal.booking.slot.start > now
   require every move in proposal.moves { move.meeting.slot.start > now and move.to.start > now }
   claim after_accepting(later, proposal, now) succeeds
+
+  prove every person: PersonId {
+    if touches(proposal, person) { has_seen_diary(proposal, later, person) }
+  } by {
+    prove has_seen_diary(proposal, made_from, person) and same_diary(made_from, later, person)
+  }
+
+  prove is_fresh(proposal, later)
 }
 
 // An offer's `still_short` is what `shortfalls` returns once the proposal has been accepted.

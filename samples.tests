@@ -3,7 +3,7 @@
 import ./diary { Show }
 import ./meeting { Meeting, MeetingId }
 import ./person { PersonId }
-import ./proposal { Move, Proposal }
+import ./proposal { Move, Proposal, copy_diary }
 import ./search { Request }
 import ./venue { Span, Venue }
 
@@ -40,8 +40,8 @@ pub fn meeting_at(
 
 // Makes a proposal by hand, from the diaries as they are now.
 pub fn draft(show: Show, booking: Meeting, moves: List<Move> = []) -> Proposal {
-  revisions = Map.of_pairs(show.people.map((id, person) => (id, person.revision)))
-  Proposal { booking, moves, revisions }
+  diaries = Map.of_pairs(show.people.map((id, _) => (id, copy_diary(show, id))))
+  Proposal { booking, moves, diaries }
 }
 
 pub fn book(edit show: Show, booking: Meeting) { show.accept(draft(show, booking), before_opening) }

@@ -6,9 +6,11 @@ part proofs/best, proofs/search
 import ./changes { check_parties }
 import ./diary { Show, can_be_held }
 import ./meeting { Meeting, MeetingId, can_both_be_held, clash }
-import ./person { PersonId, Revision, is_away, is_clear_of }
+import ./person { PersonId, is_away, is_clear_of }
 import ./problem { Problem }
-import ./proposal { Move, Proposal, has_room, has_seen, is_acceptable, is_moved, touches }
+import ./proposal {
+  DiaryCopy, Move, Proposal, copy_diary, has_room, has_seen, is_acceptable, is_moved, touches,
+}
 import ./venue { Hall, Minute, Span }
 
 pub data Request {
@@ -83,7 +85,7 @@ pub fn find_room(show: Show, request: Request, now: Minute, effort: Effort) -> P
 
   claim if succeeds { is_acceptable(result, show, now) }
   claim if succeeds {
-    every person: PersonId { result.revisions.has(person) == touches(result, person) }
+    every person: PersonId { result.diaries.has(person) == touches(result, person) }
   }
 
   claim if succeeds { is_best(result, show, request, now) }
@@ -336,21 +338,19 @@ fn Search.spend(edit self, steps: Size) fails Problem {
 fn Search.proposal(self, show: Show) -> Proposal {
   proved require is_chain(show, @now, @placed, @displaced) and @placed.size == @displaced.size + 1
   claim carries_out(result, show, @placed) and is_acceptable(result, show, @now)
-  claim every person: PersonId { result.revisions.has(person) == touches(result, person) }
+  claim every person: PersonId { result.diaries.has(person) == touches(result, person) }
 
-  var revisions = Map<PersonId, Revision>()
+  var diaries = Map<PersonId, DiaryCopy>()
   for at, meeting in @placed {
     invariant every person: PersonId {
-      revisions.has(person) == any done in @placed[..at] { done.involves(person) }
+      diaries.has(person) == any done in @placed[..at] { done.involves(person) }
     }
 
-    for person in [meeting.buyer, meeting.exhibitor] {
-      revisions[person] = show.people[person].revision
-    }
+    for person in [meeting.buyer, meeting.exhibitor] { diaries[person] = copy_diary(show, person) }
   }
 
   moves = @placed[1..].map(moved => Move { meeting: show.meetings[moved.id], to: moved.slot })
-  proposal = Proposal { booking: @placed[0], moves, revisions }
+  proposal = Proposal { booking: @placed[0], moves, diaries }
   proof finished_chain_is_acceptable(show, @now, @placed, @displaced, proposal)
   proposal
 }

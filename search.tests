@@ -12,7 +12,12 @@ test "a pair gets the earliest slot that both have free, however the slots are l
 
   proposal = show.propose(request_for(2, ann, acme), before_opening).proposal
   expect proposal.booking == meeting_at(2, ann, acme, 2) and proposal.moves.is_empty()
-  expect proposal.revisions == Map.of_pairs([(ann, 2), (acme, 1)])
+
+  meetings = Map.of_pairs([(MeetingId(1), meeting_at(1, ann, acme, 1))])
+  expect proposal.diaries == Map.of_pairs([
+    (ann, DiaryCopy { revision: 2, absences: [slot(0)], meetings }),
+    (acme, DiaryCopy { revision: 1, absences: [], meetings }),
+  ])
 }
 
 test "a slot is passed over if the walk to it is too long" {
@@ -135,7 +140,7 @@ test "both parties' meetings can give way, each to the nearest slot, unless one 
   proposal = show.propose(request, before_opening).proposal
   expect proposal.moves.map(move => move.moved())
     == [meeting_at(1, ann, bolt, 2), meeting_at(2, bob, acme, 4)]
-  expect Set.of(proposal.revisions.keys()) == Set.of([ann, acme, bob, bolt])
+  expect Set.of(proposal.diaries.keys()) == Set.of([ann, acme, bob, bolt])
 }
 
 test "a meeting moves to the nearest slot, and to the earlier of two that are as near" {

@@ -54,6 +54,22 @@ fn a_proposal_is_accepted_after_a_restart_and_is_stale_after_the_next() {
 }
 
 #[test]
+fn a_proposal_is_stale_if_a_crash_lost_a_meeting_that_it_was_fitted_around() {
+    let book = |show: &mut Show, buyer| {
+        let offer = show.propose(&request(buyer), NOW, &Effort::with_defaults()).unwrap();
+        show.accept(&offer.proposal, NOW).unwrap();
+    };
+    let mut show = show_with_slots(2);
+    let stored = show.snapshot().unwrap();
+    book(&mut show, 0);
+    let proposal = show.propose(&request(1), NOW, &Effort::with_defaults()).unwrap().proposal;
+
+    let mut show = Show::restore(&stored).unwrap();
+    book(&mut show, 2);
+    assert!(matches!(show.accept(&proposal, NOW), Err(Error::Failed(Problem::Stale(ACME)))));
+}
+
+#[test]
 fn a_malformed_argument_is_rejected_and_the_show_survives() {
     let ragged = Venue { slots: vec![], walks: vec![vec![0, 5], vec![5]] };
     assert!(Show::new(&ragged).is_err());
