@@ -1,0 +1,72 @@
+//! Checks that a call's time grows no faster than the show, since it holds up every other caller.
+use std::time::{Duration, Instant};
+use stet_diary::*;
+
+const NOW: i32 = -1;
+const MEETINGS_EACH: i64 = 20;
+
+fn slot(index: i64) -> Span {
+    Span { start: 30 * index as i32, end: 30 * index as i32 + 20 }
+}
+
+/// Returns a show of so many buyers and as many exhibitors, whose last slot is free for everyone.
+fn busy_show(buyers: i64) -> Snapshot {
+    let person = |id| {
+        let role = if id < buyers { Role::Buyer { quota: 99 } } else { Role::Exhibitor };
+        (PersonId(id), Person { role, absences: vec![], revision: 0 })
+    };
+    let meeting = |id| {
+        let (buyer, index) = (id / MEETINGS_EACH, id % MEETINGS_EACH);
+        let exhibitor = PersonId(buyers + (buyer + index) % buyers);
+        Meeting::with_defaults(MeetingId(id), PersonId(buyer), exhibitor, 0, slot(index))
+    };
+    Snapshot {
+        venue: Venue { slots: (0..=MEETINGS_EACH).map(slot).collect(), walks: vec![vec![0]] },
+        people: (0..2 * buyers).map(person).collect(),
+        meetings: (0..buyers * MEETINGS_EACH).map(meeting).collect(),
+    }
+}
+
+/// Returns a proposal that puts every meeting one slot later, and books one in the first slot.
+fn delay_everything(show: &Show, snapshot: &Snapshot) -> Proposal {
+    let delay = |meeting: &Meeting| Move {
+        meeting: meeting.clone(),
+        to: slot(i64::from(meeting.slot.start) / 30 + 1),
+    };
+    let copy_diary = |&id| {
+        let Person { revision, absences, .. } = show.person(id).unwrap();
+        let meetings = show.diary(id).unwrap().into_iter().map(|each| (each.id, each)).collect();
+        (id, DiaryCopy { revision, absences, meetings })
+    };
+    Proposal {
+        booking: Meeting { id: MeetingId(-1), ..snapshot.meetings[0].clone() },
+        moves: snapshot.meetings.iter().map(delay).collect(),
+        diaries: snapshot.people.keys().map(copy_diary).collect(),
+    }
+}
+
+/// Returns the least time of several runs, since a busy machine can only add to it.
+fn time(buyers: i64, call: fn(&mut Show, &Snapshot, &Proposal)) -> Duration {
+    let snapshot = busy_show(buyers);
+    let proposal = delay_everything(&Show::restore(&snapshot).unwrap(), &snapshot);
+    let run = |_| {
+        let mut show = Show::restore(&snapshot).unwrap();
+        let began = Instant::now();
+        call(&mut show, &snapshot, &proposal);
+        began.elapsed()
+    };
+    (0..3).map(run).min().unwrap()
+}
+
+/// A show 64 times the size should take 64 times as long, or a few times that once it outgrows the
+/// caches. Comparing every pair of its meetings would take 4,096 times as long.
+fn assert_keeps_pace(name: &str, call: fn(&mut Show, &Snapshot, &Proposal)) {
+    let (small, large) = (time(64, call), time(64 * 64, call));
+    println!("{name}: {small:?}, then {large:?}");
+    assert!(large < 512 * small, "{name} went from {small:?} to {large:?}");
+}
+
+#[test]
+fn a_proposal_can_move_every_meeting_of_a_large_show() {
+    assert_keeps_pace("accept", |show, _, proposal| show.accept(proposal, NOW).unwrap());
+}
