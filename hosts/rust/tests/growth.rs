@@ -59,14 +59,38 @@ fn time(buyers: i64, call: fn(&mut Show, &Snapshot, &Proposal)) -> Duration {
 }
 
 /// A show 64 times the size should take 64 times as long, or a few times that once it outgrows the
-/// caches. Comparing every pair of its meetings would take 4,096 times as long.
+/// caches. Comparing every pair of its meetings would take 4,096 times as long. The extra
+/// 50 ms is for calls so quick that one pause of the thread would outweigh them.
 fn assert_keeps_pace(name: &str, call: fn(&mut Show, &Snapshot, &Proposal)) {
     let (small, large) = (time(64, call), time(64 * 64, call));
     println!("{name}: {small:?}, then {large:?}");
-    assert!(large < 512 * small, "{name} went from {small:?} to {large:?}");
+    let allowed = 512 * small + Duration::from_millis(50);
+    assert!(large < allowed, "{name} went from {small:?} to {large:?}");
 }
 
+// The calls are timed in one test, so that they don't compete for the caches.
 #[test]
-fn a_proposal_can_move_every_meeting_of_a_large_show() {
+fn every_call_keeps_pace_with_the_show() {
+    assert_keeps_pace("snapshot", |show, _, _| drop(show.snapshot().unwrap()));
+    assert_keeps_pace("restore", |_, snapshot, _| drop(Show::restore(snapshot).unwrap()));
+    assert_keeps_pace("shortfalls", |show, _, _| drop(show.shortfalls().unwrap()));
+    assert_keeps_pace("propose", |show, _, Proposal { booking, .. }| {
+        let request = Request::with_defaults(booking.id, booking.buyer, booking.exhibitor, 0);
+        show.propose(&request, NOW, &Effort::with_defaults()).unwrap();
+    });
+    assert_keeps_pace("a call for each person", |show, snapshot, _| {
+        for &id in snapshot.people.keys() {
+            show.add_person(PersonId(-1 - id.0), &Role::Exhibitor).unwrap();
+            show.set_absences(id, &[slot(MEETINGS_EACH)]).unwrap();
+            show.person(id).unwrap();
+            show.diary(id).unwrap();
+        }
+    });
+    assert_keeps_pace("a call for each meeting", |show, snapshot, _| {
+        for meeting in &snapshot.meetings {
+            show.set_pinned(meeting.id, true).unwrap();
+            show.cancel(meeting.id).unwrap();
+        }
+    });
     assert_keeps_pace("accept", |show, _, proposal| show.accept(proposal, NOW).unwrap());
 }
