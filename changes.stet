@@ -25,23 +25,50 @@ pub spec fn has_no_clash(show: Show, changes: Changes, id: MeetingId, meeting: M
     })
 }
 
+// Says that each change is under its own id, and takes no meeting out of anyone's diary.
+pub spec fn keeps_parties(show: Show, changes: Changes) -> Bool {
+  every id, meeting in changes {
+    meeting.id == id
+      and if show.meetings.get(id) is some(was) {
+        was.buyer == meeting.buyer and was.exhibitor == meeting.exhibitor
+      }
+  }
+}
+
 // Fails with the first reason why the changes don't fit.
 pub fn check_fit(show: Show, changes: Changes) fails Problem {
+  proved require keeps_parties(show, changes)
   claim succeeds == fits(show, changes)
   claim never fails :stale(_)
 
   for _, meeting in changes { check_meeting(show, meeting) }
-  for id, meeting in changes { check_clashes(show, changes, id, meeting) }
+  new_ids = changes.keys().filter(id => not show.meetings.has(id))
+  for id, meeting in changes { check_clashes(show, changes, new_ids, id, meeting) }
 }
 
-fn check_clashes(show: Show, changes: Changes, id: MeetingId, meeting: Meeting) fails Problem {
+// A meeting can only clash with a new one, or with one in its own parties' diaries. So the time
+// that this takes doesn't depend on how many others are being moved.
+fn check_clashes(
+  show: Show,
+  changes: Changes,
+  new_ids: [MeetingId],
+  id: MeetingId,
+  meeting: Meeting,
+) fails Problem {
+  proved require keeps_parties(show, changes), changes.get(id) == meeting
+  proved require every other: MeetingId {
+    new_ids.has(other) == (changes.has(other) and not show.meetings.has(other))
+  }
+
   proved require can_be_held(show.venue, show.people, meeting)
   proved require every _, other in changes { other.hall < show.venue.walks.size }
   claim succeeds == has_no_clash(show, changes, id, meeting)
   claim never fails :stale(_)
 
-  for other_id, other in changes {
-    if other_id != id and clash(show.venue, meeting, other) { fail :clash(id, other_id) }
+  for other_id in new_ids {
+    if other_id != id and clash(show.venue, meeting, changes[other_id]) {
+      fail :clash(id, other_id)
+    }
   }
 
   check_diary(show, meeting.buyer, meeting, changes)
@@ -68,19 +95,26 @@ fn check_meeting(show: Show, meeting: Meeting) fails Problem {
   }
 }
 
-// Checks a meeting against those of one person's that aren't changing.
+// Checks a meeting against the others in one person's diary, as they'd be after the changes.
 fn check_diary(show: Show, person: PersonId, meeting: Meeting, changes: Changes) fails Problem {
   require show.people.has(person), show.venue.has_hall(meeting.hall)
-  claim succeeds == every id, other in show.meetings {
-    if other.involves(person) {
-      changes.has(id) or can_both_be_held(show.venue, meeting, other)
+  proved require every _, other in changes { other.hall < show.venue.walks.size }
+  claim succeeds == every id, was in show.meetings {
+    if was.involves(person) and id != meeting.id {
+      can_both_be_held(show.venue, meeting, changes.get(id) else was)
     }
   }
 
-  for id in show.booked[person] {
-    if clash(show.venue, meeting, show.meetings[id]) and not changes.has(id) {
-      fail :clash(meeting.id, id)
+  ids = show.booked[person]
+  for id in ids {
+    invariant every done in ids {
+      _rest.has(done)
+        or done == meeting.id
+        or can_both_be_held(show.venue, meeting, changes.get(done) else show.meetings[done])
     }
+
+    other = changes.get(id) else show.meetings[id]
+    if id != meeting.id and clash(show.venue, meeting, other) { fail :clash(meeting.id, id) }
   }
 }
 

@@ -5,7 +5,9 @@ must only panic explicitly
 
 part storage
 
-import ./changes { Changes, add_to_diaries, check_fit, fits, put_all, raise_revisions }
+import ./changes {
+  Changes, add_to_diaries, check_fit, fits, keeps_parties, put_all, raise_revisions,
+}
 import ./meeting { Meeting, MeetingId, arrives_in_time, can_both_be_held }
 import ./person { Person, PersonId, Role, is_away, is_clear_of }
 import ./problem { Problem }
@@ -335,14 +337,7 @@ export fn Show.accept(edit self, proposal: Proposal, now: Minute) fails Problem 
 }
 
 fn Show.apply(edit self, changes: Changes) {
-  proved require fits(self, changes)
-  proved require every id, meeting in changes {
-    meeting.id == id
-      and if @meetings.get(id) is some(was) {
-        was.buyer == meeting.buyer and was.exhibitor == meeting.exhibitor
-      }
-  }
-
+  proved require fits(self, changes), keeps_parties(self, changes)
   claim every id: MeetingId {
     @meetings.get(id) == if changes.has(id) { changes.get(id) } else { (old @meetings).get(id) }
   }
