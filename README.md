@@ -58,6 +58,7 @@ These hold for every call that returns, even with a proposal or a snapshot that 
 **Proposing**
 - A proposal books the id, pair, hall and pin that were asked for, and the slot if one was named. It's within `max_moves`, and would be accepted at once.
 - If any proposal within `max_moves` would be accepted for the request, `propose` returns one, or else `OutOfSteps`. No other has fewer moves, or as few and an earlier slot.
+- A pair who have a free slot in common always get a proposal, if `max_steps` is at least twice the number of slots.
 - The keys of its `diaries` are just the people whose diaries it touches.
 
 **Accepting**
@@ -79,7 +80,7 @@ These hold for every call that returns, even with a proposal or a snapshot that 
 ## Where the proofs stop
 - An older or an edited snapshot can put a diary back exactly as a proposal saw it, revision and all. The show then knows of no change, and accepts the proposal, even one that was accepted before.
 - A proposal isn't signed. One that was rewritten, with its `diaries` as they are now, counts as a new one, and has to keep every other rule.
-- Nothing is proved about how many steps a search takes, so `OutOfSteps` is always an allowed answer.
+- Nothing is proved about how many steps it takes to find moves, so `OutOfSteps` is an allowed answer whenever a meeting can't be booked without them.
 - The time and the walking times are taken on trust.
 
 ## What's checked or tested

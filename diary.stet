@@ -267,6 +267,11 @@ export fn Show.propose(self, request: Request, now: Minute, effort: Effort = Eff
   claim if succeeds { is_best(result.proposal, self, request, now) }
   claim succeeds or fails :out_of_steps or needs_more_than(effort.max_moves, self, request, now)
 
+  // Given two steps for each slot, it never turns away a pair who have a free slot in common.
+  claim if fails and effort.max_steps >= 2 * @venue.slots.size {
+    needs_more_than(0, self, request, now)
+  }
+
   // So the check below never fails. The search recurses once for each move.
   claim never panics except ["deep recursion"]
   claim terminates

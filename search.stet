@@ -90,6 +90,9 @@ pub fn find_room(show: Show, request: Request, now: Minute, effort: Effort) -> P
 
   claim if succeeds { is_best(result, show, request, now) }
   claim succeeds or fails :out_of_steps or needs_more_than(effort.max_moves, show, request, now)
+  claim if fails and effort.max_steps >= 2 * show.venue.slots.size {
+    needs_more_than(0, show, request, now)
+  }
 
   check_request(show, request, now)
   if is_full(show, request.buyer, now) or is_full(show, request.exhibitor, now) { fail :no_room }
@@ -99,6 +102,10 @@ pub fn find_room(show: Show, request: Request, now: Minute, effort: Effort) -> P
 
   for max_moves in 0..=Int(effort.max_moves) {
     invariant search.placed.is_empty() and search.displaced.is_empty()
+
+    invariant if max_moves == 0 {
+      search.steps_left >= effort.max_steps - show.venue.slots.size
+    }
 
     // Every shorter way has been ruled out, so the first that's found has the fewest moves.
     invariant needs_more_than(max_moves - 1, show, request, now)
@@ -164,6 +171,7 @@ fn Search.try_each(edit self, show: Show, openings: [Opening]) -> Bool fails Pro
   claim if succeeds and not result { @has_ruled_out(show, old @placed, openings) }
   claim if old @needs_more_moves { @needs_more_moves }
   claim succeeds or fails :out_of_steps
+  claim if @max_moves == 0 and old @steps_left >= openings.size { succeeds }
 
   @spend(openings.size)
   displaced_before = @displaced.size
@@ -224,6 +232,10 @@ fn Search.first_openings(edit self, show: Show, request: Request) -> List<Openin
 
   claim if succeeds { are_first_openings(show, @now, request, result) }
   claim succeeds or fails :out_of_steps
+  claim if old @steps_left >= show.venue.slots.size { succeeds }
+  claim if succeeds {
+    result.size <= show.venue.slots.size and @steps_left >= old @steps_left - show.venue.slots.size
+  }
 
   slots = show.venue.slots.filter(slot => request.slot is none or request.slot == slot)
   earliest = slots.sorted_by(slot => slot.start)
@@ -281,6 +293,10 @@ fn Search.find_openings(edit self, show: Show, choices: [Meeting]) -> List<Openi
 
   claim if succeeds and is_earliest_first(choices) { is_in_time_order(result) }
   claim succeeds or fails :out_of_steps
+  claim succeeds == (old @steps_left >= choices.size)
+  claim if succeeds {
+    result.size <= choices.size and @steps_left == old @steps_left - choices.size
+  }
 
   @spend(choices.size)
   first = choices.first() else return []
