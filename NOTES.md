@@ -4,6 +4,8 @@
 - **What counts toward a quota?** The spec pays buyers for attending, but the library isn't told who turned up. So every booked meeting counts, and the service cancels one that was missed. A second meeting with the same exhibitor is allowed, and counts too.
 - **What if an absence is reported over a booked meeting?** Nothing may be cancelled silently, so the absence is refused and the meeting is named. The service cancels it first, and asks for it again afterward.
 - **May the past be rearranged?** The spec doesn't mention the clock. The caller gives the time, and a slot that has begun is closed: nothing is booked into it, moved into it or moved out of it.
+- **Should a search stop early by default?** The spec limits only the moves. The default also stops at 1,000,000 steps, or about 5 ms, which can miss a chain of three moves in a nearly full diary of about 35 slots or more. The answer is then `OutOfSteps`, and never `NoRoom`. Without that limit, such a search took 20 ms with 48 slots and 260 ms with 96.
+- **Will a proposal be sent whole to a buyer or an exhibitor?** It holds a copy of each diary that it touches, which is how a change is noticed after a crash. So it's meant to stay within the service. A hash of each diary would show less and be smaller, but the refusal could no longer be proved outright.
 
 ## Rules that must always hold
 1. Nobody has two meetings at once, or too little time to walk between them.

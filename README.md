@@ -37,7 +37,7 @@ You choose the ids of people and meetings. Times are minutes from any moment tha
 | `diary(id)`, `person(id)`, `shortfalls()` | Read the show |
 | `snapshot()`, `Show::restore(&snapshot)` | Turn a show into plain data, and back |
 
-- `Effort` limits a search, by default to 3 moves and 1,000,000 steps. `NoRoom` means that there's no way within that many moves. `OutOfSteps` means that the search stopped before it knew.
+- `Effort` limits a search, by default to 3 moves and 1,000,000 steps. `NoRoom` means that there's no way within that many moves. `OutOfSteps` means that the search stopped before it knew, so try again with more steps before you turn the pair away. The default can run out on a nearly full diary of about 35 slots or more.
 - If `accept` fails with `Stale`, propose again.
 - A proposal is plain data, so it can wait in a message, even across a restart. The keys of its `diaries` are the people to tell.
 - A proposal holds a copy of each of those people's meetings and absences. So keep it within your service, and show people just its `booking` and `moves`.
@@ -90,7 +90,8 @@ These are checked at run time:
 - `propose` runs each answer through the same checks as `accept`, though it's proved to pass them.
 
 These are only tested:
-- A search keeps to `max_steps`, and gives the same answer with fewer steps unless it runs out. The default is enough for a show of 80,000 requests.
+- A search keeps to `max_steps`, and gives the same answer with fewer steps unless it runs out. The default never runs out in one show of 80,000 random requests.
+- No call's time grows much faster than the number of people and meetings, for diaries of a given length.
 - A moved meeting tries the nearest slots first.
 - Which `Problem` a refusal gives, apart from `Stale` and `OutOfSteps`.
 - A chain of 255 moves fits in an ordinary thread's stack.

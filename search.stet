@@ -72,7 +72,8 @@ pub spec fn is_best(proposal: Proposal, show: Show, request: Request, now: Minut
 pub data Effort {
   // The most meetings that a proposal may move.
   max_moves: u8 = 3,
-  // Bounds the time that a search takes. A step is one slot that's considered for one meeting.
+  // Bounds the time that a search takes. A step is one slot that's considered for one meeting, and
+  // takes longer if its parties have more meetings and absences.
   max_steps: Size = 1_000_000,
 }
 

@@ -97,6 +97,25 @@ test "a search that runs out of steps doesn't say that there's no room" {
   }) fails :out_of_steps
 }
 
+// Acme only has the last slot free. Reaching it takes three moves, of the last three meetings, and
+// all of the earlier buyers could trade slots with each other.
+test "the default steps can miss a chain of three moves in a nearly full diary, and more find it" {
+  var show = sample_show(48)
+  show.set_absences(ann, [Span { start: slot(45).start, end: 100_000 }])
+  for index in 0..47 {
+    buyer = PersonId(100 + index)
+    show.add_person(buyer, :buyer(0))
+    leaves = if index < 44 { 45 } else { index + 2 }
+    show.set_absences(buyer, [Span { start: slot(leaves).start, end: 100_000 }])
+    book(edit show, meeting_at(100 + index, buyer, acme, index))
+  }
+
+  request = request_for(1, ann, acme)
+  expect show.propose(request, before_opening) fails :out_of_steps
+  proposal = show.propose(request, before_opening, Effort { max_steps: 6_000_000 }).proposal
+  expect proposal.moves.map(move => move.to) == [slot(45), slot(46), slot(47)]
+}
+
 test "a search takes one step each time that it considers a slot for a meeting" {
   var show = sample_show(3)
   book(edit show, meeting_at(1, bob, acme, 0))
