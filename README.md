@@ -21,7 +21,7 @@ Ann with Bolt: there's no room for the meeting within max_moves
 Cat with Acme: 9:30
   still short: Ann, Cat
 ```
-For your own service, build the crate with `stet release` in place of `stet build`, and add `stet_diary = { path = "dist/rust" }` to its dependencies.
+For your own service, build the crate with `stet release` in place of `stet build`, and add `stet_diary = { path = "dist/rust" }` to its dependencies. With `--serde`, proposals and snapshots implement `Serialize` and `Deserialize`.
 
 ## The calls
 You choose the ids of people and meetings. Times are minutes from any moment that you like, and a hall is its position in the table of walking times.
