@@ -217,11 +217,7 @@ fn displace(edit displaced: List<MeetingId>, in_the_way: [MeetingId]) {
 
   claim displaced.size <= (old displaced).size + in_the_way.count(id => not (old displaced).has(id))
 
-  for id in in_the_way {
-    invariant (old displaced).is_prefix_of(displaced)
-
-    displaced.push_unique(id)
-  }
+  for id in in_the_way { displaced.push_unique(id) }
 }
 
 // Returns the slots that the new meeting could have, with the earliest first.

@@ -71,6 +71,8 @@ proof fn too_long(
   claim is_dead_end(show, now, placed, opening.meeting, max_moves, true)
 
   all = displaced + opening.in_the_way.filter(id => not displaced.has(id))
+
+  // These are too many meetings, and the proposal would have to move each of them.
   prove all.all_distinct(id => id) and all.size > max_moves
   prove every rival: Proposal {
     if goes_through(rival, show, now, placed) and puts(rival, opening.meeting) {
@@ -83,6 +85,7 @@ proof fn too_long(
       }
     }
 
+    // That goes for those in the opening's way, as well as those that the chain displaced.
     prove every id in opening.in_the_way { is_moved(rival, id) } by {
       moves_what_blocks(rival, show, now, opening.meeting, id)
     }
