@@ -58,13 +58,13 @@ These hold for every call that returns, even with a proposal or a snapshot that 
 **Proposing**
 - A proposal books the id, pair, hall and pin that were asked for, and the slot if one was named. It's within `max_moves`, and would be accepted at once.
 - If any proposal within `max_moves` would be accepted for the request, `propose` returns one, or else `OutOfSteps`. No other has fewer moves, or as few and an earlier slot.
-- A pair who have a free slot in common always get a proposal, if `max_steps` is at least twice the number of slots.
+- A request that can be met with no moves always gets a proposal, if `max_steps` is at least twice the number of slots.
 - The keys of its `diaries` are just the people whose diaries it touches.
 
 **Accepting**
 - Accepting a proposal never cancels a meeting, and never moves one that's pinned or has begun. It books the meeting and makes the moves that the proposal lists, and changes no other meeting.
 - Any change to a diary raises its revision, and a call leaves the revisions of those whom it doesn't concern.
-- Once a diary that a proposal touches has changed, the proposal is refused as `Stale`, whatever calls and restarts follow, even if the change is undone. So it can't be accepted twice.
+- Once a diary that a proposal touches has changed, the proposal is refused as `Stale`, even if the change is undone. So it can't be accepted twice. That holds over any calls, and any restarts from the latest snapshot.
 - Any show refuses it if the meetings or absences of someone it touches aren't those that it was made from. That includes a show from an older or an edited snapshot.
 - While the diaries it touches and the venue are unchanged it's accepted, whatever happens in other diaries, unless one of its slots has begun or another meeting has taken its id.
 
