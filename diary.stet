@@ -319,7 +319,7 @@ export fn Show.accept(edit self, proposal: Proposal, now: Minute) fails Problem 
 
   // It only changes a diary that's still as the proposal has it.
   claim every id, _ in old @people {
-    same_diary(old self, self, id) or has_seen_diary(proposal, old self, id)
+    same_diary(old self, self, id) or has_seen_diary(proposal.diaries, old self, id)
   }
 
   // A stale proposal is refused, and the refusal names a diary that has really changed.

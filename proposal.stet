@@ -59,21 +59,24 @@ pub data Proposal {
   diaries: Map<PersonId, DiaryCopy>,
 }
 
-// Says that the proposal was made from this person's diary as it is now.
-pub spec fn has_seen_diary(proposal: Proposal, show: Show, person: PersonId) -> Bool {
-  proposal.diaries.has(person) and is_current(proposal.diaries[person], show, person)
+// Says that a proposal's copies have this person's diary as it is now.
+pub spec fn has_seen_diary(
+  diaries: Map<PersonId, DiaryCopy>,
+  show: Show,
+  person: PersonId,
+) -> Bool {
+  diaries.has(person) and is_current(diaries[person], show, person)
 }
 
-// Says that the proposal was made from both parties' diaries as they are now.
-pub spec fn has_seen(proposal: Proposal, show: Show, meeting: Meeting) -> Bool {
-  has_seen_diary(proposal, show, meeting.buyer)
-    and has_seen_diary(proposal, show, meeting.exhibitor)
+// Says that a proposal's copies have both parties' diaries as they are now.
+pub spec fn has_seen(diaries: Map<PersonId, DiaryCopy>, show: Show, meeting: Meeting) -> Bool {
+  has_seen_diary(diaries, show, meeting.buyer) and has_seen_diary(diaries, show, meeting.exhibitor)
 }
 
 // Says that the proposal was made from every diary that it touches as that diary is now.
 pub spec fn is_fresh(proposal: Proposal, show: Show) -> Bool {
-  has_seen(proposal, show, proposal.booking)
-    and every move in proposal.moves { has_seen(proposal, show, move.meeting) }
+  has_seen(proposal.diaries, show, proposal.booking)
+    and every move in proposal.moves { has_seen(proposal.diaries, show, move.meeting) }
 }
 
 // Says that the proposal books or moves one of this person's meetings.
@@ -85,7 +88,7 @@ pub spec fn touches(proposal: Proposal, person: PersonId) -> Bool {
 pub spec fn is_stale_for(proposal: Proposal, show: Show, person: PersonId) -> Bool {
   touches(proposal, person)
     and show.people.has(person)
-    and not has_seen_diary(proposal, show, person)
+    and not has_seen_diary(proposal.diaries, show, person)
 }
 
 // Says that everyone whom the proposal touches is in the show.
@@ -117,16 +120,21 @@ pub spec fn has_room(proposal: Proposal, show: Show, meeting: Meeting) -> Bool {
   can_be_held(show.venue, show.people, meeting)
     and (meeting.id == proposal.booking.id
       or can_both_be_held(show.venue, meeting, proposal.booking))
-    and (every move in proposal.moves {
-      move.meeting.id == meeting.id or can_both_be_held(show.venue, meeting, move.moved())
-    })
+    and clashes_with_none(proposal.moves, show, meeting)
+}
+
+// Says that a meeting could be held beside all of those that are booked, once the moves were made.
+pub spec fn clashes_with_none(moves: [Move], show: Show, meeting: Meeting) -> Bool {
+  (every move in moves {
+    move.meeting.id == meeting.id or can_both_be_held(show.venue, meeting, move.moved())
+  })
     and every id, other in show.meetings {
-      is_moved(proposal, id) or can_both_be_held(show.venue, meeting, other)
+      is_moved(moves, id) or can_both_be_held(show.venue, meeting, other)
     }
 }
 
-pub spec fn is_moved(proposal: Proposal, id: MeetingId) -> Bool {
-  any move in proposal.moves { move.meeting.id == id }
+pub spec fn is_moved(moves: [Move], id: MeetingId) -> Bool {
+  any move in moves { move.meeting.id == id }
 }
 
 // Returns the changes that the proposal asks for, or fails if they mustn't be made. It has been in
@@ -154,53 +162,65 @@ pub fn checked_changes(show: Show, proposal: Proposal, now: Minute) -> Changes f
   claim if succeeds {
     every id, meeting in result {
       meeting.id == id
-        and has_seen(proposal, show, meeting)
+        and has_seen(proposal.diaries, show, meeting)
         and (id == booking.id or any move in proposal.moves { move.meeting.id == id })
     }
   }
 
   // A changed diary can cause any of the other problems, so it's looked for first.
-  check_seen(show, proposal, proposal.booking)
-  for move in proposal.moves { check_seen(show, proposal, move.meeting) }
-  prove every move in proposal.moves { has_seen(proposal, show, move.meeting) }
+  check_seen(show, proposal.diaries, proposal.booking)
+  for move in proposal.moves { check_seen(show, proposal.diaries, move.meeting) }
+  prove every move in proposal.moves { has_seen(proposal.diaries, show, move.meeting) }
 
   if show.meetings.has(proposal.booking.id) { fail :duplicate_meeting(proposal.booking.id) }
   if proposal.booking.slot.has_begun(now) { fail :too_late(proposal.booking.id) }
 
   var changes = Changes()
   changes[proposal.booking.id] = proposal.booking
-  for at, move in proposal.moves {
-    invariant changes.get(booking.id) == booking
-    invariant every done in proposal.moves[..at] {
-      changes.get(done.meeting.id) == done.moved() and may_be_made(show, done, now)
-    }
-
-    invariant every id, meeting in changes {
-      meeting.id == id and has_seen(proposal, show, meeting)
-    }
-
-    invariant every id, _ in changes {
-      id == booking.id or any done in proposal.moves[..at] { done.meeting.id == id }
-    }
-
-    invariant moves_each_once(proposal.moves[..at])
-
-    prove has_seen(proposal, show, move.moved())
-    check_move(show, move, now)
-    if changes.has(move.meeting.id) { fail :moved_twice(move.meeting.id) }
-    changes[move.meeting.id] = move.moved()
-  }
-
+  add_moves(edit changes, show, proposal.moves, now)
   check_fit(show, changes)
   changes
 }
 
-fn check_seen(show: Show, proposal: Proposal, meeting: Meeting) fails Problem {
-  claim succeeds == has_seen(proposal, show, meeting)
+pub fn check_seen(show: Show, diaries: Map<PersonId, DiaryCopy>, meeting: Meeting) fails Problem {
+  claim succeeds == has_seen(diaries, show, meeting)
 
-  for id in [meeting.buyer, meeting.exhibitor] {
-    if not show.people.has(id) { fail :unknown_person(id) }
-    if proposal.diaries.get(id) != copy_diary(show, id) { fail :stale(id) }
+  for id in [meeting.buyer, meeting.exhibitor] { check_seen_diary(show, diaries, id) }
+}
+
+pub fn check_seen_diary(show: Show, diaries: Map<PersonId, DiaryCopy>, id: PersonId) fails Problem {
+  claim succeeds == has_seen_diary(diaries, show, id)
+
+  if not show.people.has(id) { fail :unknown_person(id) }
+  if diaries.get(id) != copy_diary(show, id) { fail :stale(id) }
+}
+
+// Adds each moved meeting to some changes that so far only have new ones.
+pub fn add_moves(edit changes: Changes, show: Show, moves: [Move], now: Minute) fails Problem {
+  proved require every id, _ in changes { not show.meetings.has(id) }
+  claim succeeds
+    == ((every move in moves { may_be_made(show, move, now) }) and moves_each_once(moves))
+  claim never fails :stale(_)
+  claim if succeeds {
+    (every move in moves { changes.get(move.meeting.id) == move.moved() }) and every id: MeetingId {
+      is_moved(moves, id) or changes.get(id) == (old changes).get(id)
+    }
+  }
+
+  for at, move in moves {
+    invariant every done in moves[..at] {
+      changes.get(done.meeting.id) == done.moved() and may_be_made(show, done, now)
+    }
+
+    invariant every id: MeetingId {
+      is_moved(moves[..at], id) or changes.get(id) == (old changes).get(id)
+    }
+
+    invariant moves_each_once(moves[..at])
+
+    check_move(show, move, now)
+    if changes.has(move.meeting.id) { fail :moved_twice(move.meeting.id) }
+    changes[move.meeting.id] = move.moved()
   }
 }
 

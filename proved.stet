@@ -53,8 +53,8 @@ pub proof fn a_different_diary_refuses_a_proposal(
   claim after_accepting(other, proposal, now) fails
   claim if knows_everyone(other, proposal) { after_accepting(other, proposal, now) fails :stale(_) }
 
-  prove has_seen_diary(proposal, made_from, person)
-  prove not has_seen_diary(proposal, other, person)
+  prove has_seen_diary(proposal.diaries, made_from, person)
+  prove not has_seen_diary(proposal.diaries, other, person)
   prove not is_fresh(proposal, other)
 }
 
@@ -77,9 +77,10 @@ pub proof fn other_diaries_do_not_matter(
   claim after_accepting(later, proposal, now) succeeds
 
   prove every person: PersonId {
-    if touches(proposal, person) { has_seen_diary(proposal, later, person) }
+    if touches(proposal, person) { has_seen_diary(proposal.diaries, later, person) }
   } by {
-    prove has_seen_diary(proposal, made_from, person) and same_diary(made_from, later, person)
+    prove has_seen_diary(proposal.diaries, made_from, person)
+      and same_diary(made_from, later, person)
   }
 
   prove is_fresh(proposal, later)

@@ -48,7 +48,7 @@ proof fn moves_what_blocks(
   id: MeetingId,
 ) {
   require is_acceptable(rival, show, now), puts(rival, meeting), blocks(show, id, meeting)
-  claim is_moved(rival, id) and can_move(show.meetings[id], now)
+  claim is_moved(rival.moves, id) and can_move(show.meetings[id], now)
 }
 
 proof fn what_it_puts_is_open(rival: Proposal, show: Show, now: Minute, meeting: Meeting) {
@@ -79,14 +79,14 @@ proof fn too_long(
       rival.moves.size > max_moves
     }
   } by {
-    prove every id in displaced { is_moved(rival, id) } by {
+    prove every id in displaced { is_moved(rival.moves, id) } by {
       if placed.first_where(meeting => blocks(show, id, meeting)) is some(meeting) {
         moves_what_blocks(rival, show, now, meeting, id)
       }
     }
 
     // That goes for those in the opening's way, as well as those that the chain displaced.
-    prove every id in opening.in_the_way { is_moved(rival, id) } by {
+    prove every id in opening.in_the_way { is_moved(rival.moves, id) } by {
       moves_what_blocks(rival, show, now, opening.meeting, id)
     }
 
@@ -95,7 +95,7 @@ proof fn too_long(
 }
 
 proof fn at_least_as_many_moves(rival: Proposal, ids: [MeetingId]) {
-  require ids.all_distinct(id => id), every id in ids { is_moved(rival, id) }
+  require ids.all_distinct(id => id), every id in ids { is_moved(rival.moves, id) }
   claim ids.size <= rival.moves.size
 
   pigeonhole(ids, id => id, rival.moves.map(move => move.meeting.id))
@@ -307,5 +307,5 @@ proof fn are_still_apart(rival: Proposal, show: Show, now: Minute, a: Meeting, b
     a.id != b.id
   claim can_both_be_held(show.venue, after(rival, a), after(rival, b))
 
-  if is_moved(rival, b.id) { what_it_puts_has_room(rival, show, now, after(rival, b)) }
+  if is_moved(rival.moves, b.id) { what_it_puts_has_room(rival, show, now, after(rival, b)) }
 }

@@ -141,7 +141,7 @@ proof fn finished_chain_is_acceptable(
 ) {
   require is_chain(show, now, placed, displaced), placed.size == displaced.size + 1
   require carries_out(proposal, show, placed)
-  require every meeting in placed { has_seen(proposal, show, meeting) }
+  require every meeting in placed { has_seen(proposal.diaries, show, meeting) }
   claim is_acceptable(proposal, show, now)
 
   prove every at, move in proposal.moves {
@@ -149,7 +149,7 @@ proof fn finished_chain_is_acceptable(
   }
 
   prove every id in displaced {
-    is_moved(proposal, id) and show.meetings.has(id) and can_move(show.meetings[id], now)
+    is_moved(proposal.moves, id) and show.meetings.has(id) and can_move(show.meetings[id], now)
   }
 
   prove every meeting in placed { has_room(proposal, show, meeting) }
