@@ -1,18 +1,19 @@
 // Decides whether some meetings can be put in the diaries, and puts them there. Every meeting
 // that's booked or moved has to get past this.
 
-import ./diary { Show, can_be_held }
+import ./diary { Show, could_be_held }
 import ./meeting { Meeting, MeetingId, can_both_be_held, clash }
-import ./person { Person, PersonId, is_away }
+import ./person { Absence, Person, PersonId, absences_of, is_away }
 import ./problem { Problem }
 
 // Meetings that are put in all at once. Each is new, or replaces the one that has its id.
 pub type Changes = Map<MeetingId, Meeting>
 
-// Says that every meeting could still be held after the changes.
-pub spec fn fits(show: Show, changes: Changes) -> Bool {
+// Says that each of the changes could be held, and would clash with no other meeting.
+pub spec fn fits(show: Show, changes: Changes, absence: Absence?) -> Bool {
   every id, meeting in changes {
-    can_be_held(show.venue, show.people, meeting) and has_no_clash(show, changes, id, meeting)
+    could_be_held(show.venue, show.people, meeting, absence)
+      and has_no_clash(show, changes, id, meeting)
   }
 }
 
@@ -36,12 +37,12 @@ pub spec fn keeps_parties(show: Show, changes: Changes) -> Bool {
 }
 
 // Fails with the first reason why the changes don't fit.
-pub fn check_fit(show: Show, changes: Changes) fails Problem {
+pub fn check_fit(show: Show, changes: Changes, absence: Absence? = none) fails Problem {
   proved require keeps_parties(show, changes)
-  claim succeeds == fits(show, changes)
+  claim succeeds == fits(show, changes, absence)
   claim never fails :stale(_)
 
-  for _, meeting in changes { check_meeting(show, meeting) }
+  for _, meeting in changes { check_meeting(show, meeting, absence) }
   new_ids = changes.keys().filter(id => not show.meetings.has(id))
   for id, meeting in changes { check_clashes(show, changes, new_ids, id, meeting) }
 }
@@ -60,7 +61,7 @@ fn check_clashes(
     new_ids.has(other) == (changes.has(other) and not show.meetings.has(other))
   }
 
-  proved require can_be_held(show.venue, show.people, meeting)
+  proved require show.people.has(meeting.buyer), show.people.has(meeting.exhibitor)
   proved require every _, other in changes { other.hall < show.venue.walks.size }
   claim succeeds == has_no_clash(show, changes, id, meeting)
   claim never fails :stale(_)
@@ -84,14 +85,16 @@ pub fn check_parties(show: Show, buyer: PersonId, exhibitor: PersonId, hall: Siz
   if host.role is not :exhibitor { fail :not_an_exhibitor(exhibitor) }
 }
 
-fn check_meeting(show: Show, meeting: Meeting) fails Problem {
-  claim succeeds == can_be_held(show.venue, show.people, meeting)
+fn check_meeting(show: Show, meeting: Meeting, absence: Absence?) fails Problem {
+  claim succeeds == could_be_held(show.venue, show.people, meeting, absence)
   claim never fails :stale(_)
 
   check_parties(show, meeting.buyer, meeting.exhibitor, meeting.hall)
   if not show.venue.slots.has(meeting.slot) { fail :unknown_slot(meeting.slot) }
   for person in [meeting.buyer, meeting.exhibitor] {
-    if is_away(show.people[person].absences, meeting.slot) { fail :away(person, meeting.id) }
+    if is_away(absences_of(show.people, absence, person), meeting.slot) {
+      fail :away(person, meeting.id)
+    }
   }
 }
 

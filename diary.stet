@@ -5,15 +5,16 @@ must only panic explicitly
 
 part storage
 
+import ./absence { AbsenceProposal }
 import ./changes {
   Changes, add_to_diaries, check_fit, fits, keeps_parties, put_all, raise_revisions,
 }
 import ./meeting { Meeting, MeetingId, arrives_in_time, can_both_be_held }
-import ./person { Person, PersonId, Role, is_away, is_clear_of }
+import ./person { Absence, Person, PersonId, Role, absences_of, is_away, is_clear_of }
 import ./problem { Problem }
 import ./proposal {
-  Proposal, checked_changes, has_seen_diary, is_acceptable, is_fresh, is_stale_for, knows_everyone,
-  touches,
+  Proposal, checked_changes, has_seen_diary, is_acceptable, is_fresh, is_moved, is_stale_for,
+  knows_everyone, touches,
 }
 import ./quota { Shortfall, find_shortfalls, lists_the_short }
 import ./search { Effort, Request, find_room, is_as_requested, is_best, needs_more_than }
@@ -59,7 +60,7 @@ pub type Show {
   claim every method {
     every id, was in old @people { @people.get(id)?.role == was.role }
   }
-  claim every method except [set_absences] {
+  claim every method except [set_absences, accept_absence] {
     every id, was in old @people { @people.get(id)?.absences == was.absences }
   }
   claim every method except [add_person] {
@@ -95,14 +96,24 @@ spec fn only_affects(meeting: Meeting, before: Show, after: Show) -> Bool {
 
 // Says that a meeting is at a real time and place, between a buyer and an exhibitor who are there.
 pub spec fn can_be_held(venue: Venue, people: Map<PersonId, Person>, meeting: Meeting) -> Bool {
+  could_be_held(venue, people, meeting, none)
+}
+
+// Says the same, supposing that `absence` were accepted.
+pub spec fn could_be_held(
+  venue: Venue,
+  people: Map<PersonId, Person>,
+  meeting: Meeting,
+  absence: Absence?,
+) -> Bool {
   venue.slots.has(meeting.slot)
     and meeting.hall < venue.walks.size
     and people.has(meeting.buyer)
     and people.has(meeting.exhibitor)
     and people[meeting.buyer].role is :buyer(_)
     and people[meeting.exhibitor].role is :exhibitor
-    and is_clear_of(people[meeting.buyer].absences, meeting.slot)
-    and is_clear_of(people[meeting.exhibitor].absences, meeting.slot)
+    and is_clear_of(absences_of(people, absence, meeting.buyer), meeting.slot)
+    and is_clear_of(absences_of(people, absence, meeting.exhibitor), meeting.slot)
 }
 
 // Starts a show that has no people yet.
@@ -188,9 +199,7 @@ export fn Show.set_absences(edit self, person: PersonId, take absences: List<Spa
     if is_away(absences, @meetings[id].slot) { fail :away(person, id) }
   }
 
-  if @people[person].absences == absences { return }
-  @people[person].absences = absences
-  @people[person].revision += 1
+  @people[person].set_absences(absences)
 }
 
 // Takes a meeting out of both parties' diaries, even if it's pinned or over, and returns it.
@@ -342,7 +351,7 @@ export fn Show.accept(edit self, proposal: Proposal, now: Minute) fails Problem 
 }
 
 fn Show.apply(edit self, changes: Changes) {
-  proved require fits(self, changes), keeps_parties(self, changes)
+  proved require fits(self, changes, none), keeps_parties(self, changes)
   claim every id: MeetingId {
     @meetings.get(id) == if changes.has(id) { changes.get(id) } else { (old @meetings).get(id) }
   }
@@ -359,4 +368,60 @@ fn Show.apply(edit self, changes: Changes) {
   put_all(edit @meetings, changes)
   add_to_diaries(edit @booked, changes)
   raise_revisions(edit @people, changes)
+}
+
+// Replaces one person's absences and makes a proposal's moves, or else changes nothing. It's
+// refused as `stale` if any diary that it touches has changed since it was made.
+export fn Show.accept_absence(edit self, proposal: AbsenceProposal, now: Minute) fails Problem {
+  spec absent = proposal.absence.person
+  spec spans = proposal.absence.spans
+
+  claim succeeds == absence.is_acceptable(proposal, old self, now)
+
+  // No meeting is booked, cancelled, or changed except in its time. Nor is that changed if it's
+  // pinned or has begun.
+  claim every id: MeetingId { @meetings.has(id) == (old @meetings).has(id) }
+  claim every id, was in old @meetings {
+    @meetings[id] == Meeting { ..was, slot: @meetings[id].slot }
+      and (@meetings[id] == was or not was.is_pinned and was.slot.start > now)
+  }
+
+  // It does all that the proposal says, and no more.
+  claim if succeeds {
+    @people[absent].absences == spans and every move in proposal.moves {
+      @meetings.get(move.meeting.id) == Meeting { ..move.meeting, slot: move.to }
+    }
+  }
+
+  claim every id, was in old @people { id == absent or @people[id].absences == was.absences }
+
+  claim every id, meeting in @meetings {
+    (old @meetings).get(id) == meeting or meeting.slot.start > now and is_moved(proposal.moves, id)
+  }
+
+  // It only changes a diary that's still as the proposal has it.
+  claim every id, _ in old @people {
+    same_diary(old self, self, id) or has_seen_diary(proposal.diaries, old self, id)
+  }
+
+  // A stale proposal is refused, and the refusal names a diary that has really changed.
+  claim if not absence.is_fresh(proposal, old self) {
+    fails and if absence.knows_everyone(old self, proposal) { fails :stale(_) }
+  }
+
+  claim if fails :stale(person) { absence.is_stale_for(proposal, old self, person) }
+
+  // It raises the revisions of just the diaries that it changes.
+  claim if succeeds {
+    every id, was in old @people {
+      (@people[id].revision > was.revision)
+        == (id == absent and was.absences != spans
+          or any move in proposal.moves { move.meeting.involves(id) })
+    }
+  }
+
+  changes = absence.checked_changes(self, proposal, now)
+  put_all(edit @meetings, changes)
+  raise_revisions(edit @people, changes)
+  @people[proposal.absence.person].set_absences(proposal.absence.spans)
 }

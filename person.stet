@@ -18,6 +18,23 @@ pub data Person {
   revision: Revision,
 }
 
+// Setting them to what they already are isn't a change.
+pub fn Person.set_absences(edit self, take absences: List<Span>) {
+  if @absences == absences { return }
+  @absences = absences
+  @revision += 1
+}
+
+// All of the times when one person can't meet, to take the place of those in their diary.
+pub data Absence { person: PersonId, spans: List<Span> }
+
+// Returns a person's absences as they'd be if `absence` were accepted.
+pub fn absences_of(people: Map<PersonId, Person>, absence: Absence?, id: PersonId) -> [Span] {
+  require people.has(id)
+
+  if absence is some(new) and new.person == id { new.spans } else { people[id].absences }
+}
+
 pub spec fn is_clear_of(absences: [Span], slot: Span) -> Bool {
   every away in absences { away.end <= slot.start or slot.end <= away.start }
 }

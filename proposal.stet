@@ -146,7 +146,7 @@ pub fn checked_changes(show: Show, proposal: Proposal, now: Minute) -> Changes f
   claim succeeds == is_acceptable(proposal, show, now)
   claim if knows_everyone(show, proposal) and not is_fresh(proposal, show) { fails :stale(_) }
   claim if fails :stale(person) { is_stale_for(proposal, show, person) }
-  claim if succeeds { fits(show, result) }
+  claim if succeeds { fits(show, result, none) }
   claim if succeeds {
     result.get(booking.id) == booking
       and not show.meetings.has(booking.id)

@@ -1,9 +1,10 @@
 // A small show that several modules' tests start from.
 
+import ./absence { AbsenceProposal }
 import ./diary { Show }
 import ./meeting { Meeting, MeetingId }
-import ./person { PersonId }
-import ./proposal { Move, Proposal, copy_diary }
+import ./person { Absence, PersonId }
+import ./proposal { DiaryCopy, Move, Proposal, copy_diary }
 import ./search { Request }
 import ./venue { Span, Venue }
 
@@ -40,8 +41,20 @@ pub fn meeting_at(
 
 // Makes a proposal by hand, from the diaries as they are now.
 pub fn draft(show: Show, booking: Meeting, moves: List<Move> = []) -> Proposal {
-  diaries = Map.of_pairs(show.people.map((id, _) => (id, copy_diary(show, id))))
-  Proposal { booking, moves, diaries }
+  Proposal { booking, moves, diaries: all_diaries(show) }
+}
+
+pub fn draft_absence(
+  show: Show,
+  person: PersonId,
+  spans: List<Span>,
+  moves: List<Move> = [],
+) -> AbsenceProposal {
+  AbsenceProposal { absence: Absence { person, spans }, moves, diaries: all_diaries(show) }
+}
+
+fn all_diaries(show: Show) -> Map<PersonId, DiaryCopy> {
+  Map.of_pairs(show.people.map((id, _) => (id, copy_diary(show, id))))
 }
 
 pub fn book(edit show: Show, booking: Meeting) { show.accept(draft(show, booking), before_opening) }
