@@ -26,6 +26,12 @@ pub spec fn covers(absence: Absence, meeting: Meeting) -> Bool {
   meeting.involves(absence.person) and not is_clear_of(absence.spans, meeting.slot)
 }
 
+pub fn is_covered(meeting: Meeting, absence: Absence) -> Bool {
+  claim result == covers(absence, meeting)
+
+  meeting.involves(absence.person) and is_away(absence.spans, meeting.slot)
+}
+
 // Says that this person is the absent one, or that the proposal moves one of their meetings.
 pub spec fn touches(proposal: AbsenceProposal, person: PersonId) -> Bool {
   person == proposal.absence.person or any move in proposal.moves { move.meeting.involves(person) }
@@ -87,7 +93,7 @@ pub fn checked_changes(show: Show, proposal: AbsenceProposal, now: Minute) -> Ch
   add_moves(edit changes, show, proposal.moves, now)
   check_fit(show, changes, proposal.absence)
   for id in show.booked[proposal.absence.person] {
-    if not changes.has(id) and is_away(proposal.absence.spans, show.meetings[id].slot) {
+    if not changes.has(id) and is_covered(show.meetings[id], proposal.absence) {
       fail :away(proposal.absence.person, id)
     }
   }

@@ -1,0 +1,116 @@
+// The diaries as they'd be partway through being rearranged. A timetable holds only what differs
+// from the show, so making one costs nothing, however large the show is.
+
+import ./absence { covers, is_covered }
+import ./diary { Show, could_be_held }
+import ./meeting { Meeting, MeetingId, can_both_be_held }
+import ./person { Absence, PersonId, absences_of }
+import ./proposal { Move, is_moved, moves_each_once }
+import ./venue { Minute, Span }
+
+pub type Timetable {
+  pub readonly show: read Show,
+  // A meeting that this covers is out of the timetable, until it has a new slot.
+  pub readonly absence: Absence?,
+  pub readonly new_slots: Map<MeetingId, Span>,
+}
+
+pub fn Timetable.new(show: Show, take absence: Absence?) -> Timetable {
+  claim identical(result.show, show) and result.absence == absence and result.new_slots.is_empty()
+
+  Timetable { show, absence, new_slots: Map() }
+}
+
+// A meeting as the timetable has it, or none if it has no slot there.
+pub spec fn Timetable.held(self, id: MeetingId) -> Meeting? {
+  opaque
+
+  claim if result is some(meeting) {
+    @show.meetings.has(id) and meeting == Meeting { ..@show.meetings[id], slot: meeting.slot }
+  }
+
+  meeting = try @show.meetings.get(id)
+  if @new_slots.get(id) is some(slot) { return Meeting { ..meeting, slot } }
+  if @absence is some(new) and covers(new, meeting) { none } else { meeting }
+}
+
+pub fn Timetable.get(self, id: MeetingId) -> Meeting? {
+  claim result == @held(id)
+
+  meeting = try @show.meetings.get(id)
+  if @new_slots.get(id) is some(slot) { return Meeting { ..meeting, slot } }
+  if @absence is some(new) and is_covered(meeting, new) { none } else { meeting }
+}
+
+pub fn Timetable.absences(self, person: PersonId) -> [Span] {
+  require @show.people.has(person)
+
+  absences_of(@show.people, @absence, person)
+}
+
+pub spec fn can_move(meeting: Meeting, now: Minute) -> Bool {
+  not meeting.is_pinned and meeting.slot.start > now
+}
+
+// Says that a meeting is at a real time and place, when neither party would be away.
+pub spec fn Timetable.could_hold(self, meeting: Meeting) -> Bool {
+  could_be_held(@show.venue, @show.people, meeting, @absence)
+}
+
+// Says that everyone could attend all of their meetings, and that only what may move has moved.
+pub spec fn Timetable.is_valid(self, now: Minute) -> Bool {
+  (every id: MeetingId {
+    if @held(id) is some(meeting) { @could_hold(meeting) }
+  })
+    and (every a_id: MeetingId, b_id: MeetingId {
+      if a_id != b_id and @held(a_id) is some(a) and @held(b_id) is some(b) {
+        can_both_be_held(@show.venue, a, b)
+      }
+    })
+    and every id, slot in @new_slots {
+      @show.meetings.has(id) and can_move(@show.meetings[id], now) and slot.start > now
+    }
+}
+
+// A way to give a slot to a meeting that has none in some timetable.
+pub data Plan { booking: Meeting, moves: List<Move> }
+
+// Says that a plan keeps all of the rules.
+pub spec fn Timetable.allows(self, plan: Plan, now: Minute) -> Bool {
+  @held(plan.booking.id) is none
+    and plan.booking.slot.start > now
+    and (every move in plan.moves {
+      @held(move.meeting.id) == move.meeting and can_move(move.meeting, now) and move.to.start > now
+    })
+    and moves_each_once(plan.moves)
+    and @has_room(plan, plan.booking)
+    and every move in plan.moves { @has_room(plan, move.moved()) }
+}
+
+// Says that a meeting could be held beside all of the others, once the plan was carried out.
+pub spec fn Timetable.has_room(self, plan: Plan, meeting: Meeting) -> Bool {
+  @could_hold(meeting)
+    and (meeting.id == plan.booking.id or can_both_be_held(@show.venue, meeting, plan.booking))
+    and (every move in plan.moves {
+      move.meeting.id == meeting.id or can_both_be_held(@show.venue, meeting, move.moved())
+    })
+    and every id: MeetingId {
+      if @held(id) is some(other) {
+        is_moved(plan.moves, id) or can_both_be_held(@show.venue, meeting, other)
+      }
+    }
+}
+
+// Puts one of the show's meetings back in the timetable, and moves those that give way to it.
+pub fn Timetable.carry_out(edit self, plan: Plan) {
+  @new_slots[plan.booking.id] = plan.booking.slot
+  for move in plan.moves { @new_slots[move.meeting.id] = move.to }
+}
+
+// Returns the moves that take the show to this timetable, leaving out a meeting that came back.
+pub fn Timetable.moves(self) -> List<Move> {
+  proved require every id, _ in @new_slots { @show.meetings.has(id) }
+
+  moves = @new_slots.map((id, to) => Move { meeting: @show.meetings[id], to })
+  moves.filter(move => move.to != move.meeting.slot)
+}
