@@ -50,6 +50,29 @@ pub fn copy_diary(show: Show, person: PersonId) -> DiaryCopy {
   DiaryCopy { revision, absences, meetings }
 }
 
+// Adds a copy of both parties' diaries for each move.
+pub fn add_diaries(edit diaries: Map<PersonId, DiaryCopy>, show: Show, moves: [Move]) {
+  proved require every move in moves { show.meetings.get(move.meeting.id) == move.meeting }
+  proved require every person, diary in diaries { is_current(diary, show, person) }
+  claim every person, diary in diaries { is_current(diary, show, person) }
+  claim every person: PersonId {
+    diaries.has(person)
+      == ((old diaries).has(person) or any move in moves { move.meeting.involves(person) })
+  }
+
+  for at, move in moves {
+    invariant every person, diary in diaries { is_current(diary, show, person) }
+    invariant every person: PersonId {
+      diaries.has(person)
+        == ((old diaries).has(person) or any done in moves[..at] { done.meeting.involves(person) })
+    }
+
+    for person in [move.meeting.buyer, move.meeting.exhibitor] {
+      diaries[person] = copy_diary(show, person)
+    }
+  }
+}
+
 // A way to fit in a new meeting. It's plain data, which can be stored or sent in a message.
 pub data Proposal {
   booking: Meeting,

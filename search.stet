@@ -1,16 +1,17 @@
-// Looks for room for a new meeting. It only reads the show, and its answer is checked like any
+// Looks for room for a new meeting. It only reads the diaries, and its answer is checked like any
 // other proposal. The terms and lemmas of its proof are in its two parts.
 
 part proofs/best, proofs/search
 
 import ./changes { check_parties }
-import ./diary { Show, can_be_held }
+import ./diary { Show }
 import ./meeting { Meeting, MeetingId, can_both_be_held, clash }
 import ./person { PersonId, is_away, is_clear_of }
 import ./problem { Problem }
 import ./proposal {
-  DiaryCopy, Move, Proposal, copy_diary, has_room, has_seen, is_acceptable, is_moved, touches,
+  DiaryCopy, Move, Proposal, add_diaries, copy_diary, is_acceptable, is_moved, touches,
 }
+import ./timetable { Plan, Timetable, can_move }
 import ./venue { Hall, Minute, Span }
 
 pub data Request {
@@ -96,28 +97,82 @@ pub fn find_room(show: Show, request: Request, now: Minute, effort: Effort) -> P
   }
 
   check_request(show, request, now)
-  if is_full(show, request.buyer, now) or is_full(show, request.exhibitor, now) { fail :no_room }
+  timetable = Timetable(show, none)
+  proof show_is_a_timetable(timetable, now)
+  Plan { booking, moves } = find_plan(timetable, request, now, effort)
+
+  var diaries = Map<PersonId, DiaryCopy>()
+  for person in [booking.buyer, booking.exhibitor] { diaries[person] = copy_diary(show, person) }
+  add_diaries(edit diaries, show, moves)
+  Proposal { booking, moves, diaries }
+}
+
+// Says that no plan within so many moves would give the meeting a slot in the timetable.
+pub spec fn has_no_plan(timetable: Timetable, request: Request, now: Minute, moves: Int) -> Bool {
+  every rival: Plan {
+    if answers(rival, timetable, request, now) { rival.moves.size > moves }
+  }
+}
+
+pub spec fn answers(plan: Plan, timetable: Timetable, request: Request, now: Minute) -> Bool {
+  timetable.allows(plan, now) and is_as_requested(plan.booking, request)
+}
+
+// Says that no other plan has fewer moves, or as few and an earlier slot.
+pub spec fn is_best_plan(plan: Plan, timetable: Timetable, request: Request, now: Minute) -> Bool {
+  has_no_plan(timetable, request, now, plan.moves.size - 1) and every rival: Plan {
+    if answers(rival, timetable, request, now)
+        and rival.booking.slot.start < plan.booking.slot.start {
+      rival.moves.size > plan.moves.size
+    }
+  }
+}
+
+// Finds the best way to give a slot to a meeting that has none in the timetable.
+pub fn find_plan(timetable: Timetable, request: Request, now: Minute, effort: Effort) -> Plan
+    fails Problem {
+  proved require timetable.is_valid(now), timetable.held(request.id) is none
+  proved require timetable.show.people.has(request.buyer),
+    timetable.show.people.has(request.exhibitor)
+  proved require every slot in timetable.show.venue.slots {
+    is_in_the_show(timetable, request.at(slot))
+  }
+
+  claim if succeeds {
+    answers(result, timetable, request, now) and result.moves.size <= effort.max_moves
+  }
+
+  claim if succeeds { is_best_plan(result, timetable, request, now) }
+  claim succeeds or fails :out_of_steps or fails :no_room
+  claim if fails :no_room { has_no_plan(timetable, request, now, effort.max_moves) }
+  claim if fails and effort.max_steps >= 2 * timetable.show.venue.slots.size {
+    has_no_plan(timetable, request, now, 0)
+  }
+
+  if is_full(timetable, request.buyer, now) or is_full(timetable, request.exhibitor, now) {
+    fail :no_room
+  }
 
   var search = Search { now, steps_left: effort.max_steps }
-  openings = search.first_openings(show, request)
+  openings = search.first_openings(timetable, request)
 
   for max_moves in 0..=Int(effort.max_moves) {
     invariant search.placed.is_empty() and search.displaced.is_empty()
 
     invariant if max_moves == 0 {
-      search.steps_left >= effort.max_steps - show.venue.slots.size
+      search.steps_left >= effort.max_steps - timetable.show.venue.slots.size
     }
 
     // Every shorter way has been ruled out, so the first that's found has the fewest moves.
-    invariant needs_more_than(max_moves - 1, show, request, now)
+    invariant has_no_plan(timetable, request, now, max_moves - 1)
 
     (search.max_moves, search.needs_more_moves) = (max_moves, false)
-    if search.try_each(show, openings) {
-      proof earlier_ones_ruled_out(search, show, request, openings, search.placed[0])
-      return search.proposal(show)
+    if search.try_each(timetable, openings) {
+      proof earlier_ones_ruled_out(search, timetable, request, openings, search.placed[0])
+      return search.plan(timetable)
     }
 
-    proof all_ruled_out(search, show, request, openings)
+    proof all_ruled_out(search, timetable, request, openings)
     if not search.needs_more_moves { break }
   }
 
@@ -139,23 +194,24 @@ type Search {
   // The new meeting, and then as many of `displaced` as have been given slots, in the same order.
   placed: List<Meeting> = [],
   displaced: List<MeetingId> = [],
-  // These depend only on the show, so each meeting's are worked out once.
+  // These depend only on the timetable, so each meeting's are worked out once.
   known_openings: Map<MeetingId, Frozen<List<Opening>>> = Map(),
 }
 
 // Returns true once one of the openings has led to a slot for every displaced meeting. If none
 // does, the chain is left as it was.
-fn Search.try_each(edit self, show: Show, openings: [Opening]) -> Bool fails Problem {
-  proved require @placed.size <= @displaced.size and is_chain(show, @now, @placed, @displaced)
-  proved require is_remembered_rightly(show, @now, @known_openings)
+fn Search.try_each(edit self, timetable: Timetable, openings: [Opening]) -> Bool fails Problem {
+  proved require @placed.size <= @displaced.size and is_chain(timetable, @now, @placed, @displaced)
+  proved require is_remembered_rightly(timetable, @now, @known_openings)
   proved require every opening in openings {
-    is_opening(show, @now, opening) and belongs_at(show, @displaced, @placed.size, opening.meeting)
+    is_opening(timetable, @now, opening)
+      and belongs_at(timetable, @displaced, @placed.size, opening.meeting)
   }
 
   decreases @max_moves - @placed.size
-  claim if succeeds { is_remembered_rightly(show, @now, @known_openings) }
+  claim if succeeds { is_remembered_rightly(timetable, @now, @known_openings) }
   claim if succeeds and result {
-    is_chain(show, @now, @placed, @displaced) and @placed.size == @displaced.size + 1
+    is_chain(timetable, @now, @placed, @displaced) and @placed.size == @displaced.size + 1
   }
 
   claim @max_moves == old @max_moves and @now == old @now
@@ -165,11 +221,11 @@ fn Search.try_each(edit self, show: Show, openings: [Opening]) -> Bool fails Pro
       and (old @placed).is_prefix_of(@placed)
       and any at in 0..openings.size {
         openings[at].meeting == @placed[(old @placed).size]
-          and @has_ruled_out(show, old @placed, openings[..at])
+          and @has_ruled_out(timetable, old @placed, openings[..at])
       }
   }
 
-  claim if succeeds and not result { @has_ruled_out(show, old @placed, openings) }
+  claim if succeeds and not result { @has_ruled_out(timetable, old @placed, openings) }
   claim if old @needs_more_moves { @needs_more_moves }
   claim succeeds or fails :out_of_steps
   claim if @max_moves == 0 and old @steps_left >= openings.size { succeeds }
@@ -177,30 +233,30 @@ fn Search.try_each(edit self, show: Show, openings: [Opening]) -> Bool fails Pro
   @spend(openings.size)
   displaced_before = @displaced.size
   for at, opening in openings {
-    invariant @has_ruled_out(show, old @placed, openings[..at])
+    invariant @has_ruled_out(timetable, old @placed, openings[..at])
     invariant @placed == old @placed and @displaced == old @displaced
 
     moves = displaced_before + opening.in_the_way.count(id => not @displaced.has(id))
     if moves > @max_moves {
-      proof too_long(show, @now, @placed, @displaced, opening, @max_moves)
+      proof too_long(timetable, @now, @placed, @displaced, opening, @max_moves)
       @needs_more_moves = true
       continue
     }
 
-    if @placed.any(other => clash(show.venue, opening.meeting, other)) {
+    if @placed.any(other => clash(timetable.show.venue, opening.meeting, other)) {
       proof clashes_with_chain(
-        show, @now, @placed, @displaced, opening.meeting, @max_moves, @needs_more_moves,
+        timetable, @now, @placed, @displaced, opening.meeting, @max_moves, @needs_more_moves,
       )
       continue
     }
 
     @placed.push(opening.meeting)
     displace(edit @displaced, opening.in_the_way)
-    proof chain_grows(show, @now, old @placed, old @displaced, opening, @displaced)
+    proof chain_grows(timetable, @now, old @placed, old @displaced, opening, @displaced)
     next = @displaced.get(@placed.size - 1) else return true
-    elsewhere = @openings_for(show, next)
-    if @try_each(show, elsewhere) { return true }
-    proof nowhere_to_go(self, show, old @placed, opening.meeting, next, elsewhere)
+    elsewhere = @openings_for(timetable, next)
+    if @try_each(timetable, elsewhere) { return true }
+    proof nowhere_to_go(self, timetable, old @placed, opening.meeting, next, elsewhere)
     _ = @placed.pop()
     @displaced.truncate(displaced_before)
   }
@@ -221,70 +277,80 @@ fn displace(edit displaced: List<MeetingId>, in_the_way: [MeetingId]) {
 }
 
 // Returns the slots that the new meeting could have, with the earliest first.
-fn Search.first_openings(edit self, show: Show, request: Request) -> List<Opening> fails Problem {
-  proved require every slot in show.venue.slots { is_in_the_show(show, request.at(slot)) }
-  claim if succeeds {
-    every opening in result { is_opening(show, @now, opening) }
+fn Search.first_openings(edit self, timetable: Timetable, request: Request) -> List<Opening>
+    fails Problem {
+  proved require every slot in timetable.show.venue.slots {
+    is_in_the_show(timetable, request.at(slot))
   }
 
-  claim if succeeds { are_first_openings(show, @now, request, result) }
+  claim if succeeds {
+    every opening in result { is_opening(timetable, @now, opening) }
+  }
+
+  claim if succeeds { are_first_openings(timetable, @now, request, result) }
   claim succeeds or fails :out_of_steps
-  claim if old @steps_left >= show.venue.slots.size { succeeds }
+  claim if old @steps_left >= timetable.show.venue.slots.size { succeeds }
   claim if succeeds {
-    result.size <= show.venue.slots.size and @steps_left >= old @steps_left - show.venue.slots.size
+    result.size <= timetable.show.venue.slots.size
+      and @steps_left >= old @steps_left - timetable.show.venue.slots.size
   }
 
-  slots = show.venue.slots.filter(slot => request.slot is none or request.slot == slot)
+  slots = timetable.show.venue.slots.filter(slot => request.slot is none or request.slot == slot)
   earliest = slots.sorted_by(slot => slot.start)
   choices = earliest.map(slot => request.at(slot))
   prove every meeting: Meeting {
-    if is_as_requested(meeting, request) and is_open(show, @now, meeting) { choices.has(meeting) }
+    if is_as_requested(meeting, request) and is_open(timetable, @now, meeting) {
+      choices.has(meeting)
+    }
   } by {
     prove earliest.has(meeting.slot) and meeting == request.at(meeting.slot)
   }
 
-  @find_openings(show, choices)
+  @find_openings(timetable, choices)
 }
 
 // Returns the other slots that a booked meeting could move to, with the nearest to its own first.
-fn Search.openings_for(edit self, show: Show, id: MeetingId) -> Frozen<List<Opening>>
+fn Search.openings_for(edit self, timetable: Timetable, id: MeetingId) -> Frozen<List<Opening>>
     fails Problem {
-  proved require show.meetings.has(id) and is_remembered_rightly(show, @now, @known_openings)
+  proved require timetable.held(id) is not none
+    and is_remembered_rightly(timetable, @now, @known_openings)
   claim if succeeds {
-    are_openings_for(show, @now, id, result) and is_remembered_rightly(show, @now, @known_openings)
+    are_openings_for(timetable, @now, id, result)
+      and is_remembered_rightly(timetable, @now, @known_openings)
   }
 
   claim succeeds or fails :out_of_steps
 
   if @known_openings.get(id) is some(known) { return known }
 
-  meeting = show.meetings[id]
-  slots = show.venue.slots.filter(slot => slot != meeting.slot)
+  meeting = timetable.meeting(id)
+  slots = timetable.show.venue.slots.filter(slot => slot != meeting.slot)
   nearest = slots.sorted_by(slot => ((Int(slot.start) - meeting.slot.start).abs(), slot.start))
   choices = nearest.map(slot => Meeting { ..meeting, slot })
-  prove every slot in show.venue.slots { slot == meeting.slot or nearest.has(slot) }
+  prove every slot in timetable.show.venue.slots { slot == meeting.slot or nearest.has(slot) }
   prove every slot in nearest { choices.has(Meeting { ..meeting, slot }) }
-  openings = Frozen.of(@find_openings(show, choices))
+  openings = Frozen.of(@find_openings(timetable, choices))
   @known_openings[id] = openings
   openings
 }
 
 // Takes one meeting in several slots, and keeps those where both parties are available and all
 // that's in the way can be moved.
-fn Search.find_openings(edit self, show: Show, choices: [Meeting]) -> List<Opening> fails Problem {
+fn Search.find_openings(edit self, timetable: Timetable, choices: [Meeting]) -> List<Opening>
+    fails Problem {
   proved require every meeting in choices {
-    is_in_the_show(show, meeting) and meeting == Meeting { ..choices[0], slot: meeting.slot }
+    is_in_the_show(timetable, meeting) and meeting == Meeting { ..choices[0], slot: meeting.slot }
   }
 
   claim if succeeds {
     every opening in result {
-      is_opening(show, @now, opening) and choices.has(opening.meeting)
+      is_opening(timetable, @now, opening) and choices.has(opening.meeting)
     }
   }
 
   claim if succeeds {
     every meeting in choices {
-      if is_open(show, @now, meeting) { has_opening(result, meeting) }
+      if is_open(timetable, @now, meeting) { has_opening(result, meeting) }
     }
   }
 
@@ -297,32 +363,32 @@ fn Search.find_openings(edit self, show: Show, choices: [Meeting]) -> List<Openi
 
   @spend(choices.size)
   first = choices.first() else return []
-  others = other_meetings(show, first)
+  others = other_meetings(timetable, first)
 
   var openings = List<Opening>()
   for at, meeting in choices {
     invariant every opening in openings {
-      is_opening(show, @now, opening) and choices[..at].has(opening.meeting)
+      is_opening(timetable, @now, opening) and choices[..at].has(opening.meeting)
     }
 
-    if opening_at(show, meeting, others, @now) is some(opening) { openings.push(opening) }
+    if opening_at(timetable, meeting, others, @now) is some(opening) { openings.push(opening) }
   }
 
   openings
 }
 
-fn opening_at(show: Show, meeting: Meeting, others: [Meeting], now: Minute) -> Opening? {
-  proved require is_in_the_show(show, meeting) and are_others_of(show, meeting, others)
-  claim (result is not none) == is_open(show, now, meeting)
+fn opening_at(timetable: Timetable, meeting: Meeting, others: [Meeting], now: Minute) -> Opening? {
+  proved require is_in_the_show(timetable, meeting) and are_others_of(timetable, meeting, others)
+  claim (result is not none) == is_open(timetable, now, meeting)
   claim if result is some(opening) {
-    opening.meeting == meeting and is_opening(show, now, opening)
+    opening.meeting == meeting and is_opening(timetable, now, opening)
   }
 
-  if not is_available(show, meeting.buyer, meeting.slot, now) { return none }
-  if not is_available(show, meeting.exhibitor, meeting.slot, now) { return none }
-  in_the_way = others.filter(other => clash(show.venue, meeting, other))
+  if not is_available(timetable, meeting.buyer, meeting.slot, now) { return none }
+  if not is_available(timetable, meeting.exhibitor, meeting.slot, now) { return none }
+  in_the_way = others.filter(other => clash(timetable.show.venue, meeting, other))
   prove every other in in_the_way {
-    blocks(show, other.id, meeting) and show.meetings[other.id] == other
+    blocks(timetable, other.id, meeting) and timetable.held(other.id) == other
   }
 
   if in_the_way.any(other => other.is_pinned or other.slot.has_begun(now)) { return none }
@@ -331,15 +397,17 @@ fn opening_at(show: Show, meeting: Meeting, others: [Meeting], now: Minute) -> O
 
 // Returns the other meetings that either party has, in an order that doesn't depend on when they
 // were booked.
-fn other_meetings(show: Show, meeting: Meeting) -> List<Meeting> {
-  proved require is_in_the_show(show, meeting)
-  claim are_others_of(show, meeting, result)
+fn other_meetings(timetable: Timetable, meeting: Meeting) -> List<Meeting> {
+  proved require is_in_the_show(timetable, meeting)
+  claim are_others_of(timetable, meeting, result)
 
-  ids = show.booked[meeting.buyer].union(show.booked[meeting.exhibitor])
-  others = ids.filter_map(id => if id == meeting.id { none } else { show.meetings[id] })
-  prove every id in ids { show.meetings.has(id) }
-  prove every id in ids { id == meeting.id or others.has(show.meetings[id]) }
-  prove are_others_of(show, meeting, others)
+  ids = timetable.show.booked[meeting.buyer].union(timetable.show.booked[meeting.exhibitor])
+  others = ids.filter_map(id => if id == meeting.id { none } else { timetable.get(id) })
+  prove every id in ids {
+    if id != meeting.id and timetable.held(id) is some(other) { others.has(other) }
+  }
+
+  prove are_others_of(timetable, meeting, others)
   others.sorted_by(other => Int(other.id))
 }
 
@@ -348,24 +416,15 @@ fn Search.spend(edit self, steps: Size) fails Problem {
   @steps_left -= steps
 }
 
-fn Search.proposal(self, show: Show) -> Proposal {
-  proved require is_chain(show, @now, @placed, @displaced) and @placed.size == @displaced.size + 1
-  claim carries_out(result, show, @placed) and is_acceptable(result, show, @now)
-  claim every person: PersonId { result.diaries.has(person) == touches(result, person) }
+fn Search.plan(self, timetable: Timetable) -> Plan {
+  proved require is_chain(timetable, @now, @placed, @displaced)
+    and @placed.size == @displaced.size + 1
+  claim carries_out(result, timetable, @placed) and timetable.allows(result, @now)
 
-  var diaries = Map<PersonId, DiaryCopy>()
-  for at, meeting in @placed {
-    invariant every person: PersonId {
-      diaries.has(person) == any done in @placed[..at] { done.involves(person) }
-    }
-
-    for person in [meeting.buyer, meeting.exhibitor] { diaries[person] = copy_diary(show, person) }
-  }
-
-  moves = @placed[1..].map(moved => Move { meeting: show.meetings[moved.id], to: moved.slot })
-  proposal = Proposal { booking: @placed[0], moves, diaries }
-  proof finished_chain_is_acceptable(show, @now, @placed, @displaced, proposal)
-  proposal
+  moves = @placed[1..].map(moved => Move { meeting: timetable.meeting(moved.id), to: moved.slot })
+  plan = Plan { booking: @placed[0], moves }
+  proof finished_chain_is_allowed(timetable, @now, @placed, @displaced, plan)
+  plan
 }
 
 fn check_request(show: Show, request: Request, now: Minute) fails Problem {
@@ -378,18 +437,21 @@ fn check_request(show: Show, request: Request, now: Minute) fails Problem {
 
 // Returns true if a person has a meeting for every slot that they could still use. No moves can
 // help then, and a search would take all of its steps to find that out.
-fn is_full(show: Show, person: PersonId, now: Minute) -> Bool {
-  require show.people.has(person)
-  claim if result { is_beyond_help(show, person, now) }
+fn is_full(timetable: Timetable, person: PersonId, now: Minute) -> Bool {
+  require timetable.show.people.has(person)
+  proved require timetable.is_valid(now)
+  claim if result { is_beyond_help(timetable, person, now) }
 
-  proof no_spare_slot(show, person, now)
-  to_come = show.booked[person].count(id => not show.meetings[id].slot.has_begun(now))
-  to_come >= show.venue.slots.count(slot => is_available(show, person, slot, now))
+  proof no_spare_slot(timetable, person, now)
+  to_come = timetable.show.booked[person].count(
+    id => timetable.get(id) is some(meeting) and not meeting.slot.has_begun(now)
+  )
+  to_come >= timetable.show.venue.slots.count(slot => is_available(timetable, person, slot, now))
 }
 
 // Returns true if the person could use the slot, were it not for their other meetings.
-fn is_available(show: Show, person: PersonId, slot: Span, now: Minute) -> Bool {
-  require show.people.has(person)
+fn is_available(timetable: Timetable, person: PersonId, slot: Span, now: Minute) -> Bool {
+  require timetable.show.people.has(person)
 
-  not slot.has_begun(now) and not is_away(show.people[person].absences, slot)
+  not slot.has_begun(now) and not is_away(timetable.absences(person), slot)
 }

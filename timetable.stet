@@ -42,6 +42,13 @@ pub fn Timetable.get(self, id: MeetingId) -> Meeting? {
   if @absence is some(new) and is_covered(meeting, new) { none } else { meeting }
 }
 
+pub fn Timetable.meeting(self, id: MeetingId) -> Meeting {
+  proved require @held(id) is not none
+  claim @held(id) == result
+
+  @get(id) else panic("the meeting has a slot")
+}
+
 pub fn Timetable.absences(self, person: PersonId) -> [Span] {
   require @show.people.has(person)
 

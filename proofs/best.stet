@@ -1,100 +1,105 @@
-// Why the search misses nothing. Take any proposal that would be accepted. If it has all of a
+// Why the search misses nothing. Take any plan that keeps the rules. If it has all of a
 // chain's meetings in the same slots, it has to move all that the chain displaced, so it has the
 // next one in some opening, which the search goes on to try.
 
 part of search
 
-// Says that the proposal books this meeting, or moves it to this slot.
-spec fn puts(rival: Proposal, meeting: Meeting) -> Bool {
+// Says that the plan books this meeting, or moves it to this slot.
+spec fn puts(rival: Plan, meeting: Meeting) -> Bool {
   rival.booking == meeting or any move in rival.moves { move.moved() == meeting }
 }
 
-spec fn goes_through(rival: Proposal, show: Show, now: Minute, placed: [Meeting]) -> Bool {
-  is_acceptable(rival, show, now) and every meeting in placed { puts(rival, meeting) }
+spec fn goes_through(rival: Plan, timetable: Timetable, now: Minute, placed: [Meeting]) -> Bool {
+  timetable.allows(rival, now) and every meeting in placed { puts(rival, meeting) }
 }
 
-// Says that no proposal has `meeting` after the chain, except longer ones if `needs_more_moves`.
+// Says that no plan has `meeting` after the chain, except longer ones if `needs_more_moves`.
 spec fn is_dead_end(
-  show: Show,
+  timetable: Timetable,
   now: Minute,
   placed: [Meeting],
   meeting: Meeting,
   max_moves: Int,
   needs_more_moves: Bool,
 ) -> Bool {
-  every rival: Proposal {
-    if goes_through(rival, show, now, placed) and puts(rival, meeting) {
+  every rival: Plan {
+    if goes_through(rival, timetable, now, placed) and puts(rival, meeting) {
       needs_more_moves and rival.moves.size > max_moves
     }
   }
 }
 
-spec fn Search.has_ruled_out(self, show: Show, placed: [Meeting], openings: [Opening]) -> Bool {
+spec fn Search.has_ruled_out(
+  self,
+  timetable: Timetable,
+  placed: [Meeting],
+  openings: [Opening],
+) -> Bool {
   every opening in openings {
-    is_dead_end(show, @now, placed, opening.meeting, @max_moves, @needs_more_moves)
+    is_dead_end(timetable, @now, placed, opening.meeting, @max_moves, @needs_more_moves)
   }
 }
 
-proof fn what_it_puts_has_room(rival: Proposal, show: Show, now: Minute, meeting: Meeting) {
-  require is_acceptable(rival, show, now), puts(rival, meeting)
-  claim has_room(rival, show, meeting) and meeting.slot.start > now
+proof fn what_it_puts_has_room(rival: Plan, timetable: Timetable, now: Minute, meeting: Meeting) {
+  require timetable.allows(rival, now), puts(rival, meeting)
+  claim timetable.has_room(rival, meeting) and meeting.slot.start > now
 }
 
 proof fn moves_what_blocks(
-  rival: Proposal,
-  show: Show,
+  rival: Plan,
+  timetable: Timetable,
   now: Minute,
   meeting: Meeting,
   id: MeetingId,
 ) {
-  require is_acceptable(rival, show, now), puts(rival, meeting), blocks(show, id, meeting)
-  claim is_moved(rival.moves, id) and can_move(show.meetings[id], now)
+  require timetable.allows(rival, now), puts(rival, meeting), blocks(timetable, id, meeting)
+  claim is_moved(rival.moves, id) and timetable.held(id) is some(was) and can_move(was, now)
 }
 
-proof fn what_it_puts_is_open(rival: Proposal, show: Show, now: Minute, meeting: Meeting) {
-  require is_acceptable(rival, show, now), puts(rival, meeting)
-  claim is_open(show, now, meeting)
+proof fn what_it_puts_is_open(rival: Plan, timetable: Timetable, now: Minute, meeting: Meeting) {
+  require timetable.allows(rival, now), puts(rival, meeting)
+  claim is_open(timetable, now, meeting)
 
-  what_it_puts_has_room(rival, show, now, meeting)
+  what_it_puts_has_room(rival, timetable, now, meeting)
 }
 
 proof fn too_long(
-  show: Show,
+  timetable: Timetable,
   now: Minute,
   placed: [Meeting],
   displaced: [MeetingId],
   opening: Opening,
   max_moves: Int,
 ) {
-  require is_chain(show, now, placed, displaced), is_opening(show, now, opening)
+  require is_chain(timetable, now, placed, displaced), is_opening(timetable, now, opening)
   require displaced.size + opening.in_the_way.count(id => not displaced.has(id)) > max_moves
-  claim is_dead_end(show, now, placed, opening.meeting, max_moves, true)
+  claim is_dead_end(timetable, now, placed, opening.meeting, max_moves, true)
 
   all = displaced + opening.in_the_way.filter(id => not displaced.has(id))
 
-  // These are too many meetings, and the proposal would have to move each of them.
+  // These are too many meetings, and the plan would have to move each of them.
   prove all.all_distinct(id => id) and all.size > max_moves
-  prove every rival: Proposal {
-    if goes_through(rival, show, now, placed) and puts(rival, opening.meeting) {
+  prove every rival: Plan {
+    if goes_through(rival, timetable, now, placed) and puts(rival, opening.meeting) {
       rival.moves.size > max_moves
     }
   } by {
     prove every id in displaced { is_moved(rival.moves, id) } by {
-      if placed.first_where(meeting => blocks(show, id, meeting)) is some(meeting) {
-        moves_what_blocks(rival, show, now, meeting, id)
+      if placed.first_where(meeting => blocks(timetable, id, meeting)) is some(meeting) {
+        moves_what_blocks(rival, timetable, now, meeting, id)
       }
     }
 
     // That goes for those in the opening's way, as well as those that the chain displaced.
     prove every id in opening.in_the_way { is_moved(rival.moves, id) } by {
-      moves_what_blocks(rival, show, now, opening.meeting, id)
+      moves_what_blocks(rival, timetable, now, opening.meeting, id)
     }
 
     at_least_as_many_moves(rival, all)
   }
 }
 
-proof fn at_least_as_many_moves(rival: Proposal, ids: [MeetingId]) {
+proof fn at_least_as_many_moves(rival: Plan, ids: [MeetingId]) {
   require ids.all_distinct(id => id), every id in ids { is_moved(rival.moves, id) }
   claim ids.size <= rival.moves.size
 
@@ -102,7 +107,7 @@ proof fn at_least_as_many_moves(rival: Proposal, ids: [MeetingId]) {
 }
 
 proof fn clashes_with_chain(
-  show: Show,
+  timetable: Timetable,
   now: Minute,
   placed: [Meeting],
   displaced: [MeetingId],
@@ -110,64 +115,82 @@ proof fn clashes_with_chain(
   max_moves: Int,
   needs_more_moves: Bool,
 ) {
-  require is_chain(show, now, placed, displaced), belongs_at(show, displaced, placed.size, meeting)
-  require any other in placed { not can_both_be_held(show.venue, meeting, other) }
-  claim is_dead_end(show, now, placed, meeting, max_moves, needs_more_moves)
+  require is_chain(timetable, now, placed, displaced),
+    belongs_at(timetable, displaced, placed.size, meeting)
+  require any other in placed { not can_both_be_held(timetable.show.venue, meeting, other) }
+  claim is_dead_end(timetable, now, placed, meeting, max_moves, needs_more_moves)
 
-  other = placed.first_where(each => not can_both_be_held(show.venue, meeting, each)) else return
+  other = placed.first_where(each => not can_both_be_held(timetable.show.venue, meeting, each))
+    else return
   prove other.id != meeting.id
 }
 
-// A proposal that goes through a chain puts each displaced meeting in one of its openings.
+// A plan that goes through a chain puts each displaced meeting in one of its openings.
 proof fn takes_an_opening(
-  rival: Proposal,
-  show: Show,
+  rival: Plan,
+  timetable: Timetable,
   now: Minute,
   placed: [Meeting],
   displaced: [MeetingId],
   id: MeetingId,
   openings: [Opening],
 ) {
-  require is_chain(show, now, placed, displaced), goes_through(rival, show, now, placed)
-  require displaced.has(id), are_openings_for(show, now, id, openings)
+  require is_chain(timetable, now, placed, displaced), goes_through(rival, timetable, now, placed)
+  require displaced.has(id), are_openings_for(timetable, now, id, openings)
   claim any opening in openings { puts(rival, opening.meeting) }
 
-  blocked = placed.first_where(meeting => blocks(show, id, meeting)) else return
-  moves_what_blocks(rival, show, now, blocked, id)
+  blocked = placed.first_where(meeting => blocks(timetable, id, meeting)) else return
+  moves_what_blocks(rival, timetable, now, blocked, id)
   move = rival.moves.first_where(each => each.meeting.id == id) else return
-  prove move.meeting == show.meetings[id] and puts(rival, move.moved())
-  what_it_puts_is_open(rival, show, now, move.moved())
-  prove move.to != move.meeting.slot and show.venue.slots.has(move.to)
+  prove timetable.held(id) == move.meeting and puts(rival, move.moved())
+  what_it_puts_is_open(rival, timetable, now, move.moved())
+  prove move.to != move.meeting.slot and timetable.show.venue.slots.has(move.to)
 }
 
 proof fn nowhere_to_go(
   search: Search,
-  show: Show,
+  timetable: Timetable,
   placed: [Meeting],
   meeting: Meeting,
   id: MeetingId,
   openings: [Opening],
 ) {
-  require is_chain(show, search.now, placed + [meeting], search.displaced), search.displaced.has(id)
-  require are_openings_for(show, search.now, id, openings),
-    search.has_ruled_out(show, placed + [meeting], openings)
-  claim is_dead_end(show, search.now, placed, meeting, search.max_moves, search.needs_more_moves)
+  require is_chain(timetable, search.now, placed + [meeting], search.displaced),
+    search.displaced.has(id)
+  require are_openings_for(timetable, search.now, id, openings),
+    search.has_ruled_out(timetable, placed + [meeting], openings)
+  claim is_dead_end(
+    timetable, search.now, placed, meeting, search.max_moves, search.needs_more_moves,
+  )
 
-  prove every rival: Proposal {
-    if goes_through(rival, show, search.now, placed) and puts(rival, meeting) {
+  prove every rival: Plan {
+    if goes_through(rival, timetable, search.now, placed) and puts(rival, meeting) {
       search.needs_more_moves and rival.moves.size > search.max_moves
     }
   } by {
-    takes_an_opening(rival, show, search.now, placed + [meeting], search.displaced, id, openings)
+    takes_an_opening(
+      rival,
+      timetable,
+      search.now,
+      placed + [meeting],
+      search.displaced,
+      id,
+      openings,
+    )
   }
 }
 
 // Says that the openings are all that the request could have, with the earliest first.
-spec fn are_first_openings(show: Show, now: Minute, request: Request, openings: [Opening]) -> Bool {
+spec fn are_first_openings(
+  timetable: Timetable,
+  now: Minute,
+  request: Request,
+  openings: [Opening],
+) -> Bool {
   (every opening in openings { is_as_requested(opening.meeting, request) })
     and is_in_time_order(openings)
     and every meeting: Meeting {
-      if is_as_requested(meeting, request) and is_open(show, now, meeting) {
+      if is_as_requested(meeting, request) and is_open(timetable, now, meeting) {
         has_opening(openings, meeting)
       }
     }
@@ -187,11 +210,16 @@ spec fn is_in_time_order(openings: [Opening]) -> Bool {
   }
 }
 
-proof fn all_ruled_out(search: Search, show: Show, request: Request, openings: [Opening]) {
-  require are_first_openings(show, search.now, request, openings),
-    search.has_ruled_out(show, [], openings)
-  claim every rival: Proposal {
-    if would_do(rival, show, request, search.now) {
+proof fn all_ruled_out(
+  search: Search,
+  timetable: Timetable,
+  request: Request,
+  openings: [Opening],
+) {
+  require are_first_openings(timetable, search.now, request, openings),
+    search.has_ruled_out(timetable, [], openings)
+  claim every rival: Plan {
+    if answers(rival, timetable, request, search.now) {
       search.needs_more_moves and rival.moves.size > search.max_moves
     }
   }
@@ -199,113 +227,119 @@ proof fn all_ruled_out(search: Search, show: Show, request: Request, openings: [
 
 proof fn earlier_ones_ruled_out(
   search: Search,
-  show: Show,
+  timetable: Timetable,
   request: Request,
   openings: [Opening],
   booking: Meeting,
 ) {
-  require are_first_openings(show, search.now, request, openings)
+  require are_first_openings(timetable, search.now, request, openings)
   require any at in 0..openings.size {
-    openings[at].meeting == booking and search.has_ruled_out(show, [], openings[..at])
+    openings[at].meeting == booking and search.has_ruled_out(timetable, [], openings[..at])
   }
 
-  claim every rival: Proposal {
-    if would_do(rival, show, request, search.now)
+  claim every rival: Plan {
+    if answers(rival, timetable, request, search.now)
         and rival.booking.slot.start < booking.slot.start {
       rival.moves.size > search.max_moves
     }
   }
 }
 
-// Says that no proposal could book this person another meeting.
-spec fn is_beyond_help(show: Show, person: PersonId, now: Minute) -> Bool {
-  every rival: Proposal {
-    if is_acceptable(rival, show, now) { not rival.booking.involves(person) }
+// Says that no plan could book this person another meeting.
+spec fn is_beyond_help(timetable: Timetable, person: PersonId, now: Minute) -> Bool {
+  every rival: Plan {
+    if timetable.allows(rival, now) { not rival.booking.involves(person) }
   }
 }
 
-proof fn no_spare_slot(show: Show, person: PersonId, now: Minute) {
-  require show.people.has(person)
+proof fn no_spare_slot(timetable: Timetable, person: PersonId, now: Minute) {
+  require timetable.is_valid(now), timetable.show.people.has(person)
 
-  spec to_come = show.booked[person].keys().filter(id => show.meetings[id].slot.start > now)
-  spec slots = show.venue.slots.filter(
-    slot => slot.start > now and is_clear_of(show.people[person].absences, slot)
+  spec to_come = timetable.show.booked[person].keys()
+    .filter(id => timetable.held(id) is some(meeting) and meeting.slot.start > now)
+  spec slots = timetable.show.venue.slots.filter(
+    slot => slot.start > now and is_clear_of(timetable.absences(person), slot)
   )
-  claim if to_come.size >= slots.size { is_beyond_help(show, person, now) }
+  claim if to_come.size >= slots.size { is_beyond_help(timetable, person, now) }
 
-  prove every rival: Proposal {
-    if is_acceptable(rival, show, now) and rival.booking.involves(person) {
-      to_come.size < slots.size
-    }
+  prove every rival: Plan {
+    if timetable.allows(rival, now) and rival.booking.involves(person) { to_come.size < slots.size }
   } by {
-    needs_a_spare_slot(rival, show, now, person, to_come, slots)
+    needs_a_spare_slot(rival, timetable, now, person, to_come, slots)
   }
 }
 
-// Where a booked meeting would be once the proposal was accepted.
-spec fn after(rival: Proposal, meeting: Meeting) -> Meeting {
+// Where a booked meeting would be once the plan was carried out.
+spec fn after(rival: Plan, meeting: Meeting) -> Meeting {
   move = rival.moves.first_where(each => each.meeting.id == meeting.id) else return meeting
   move.moved()
 }
 
 // Each of a person's meetings to come needs a slot of its own, and so does the new one.
 proof fn needs_a_spare_slot(
-  rival: Proposal,
-  show: Show,
+  rival: Plan,
+  timetable: Timetable,
   now: Minute,
   person: PersonId,
   to_come: [MeetingId],
   slots: [Span],
 ) {
-  require is_acceptable(rival, show, now), rival.booking.involves(person)
+  require timetable.is_valid(now), timetable.allows(rival, now), rival.booking.involves(person)
   require to_come.all_distinct(id => id)
   require every id in to_come {
-    show.meetings.has(id)
-      and show.meetings[id].involves(person)
-      and show.meetings[id].slot.start > now
+    timetable.held(id) is some(meeting) and meeting.involves(person) and meeting.slot.start > now
   }
 
-  require every slot in show.venue.slots {
-    if slot.start > now and is_clear_of(show.people[person].absences, slot) { slots.has(slot) }
+  require every slot in timetable.show.venue.slots {
+    if slot.start > now and is_clear_of(timetable.absences(person), slot) { slots.has(slot) }
   }
 
   claim to_come.size < slots.size
 
-  meetings = to_come.map(id => after(rival, show.meetings[id])) + [rival.booking]
+  meetings = to_come.map(id => after(rival, timetable.meeting(id))) + [rival.booking]
   prove every at, id in to_come {
     meetings[at].id == id
       and meetings[at].involves(person)
       and slots.has(meetings[at].slot)
-      and can_both_be_held(show.venue, rival.booking, meetings[at])
+      and can_both_be_held(timetable.show.venue, rival.booking, meetings[at])
   } by {
-    is_still_held(rival, show, now, show.meetings[id])
+    is_still_held(rival, timetable, now, timetable.meeting(id))
   }
 
   prove every j in 0..to_come.size {
     every i in 0..j { meetings[i].slot != meetings[j].slot }
   } by {
-    are_still_apart(rival, show, now, show.meetings[to_come[i]], show.meetings[to_come[j]])
+    are_still_apart(
+      rival,
+      timetable,
+      now,
+      timetable.meeting(to_come[i]),
+      timetable.meeting(to_come[j]),
+    )
   }
 
   pigeonhole(meetings, meeting => meeting.slot, slots)
 }
 
-proof fn is_still_held(rival: Proposal, show: Show, now: Minute, meeting: Meeting) {
-  require is_acceptable(rival, show, now),
-    show.meetings.get(meeting.id) == meeting,
+proof fn is_still_held(rival: Plan, timetable: Timetable, now: Minute, meeting: Meeting) {
+  require timetable.is_valid(now),
+    timetable.allows(rival, now),
+    timetable.held(meeting.id) == meeting,
     meeting.slot.start > now
-  claim is_copy_of(show, meeting.id, after(rival, meeting))
-  claim can_be_held(show.venue, show.people, after(rival, meeting))
-    and after(rival, meeting).slot.start > now
-  claim can_both_be_held(show.venue, rival.booking, after(rival, meeting))
+  claim is_copy_of(timetable, meeting.id, after(rival, meeting))
+  claim timetable.could_hold(after(rival, meeting)) and after(rival, meeting).slot.start > now
+  claim can_both_be_held(timetable.show.venue, rival.booking, after(rival, meeting))
 }
 
-proof fn are_still_apart(rival: Proposal, show: Show, now: Minute, a: Meeting, b: Meeting) {
-  require is_acceptable(rival, show, now),
-    show.meetings.get(a.id) == a,
-    show.meetings.get(b.id) == b,
+proof fn are_still_apart(rival: Plan, timetable: Timetable, now: Minute, a: Meeting, b: Meeting) {
+  require timetable.is_valid(now),
+    timetable.allows(rival, now),
+    timetable.held(a.id) == a,
+    timetable.held(b.id) == b,
     a.id != b.id
-  claim can_both_be_held(show.venue, after(rival, a), after(rival, b))
+  claim can_both_be_held(timetable.show.venue, after(rival, a), after(rival, b))
 
-  if is_moved(rival.moves, b.id) { what_it_puts_has_room(rival, show, now, after(rival, b)) }
+  if is_moved(rival.moves, b.id) {
+    what_it_puts_has_room(rival, timetable, now, after(rival, b))
+  }
 }

@@ -2,50 +2,44 @@
 
 part of search
 
-spec fn can_move(meeting: Meeting, now: Minute) -> Bool {
-  not meeting.is_pinned and meeting.slot.start > now
-}
-
 // Says that the booked meeting `id` would have to give way to `meeting`.
-spec fn blocks(show: Show, id: MeetingId, meeting: Meeting) -> Bool {
+spec fn blocks(timetable: Timetable, id: MeetingId, meeting: Meeting) -> Bool {
   id != meeting.id
-    and show.meetings.has(id)
-    and not can_both_be_held(show.venue, meeting, show.meetings[id])
+    and timetable.held(id) is some(other)
+    and not can_both_be_held(timetable.show.venue, meeting, other)
 }
 
 // Says that a meeting's slot, hall and parties are all the show's.
-spec fn is_in_the_show(show: Show, meeting: Meeting) -> Bool {
-  show.venue.slots.has(meeting.slot)
-    and meeting.hall < show.venue.walks.size
-    and show.people.get(meeting.buyer)?.role is some(:buyer(_))
-    and show.people.get(meeting.exhibitor)?.role is some(:exhibitor)
+spec fn is_in_the_show(timetable: Timetable, meeting: Meeting) -> Bool {
+  timetable.show.venue.slots.has(meeting.slot)
+    and meeting.hall < timetable.show.venue.walks.size
+    and timetable.show.people.get(meeting.buyer)?.role is some(:buyer(_))
+    and timetable.show.people.get(meeting.exhibitor)?.role is some(:exhibitor)
 }
 
 // Says that a meeting could have its slot, if those in its way were moved.
-spec fn is_open(show: Show, now: Minute, meeting: Meeting) -> Bool {
-  can_be_held(show.venue, show.people, meeting)
-    and meeting.slot.start > now
-    and every id, other in show.meetings {
-      if blocks(show, id, meeting) { can_move(other, now) }
-    }
+spec fn is_open(timetable: Timetable, now: Minute, meeting: Meeting) -> Bool {
+  timetable.could_hold(meeting) and meeting.slot.start > now and every id: MeetingId {
+    if timetable.held(id) is some(other) and blocks(timetable, id, meeting) { can_move(other, now) }
+  }
 }
 
-spec fn is_opening(show: Show, now: Minute, opening: Opening) -> Bool {
-  is_open(show, now, opening.meeting)
+spec fn is_opening(timetable: Timetable, now: Minute, opening: Opening) -> Bool {
+  is_open(timetable, now, opening.meeting)
     and opening.in_the_way.all_distinct(id => id)
     and every id: MeetingId {
-      opening.in_the_way.has(id) == blocks(show, id, opening.meeting)
+      opening.in_the_way.has(id) == blocks(timetable, id, opening.meeting)
     }
 }
 
 // Says that these are the other meetings of either party, once each.
-spec fn are_others_of(show: Show, meeting: Meeting, others: [Meeting]) -> Bool {
+spec fn are_others_of(timetable: Timetable, meeting: Meeting, others: [Meeting]) -> Bool {
   others.all_distinct(other => other.id)
-    and (every other in others {
-      other.id != meeting.id and show.meetings.get(other.id) == other
-    })
-    and every id, other in show.meetings {
-      if id != meeting.id and (other.involves(meeting.buyer) or other.involves(meeting.exhibitor)) {
+    and (every other in others { other.id != meeting.id and timetable.held(other.id) == other })
+    and every id: MeetingId {
+      if timetable.held(id) is some(other)
+          and id != meeting.id
+          and (other.involves(meeting.buyer) or other.involves(meeting.exhibitor)) {
         others.has(other)
       }
     }
@@ -56,101 +50,126 @@ spec fn has_opening(openings: [Opening], meeting: Meeting) -> Bool {
 }
 
 // Says that a meeting is the booked one `id`, in any slot.
-spec fn is_copy_of(show: Show, id: MeetingId, meeting: Meeting) -> Bool {
-  show.meetings.has(id) and meeting == Meeting { ..show.meetings[id], slot: meeting.slot }
+spec fn is_copy_of(timetable: Timetable, id: MeetingId, meeting: Meeting) -> Bool {
+  timetable.held(id) is some(was) and meeting == Meeting { ..was, slot: meeting.slot }
 }
 
 // Says that these are all the other slots that the booked meeting `id` could move to.
-spec fn are_openings_for(show: Show, now: Minute, id: MeetingId, openings: [Opening]) -> Bool {
-  meeting = show.meetings.get(id) else return false
+spec fn are_openings_for(
+  timetable: Timetable,
+  now: Minute,
+  id: MeetingId,
+  openings: [Opening],
+) -> Bool {
+  meeting = timetable.held(id) else return false
   (every opening in openings {
-    is_opening(show, now, opening) and is_copy_of(show, id, opening.meeting)
+    is_opening(timetable, now, opening) and is_copy_of(timetable, id, opening.meeting)
   })
-    and every slot in show.venue.slots {
-      if slot != meeting.slot and is_open(show, now, Meeting { ..meeting, slot }) {
+    and every slot in timetable.show.venue.slots {
+      if slot != meeting.slot and is_open(timetable, now, Meeting { ..meeting, slot }) {
         has_opening(openings, Meeting { ..meeting, slot })
       }
     }
 }
 
 spec fn is_remembered_rightly(
-  show: Show,
+  timetable: Timetable,
   now: Minute,
   known: Map<MeetingId, Frozen<List<Opening>>>,
 ) -> Bool {
-  every id, openings in known { are_openings_for(show, now, id, openings) }
+  every id, openings in known { are_openings_for(timetable, now, id, openings) }
 }
 
 // Says that a meeting belongs at this position in a chain. The new one is first.
-spec fn belongs_at(show: Show, displaced: [MeetingId], at: Int, meeting: Meeting) -> Bool {
+spec fn belongs_at(
+  timetable: Timetable,
+  displaced: [MeetingId],
+  at: Int,
+  meeting: Meeting,
+) -> Bool {
   if at == 0 {
-    not show.meetings.has(meeting.id)
+    timetable.held(meeting.id) is none
   } else {
-    0 < at <= displaced.size and is_copy_of(show, displaced[at - 1], meeting)
+    0 < at <= displaced.size and is_copy_of(timetable, displaced[at - 1], meeting)
   }
 }
 
 // Says that the placed meetings can all be held, and that `displaced` has just those in their way.
-spec fn is_chain(show: Show, now: Minute, placed: [Meeting], displaced: [MeetingId]) -> Bool {
+spec fn is_chain(
+  timetable: Timetable,
+  now: Minute,
+  placed: [Meeting],
+  displaced: [MeetingId],
+) -> Bool {
   (every at, meeting in placed {
-    is_open(show, now, meeting) and belongs_at(show, displaced, at, meeting)
+    is_open(timetable, now, meeting) and belongs_at(timetable, displaced, at, meeting)
   })
     and (every j in 0..placed.size {
-      every i in 0..j { can_both_be_held(show.venue, placed[j], placed[i]) }
+      every i in 0..j { can_both_be_held(timetable.show.venue, placed[j], placed[i]) }
     })
     and displaced.all_distinct(id => id)
     and every id: MeetingId {
-      displaced.has(id) == any meeting in placed { blocks(show, id, meeting) }
+      displaced.has(id) == any meeting in placed { blocks(timetable, id, meeting) }
     }
 }
 
 proof fn chain_grows(
-  show: Show,
+  timetable: Timetable,
   now: Minute,
   placed: [Meeting],
   displaced: [MeetingId],
   opening: Opening,
   grown: [MeetingId],
 ) {
-  require is_chain(show, now, placed, displaced)
-  require is_opening(show, now, opening), belongs_at(show, displaced, placed.size, opening.meeting)
-  require every other in placed { can_both_be_held(show.venue, opening.meeting, other) }
+  require is_chain(timetable, now, placed, displaced)
+  require is_opening(timetable, now, opening),
+    belongs_at(timetable, displaced, placed.size, opening.meeting)
+  require every other in placed {
+    can_both_be_held(timetable.show.venue, opening.meeting, other)
+  }
+
   require displaced.is_prefix_of(grown), grown.all_distinct(id => id)
   require every id: MeetingId {
     grown.has(id) == (displaced.has(id) or opening.in_the_way.has(id))
   }
 
-  claim is_chain(show, now, placed + [opening.meeting], grown)
+  claim is_chain(timetable, now, placed + [opening.meeting], grown)
 }
 
-// Says that the proposal books the first of the meetings, and moves the rest to their slots.
-spec fn carries_out(proposal: Proposal, show: Show, placed: [Meeting]) -> Bool {
-  placed.size == proposal.moves.size + 1
-    and proposal.booking == placed[0]
-    and every at, move in proposal.moves {
-      show.meetings.get(placed[at + 1].id) == move.meeting and move.to == placed[at + 1].slot
+// Says that the plan books the first of the meetings, and moves the rest to their slots.
+spec fn carries_out(plan: Plan, timetable: Timetable, placed: [Meeting]) -> Bool {
+  placed.size == plan.moves.size + 1
+    and plan.booking == placed[0]
+    and every at, move in plan.moves {
+      timetable.held(placed[at + 1].id) == move.meeting and move.to == placed[at + 1].slot
     }
 }
 
-proof fn finished_chain_is_acceptable(
-  show: Show,
+proof fn finished_chain_is_allowed(
+  timetable: Timetable,
   now: Minute,
   placed: [Meeting],
   displaced: [MeetingId],
-  proposal: Proposal,
+  plan: Plan,
 ) {
-  require is_chain(show, now, placed, displaced), placed.size == displaced.size + 1
-  require carries_out(proposal, show, placed)
-  require every meeting in placed { has_seen(proposal.diaries, show, meeting) }
-  claim is_acceptable(proposal, show, now)
+  require is_chain(timetable, now, placed, displaced), placed.size == displaced.size + 1
+  require carries_out(plan, timetable, placed)
+  claim timetable.allows(plan, now)
 
-  prove every at, move in proposal.moves {
+  prove every at, move in plan.moves {
     move.moved() == placed[at + 1] and move.meeting.id == displaced[at]
   }
 
   prove every id in displaced {
-    is_moved(proposal.moves, id) and show.meetings.has(id) and can_move(show.meetings[id], now)
+    is_moved(plan.moves, id) and timetable.held(id) is some(was) and can_move(was, now)
   }
 
-  prove every meeting in placed { has_room(proposal, show, meeting) }
+  prove every meeting in placed { timetable.has_room(plan, meeting) }
+}
+
+// With no absence and no moves, a timetable is just the show.
+proof fn show_is_a_timetable(timetable: Timetable, now: Minute) {
+  require timetable.absence is none, timetable.new_slots.is_empty()
+  claim every id: MeetingId { timetable.held(id) == timetable.show.meetings.get(id) }
+  claim timetable.is_valid(now)
 }
