@@ -17,6 +17,7 @@ import ./proposal {
   knows_everyone, touches,
 }
 import ./quota { Shortfall, find_shortfalls, lists_the_short }
+import ./rescue { rescue_all }
 import ./search { Effort, Request, find_room, is_as_requested, is_best, needs_more_than }
 import ./venue { Minute, Span, Venue }
 
@@ -180,7 +181,7 @@ export fn Show.diary(self, person: PersonId) -> List<Meeting> fails Problem {
 }
 
 // Replaces all of a person's absences. This is refused if they'd miss a meeting, so cancel that
-// first.
+// first, or use `propose_absence` to move it.
 export fn Show.set_absences(edit self, person: PersonId, take absences: List<Span>) fails Problem {
   claim succeeds
     == ((old @people).has(person) and every _, meeting in old @meetings {
@@ -368,6 +369,30 @@ fn Show.apply(edit self, changes: Changes) {
   put_all(edit @meetings, changes)
   add_to_diaries(edit @booked, changes)
   raise_revisions(edit @people, changes)
+}
+
+pub data AbsenceOffer {
+  proposal: AbsenceProposal,
+  // The buyers who are short of their quota, which accepting the proposal doesn't change.
+  still_short: List<Shortfall>,
+}
+
+// Works out how to replace all of a person's absences without losing a meeting, and changes
+// nothing. The meetings that they'd miss are given new slots one at a time, earliest first, and
+// `effort` limits each of those searches. That may strand one that a wider search could save.
+export fn Show.propose_absence(
+  self,
+  person: PersonId,
+  take absences: List<Span>,
+  now: Minute,
+  effort: Effort = Effort {},
+) -> AbsenceOffer fails Problem {
+  proposal = rescue_all(self, Absence { person, spans: absences }, now, effort)
+  _ = absence.checked_changes(self, proposal, now) catch problem {
+    panic("the rescues made a proposal that would be refused: {problem}")
+  }
+
+  AbsenceOffer { proposal, still_short: find_shortfalls(self, none) }
 }
 
 // Replaces one person's absences and makes a proposal's moves, or else changes nothing. It's

@@ -1,6 +1,6 @@
 // The reasons why a call can be refused. A call that's refused changes nothing.
 
-import ./meeting { MeetingId }
+import ./meeting { Meeting, MeetingId }
 import ./person { PersonId }
 import ./venue { Hall, Span }
 
@@ -32,6 +32,14 @@ pub type Problem =
   | out_of_steps
   // A snapshot gives this person a revision that no diary could have reached.
   | impossible_revision(PersonId)
+  // A proposed absence covers these meetings, earliest first, and they can't be given new slots.
+  // Once they're cancelled, it gets a proposal.
+  | stranded(List<Stranded>)
+
+pub data Stranded { meeting: Meeting, reason: StrandedReason }
+
+// The first of these that applies is the one that's given.
+pub type StrandedReason = begun | pinned | no_room
 
 Problem is Shown {
   fn text(self) -> Text {
@@ -54,6 +62,8 @@ Problem is Shown {
       :no_room => "there's no room for the meeting within max_moves"
       :out_of_steps => "the search used up max_steps before it found room"
       :impossible_revision(id) => "the revision of person {Int(id)} is out of range"
+      :stranded(meetings) =>
+        "the absence would strand {meetings.size.with_noun("meeting", "meetings")}"
     }
   }
 }

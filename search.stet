@@ -78,6 +78,19 @@ pub data Effort {
   max_steps: Size = 1_000_000,
 }
 
+// The earlier a slot starts, the nearer it is to this.
+const earliest = Minute.min_value()
+
+// Says that one slot starts nearer to the ideal time than another, or as near and earlier.
+pub spec fn is_nearer(a: Span, b: Span, ideal: Minute) -> Bool {
+  (a.start - ideal).abs() < (b.start - ideal).abs()
+    or (a.start - ideal).abs() == (b.start - ideal).abs() and a.start < b.start
+}
+
+fn nearest_first(slots: [Span], ideal: Minute) -> List<Span> {
+  slots.sorted_by(slot => ((Int(slot.start) - ideal).abs(), slot.start))
+}
+
 // Returns a proposal with the fewest moves, and of those, the earliest slot for the new meeting.
 pub fn find_room(show: Show, request: Request, now: Minute, effort: Effort) -> Proposal
     fails Problem {
@@ -99,7 +112,7 @@ pub fn find_room(show: Show, request: Request, now: Minute, effort: Effort) -> P
   check_request(show, request, now)
   timetable = Timetable(show, none)
   proof show_is_a_timetable(timetable, now)
-  Plan { booking, moves } = find_plan(timetable, request, now, effort)
+  Plan { booking, moves } = find_plan(timetable, request, earliest, now, effort)
 
   var diaries = Map<PersonId, DiaryCopy>()
   for person in [booking.buyer, booking.exhibitor] { diaries[person] = copy_diary(show, person) }
@@ -118,19 +131,30 @@ pub spec fn answers(plan: Plan, timetable: Timetable, request: Request, now: Min
   timetable.allows(plan, now) and is_as_requested(plan.booking, request)
 }
 
-// Says that no other plan has fewer moves, or as few and an earlier slot.
-pub spec fn is_best_plan(plan: Plan, timetable: Timetable, request: Request, now: Minute) -> Bool {
+// Says that no other plan has fewer moves, or as few and a slot that's nearer to the ideal.
+pub spec fn is_best_plan(
+  plan: Plan,
+  timetable: Timetable,
+  request: Request,
+  ideal: Minute,
+  now: Minute,
+) -> Bool {
   has_no_plan(timetable, request, now, plan.moves.size - 1) and every rival: Plan {
     if answers(rival, timetable, request, now)
-        and rival.booking.slot.start < plan.booking.slot.start {
+        and is_nearer(rival.booking.slot, plan.booking.slot, ideal) {
       rival.moves.size > plan.moves.size
     }
   }
 }
 
 // Finds the best way to give a slot to a meeting that has none in the timetable.
-pub fn find_plan(timetable: Timetable, request: Request, now: Minute, effort: Effort) -> Plan
-    fails Problem {
+pub fn find_plan(
+  timetable: Timetable,
+  request: Request,
+  ideal: Minute,
+  now: Minute,
+  effort: Effort,
+) -> Plan fails Problem {
   proved require timetable.is_valid(now), timetable.held(request.id) is none
   proved require timetable.show.people.has(request.buyer),
     timetable.show.people.has(request.exhibitor)
@@ -142,7 +166,7 @@ pub fn find_plan(timetable: Timetable, request: Request, now: Minute, effort: Ef
     answers(result, timetable, request, now) and result.moves.size <= effort.max_moves
   }
 
-  claim if succeeds { is_best_plan(result, timetable, request, now) }
+  claim if succeeds { is_best_plan(result, timetable, request, ideal, now) }
   claim succeeds or fails :out_of_steps or fails :no_room
   claim if fails :no_room { has_no_plan(timetable, request, now, effort.max_moves) }
   claim if fails and effort.max_steps >= 2 * timetable.show.venue.slots.size {
@@ -154,7 +178,7 @@ pub fn find_plan(timetable: Timetable, request: Request, now: Minute, effort: Ef
   }
 
   var search = Search { now, steps_left: effort.max_steps }
-  openings = search.first_openings(timetable, request)
+  openings = search.first_openings(timetable, request, ideal)
 
   for max_moves in 0..=Int(effort.max_moves) {
     invariant search.placed.is_empty() and search.displaced.is_empty()
@@ -168,11 +192,11 @@ pub fn find_plan(timetable: Timetable, request: Request, now: Minute, effort: Ef
 
     (search.max_moves, search.needs_more_moves) = (max_moves, false)
     if search.try_each(timetable, openings) {
-      proof earlier_ones_ruled_out(search, timetable, request, openings, search.placed[0])
+      proof nearer_ones_ruled_out(search, timetable, request, ideal, openings, search.placed[0])
       return search.plan(timetable)
     }
 
-    proof all_ruled_out(search, timetable, request, openings)
+    proof all_ruled_out(search, timetable, request, ideal, openings)
     if not search.needs_more_moves { break }
   }
 
@@ -276,9 +300,13 @@ fn displace(edit displaced: List<MeetingId>, in_the_way: [MeetingId]) {
   for id in in_the_way { displaced.push_unique(id) }
 }
 
-// Returns the slots that the new meeting could have, with the earliest first.
-fn Search.first_openings(edit self, timetable: Timetable, request: Request) -> List<Opening>
-    fails Problem {
+// Returns the slots that the new meeting could have, with the nearest to the ideal first.
+fn Search.first_openings(
+  edit self,
+  timetable: Timetable,
+  request: Request,
+  ideal: Minute,
+) -> List<Opening> fails Problem {
   proved require every slot in timetable.show.venue.slots {
     is_in_the_show(timetable, request.at(slot))
   }
@@ -287,7 +315,7 @@ fn Search.first_openings(edit self, timetable: Timetable, request: Request) -> L
     every opening in result { is_opening(timetable, @now, opening) }
   }
 
-  claim if succeeds { are_first_openings(timetable, @now, request, result) }
+  claim if succeeds { are_first_openings(timetable, @now, request, ideal, result) }
   claim succeeds or fails :out_of_steps
   claim if old @steps_left >= timetable.show.venue.slots.size { succeeds }
   claim if succeeds {
@@ -296,14 +324,14 @@ fn Search.first_openings(edit self, timetable: Timetable, request: Request) -> L
   }
 
   slots = timetable.show.venue.slots.filter(slot => request.slot is none or request.slot == slot)
-  earliest = slots.sorted_by(slot => slot.start)
-  choices = earliest.map(slot => request.at(slot))
+  nearest = nearest_first(slots, ideal)
+  choices = nearest.map(slot => request.at(slot))
   prove every meeting: Meeting {
     if is_as_requested(meeting, request) and is_open(timetable, @now, meeting) {
       choices.has(meeting)
     }
   } by {
-    prove earliest.has(meeting.slot) and meeting == request.at(meeting.slot)
+    prove nearest.has(meeting.slot) and meeting == request.at(meeting.slot)
   }
 
   @find_openings(timetable, choices)
@@ -325,7 +353,7 @@ fn Search.openings_for(edit self, timetable: Timetable, id: MeetingId) -> Frozen
 
   meeting = timetable.meeting(id)
   slots = timetable.show.venue.slots.filter(slot => slot != meeting.slot)
-  nearest = slots.sorted_by(slot => ((Int(slot.start) - meeting.slot.start).abs(), slot.start))
+  nearest = nearest_first(slots, meeting.slot.start)
   choices = nearest.map(slot => Meeting { ..meeting, slot })
   prove every slot in timetable.show.venue.slots { slot == meeting.slot or nearest.has(slot) }
   prove every slot in nearest { choices.has(Meeting { ..meeting, slot }) }
@@ -354,7 +382,10 @@ fn Search.find_openings(edit self, timetable: Timetable, choices: [Meeting]) -> 
     }
   }
 
-  claim if succeeds and is_earliest_first(choices) { is_in_time_order(result) }
+  claim every ideal: Minute {
+    if succeeds and is_nearest_first(choices, ideal) { is_in_order(result, ideal) }
+  }
+
   claim succeeds or fails :out_of_steps
   claim succeeds == (old @steps_left >= choices.size)
   claim if succeeds {

@@ -180,15 +180,16 @@ proof fn nowhere_to_go(
   }
 }
 
-// Says that the openings are all that the request could have, with the earliest first.
+// Says that the openings are all that the request could have, with the nearest first.
 spec fn are_first_openings(
   timetable: Timetable,
   now: Minute,
   request: Request,
+  ideal: Minute,
   openings: [Opening],
 ) -> Bool {
   (every opening in openings { is_as_requested(opening.meeting, request) })
-    and is_in_time_order(openings)
+    and is_in_order(openings, ideal)
     and every meeting: Meeting {
       if is_as_requested(meeting, request) and is_open(timetable, now, meeting) {
         has_opening(openings, meeting)
@@ -196,16 +197,16 @@ spec fn are_first_openings(
     }
 }
 
-spec fn is_earliest_first(meetings: [Meeting]) -> Bool {
+spec fn is_nearest_first(meetings: [Meeting], ideal: Minute) -> Bool {
   every j in 0..meetings.size {
-    every i in 0..j { meetings[i].slot.start <= meetings[j].slot.start }
+    every i in 0..j { not is_nearer(meetings[j].slot, meetings[i].slot, ideal) }
   }
 }
 
-spec fn is_in_time_order(openings: [Opening]) -> Bool {
+spec fn is_in_order(openings: [Opening], ideal: Minute) -> Bool {
   every j in 0..openings.size {
     every i in 0..j {
-      openings[i].meeting.slot.start <= openings[j].meeting.slot.start
+      not is_nearer(openings[j].meeting.slot, openings[i].meeting.slot, ideal)
     }
   }
 }
@@ -214,9 +215,10 @@ proof fn all_ruled_out(
   search: Search,
   timetable: Timetable,
   request: Request,
+  ideal: Minute,
   openings: [Opening],
 ) {
-  require are_first_openings(timetable, search.now, request, openings),
+  require are_first_openings(timetable, search.now, request, ideal, openings),
     search.has_ruled_out(timetable, [], openings)
   claim every rival: Plan {
     if answers(rival, timetable, request, search.now) {
@@ -225,21 +227,22 @@ proof fn all_ruled_out(
   }
 }
 
-proof fn earlier_ones_ruled_out(
+proof fn nearer_ones_ruled_out(
   search: Search,
   timetable: Timetable,
   request: Request,
+  ideal: Minute,
   openings: [Opening],
   booking: Meeting,
 ) {
-  require are_first_openings(timetable, search.now, request, openings)
+  require are_first_openings(timetable, search.now, request, ideal, openings)
   require any at in 0..openings.size {
     openings[at].meeting == booking and search.has_ruled_out(timetable, [], openings[..at])
   }
 
   claim every rival: Plan {
     if answers(rival, timetable, request, search.now)
-        and rival.booking.slot.start < booking.slot.start {
+        and is_nearer(rival.booking.slot, booking.slot, ideal) {
       rival.moves.size > search.max_moves
     }
   }

@@ -1,0 +1,176 @@
+// The numbered tests are the cases of the ticket that asked for this.
+
+import ./meeting { MeetingId }
+import ./proposal { Move }
+import ./quota { Shortfall }
+import ./samples { acme, ann, bob, bolt, book, cogs }
+import ./venue { Span, Venue }
+
+// Times here are written as on a clock, so 930 is half past nine.
+fn at(time: Int) -> Minute { i32(time / 100 * 60 + time % 100) }
+
+fn span(start: Int, end: Int) -> Span { Span { start: at(start), end: at(end) } }
+
+fn slot_at(time: Int) -> Span { Span { start: at(time), end: at(time) + 20 } }
+
+fn new_show(starts: [Int] = [900, 930, 1000, 1030]) -> Show {
+  var show = Show.new(Venue { slots: starts.map(time => slot_at(time)), walks: [[0, 15], [15, 0]] })
+  for buyer in [ann, bob] { show.add_person(buyer, :buyer(2)) }
+  for exhibitor in [acme, bolt, cogs] { show.add_person(exhibitor, :exhibitor) }
+  show
+}
+
+fn meet(
+  edit show: Show,
+  buyer: PersonId,
+  exhibitor: PersonId,
+  time: Int,
+  hall: Size = 0,
+  is_pinned: Bool = false,
+) -> Meeting {
+  id = MeetingId(show.meetings.size)
+  meeting = Meeting { id, buyer, exhibitor, hall, slot: slot_at(time), is_pinned }
+  book(edit show, meeting)
+  meeting
+}
+
+fn move(meeting: Meeting, time: Int) -> Move { Move { meeting, to: slot_at(time) } }
+
+fn short_by(buyer: PersonId, missing: Int) -> Shortfall { Shortfall { buyer, missing } }
+
+fn stranded(meetings: [(Meeting, StrandedReason)]) -> Problem {
+  :stranded(meetings.map(((meeting, reason)) => Stranded { meeting, reason }))
+}
+
+test "1: covered meetings move to the nearest free slots, once the proposal is accepted" {
+  var show = new_show()
+  with_acme = meet(edit show, ann, acme, 900)
+  with_bolt = meet(edit show, ann, bolt, 930)
+  before = show.snapshot()
+
+  offer = show.propose_absence(ann, [span(900, 1000)], at(800))
+  expect offer.proposal.moves == [move(with_acme, 1000), move(with_bolt, 1030)]
+  expect Set.of(offer.proposal.diaries.keys()) == Set.of([ann, acme, bolt])
+  expect offer.still_short == [short_by(bob, 2)]
+  expect show.snapshot() == before
+
+  show.accept_absence(offer.proposal, at(800))
+  expect show.person(ann).absences == [span(900, 1000)]
+  expect show.diary(ann) == [move(with_acme, 1000).moved(), move(with_bolt, 1030).moved()]
+  expect show.accept_absence(offer.proposal, at(800)) fails :stale(ann)
+}
+
+test "2: the old absences no longer count, and the earlier of two slots wins unless it has begun" {
+  var show = new_show()
+  meeting = meet(edit show, ann, acme, 930)
+  show.set_absences(ann, [span(900, 920)])
+  expect show.propose_absence(ann, [span(930, 950)], at(800)).proposal.moves == [move(meeting, 900)]
+  expect show.propose_absence(ann, [span(930, 950)], at(900)).proposal.moves
+    == [move(meeting, 1000)]
+
+  proposal = show.propose_absence(ann, [span(950, 1000)], at(800)).proposal
+  expect proposal.moves.is_empty() and proposal.diaries.keys() == [ann]
+}
+
+// Acme has Ann at 9:00 and Bob at 10:30, and neither can take a slot between those.
+fn show_for_a_swap() -> (Show, Meeting, Meeting) {
+  var show = new_show()
+  with_ann = meet(edit show, ann, acme, 900)
+  with_bob = meet(edit show, bob, acme, 1030)
+  show.set_absences(bob, [span(930, 1030)])
+  (show, with_ann, with_bob)
+}
+
+test "3: another meeting can take a covered one's slot, within the limits" {
+  (show, with_ann, with_bob) = show_for_a_swap()
+  away = [span(900, 1030)]
+  expect show.propose_absence(ann, away, at(800), Effort { max_moves: 1 }).proposal.moves
+    == [move(with_ann, 1030), move(with_bob, 900)]
+  expect show.propose_absence(ann, away, at(800), Effort { max_moves: 0 }) fails stranded([
+    (with_ann, :no_room),
+  ])
+  expect show.propose_absence(ann, away, at(800), Effort { max_steps: 0 }) fails :out_of_steps
+}
+
+test "4: every stranded meeting is listed with its first reason, and cancelling those is enough" {
+  var show = new_show()
+  with_acme = meet(edit show, ann, acme, 900, is_pinned: true)
+  with_bolt = meet(edit show, ann, bolt, 930)
+  with_cogs = meet(edit show, ann, cogs, 1000)
+  away = [span(900, 1030)]
+  expect show.propose_absence(ann, away, at(800)) fails stranded([
+    (with_acme, :pinned),
+    (with_cogs, :no_room),
+  ])
+  expect show.propose_absence(ann, away, at(930)) fails stranded([
+    (with_acme, :begun),
+    (with_bolt, :begun),
+  ])
+
+  for meeting in [with_acme, with_cogs] { _ = show.cancel(meeting.id) }
+  offer = show.propose_absence(ann, away, at(800))
+  expect offer.proposal.moves == [move(with_bolt, 1030)]
+  expect offer.still_short == [short_by(ann, 1), short_by(bob, 2)]
+}
+
+test "5: moving a meeting that was just rescued counts as a move, and it's listed once" {
+  var show = new_show()
+  with_acme = meet(edit show, ann, acme, 900)
+  with_bolt = meet(edit show, ann, bolt, 930)
+  show.set_absences(bolt, [span(1030, 1100)])
+  away = [span(900, 1000)]
+  expect show.propose_absence(ann, away, at(800)).proposal.moves
+    == [move(with_acme, 1030), move(with_bolt, 1000)]
+  expect show.propose_absence(ann, away, at(800), Effort { max_moves: 0 }) fails stranded([
+    (with_bolt, :no_room),
+  ])
+}
+
+test "6: an exhibitor can be away, and a rescue leaves time to walk" {
+  var show = new_show([900, 930, 1000, 1030, 1100])
+  with_acme = meet(edit show, ann, acme, 900)
+  _ = meet(edit show, ann, bolt, 1000, hall: 1, is_pinned: true)
+  expect show.propose_absence(acme, [span(900, 930)], at(800)).proposal.moves
+    == [move(with_acme, 1100)]
+}
+
+test "7: a proposal that's stale, too late or missing a move changes nothing" {
+  (start, with_ann, with_bob) = show_for_a_swap()
+  var show = start, now = at(800)
+  var proposal = show.propose_absence(ann, [span(900, 1030)], now, Effort { max_moves: 1 }).proposal
+  problem: Problem = match each(0..4) {
+    0 => {
+      for is_pinned in [true, false] { show.set_pinned(with_bob.id, is_pinned) }
+      :stale(acme)
+    }
+    1 => {
+      now = at(900)
+      :too_late(with_ann.id)
+    }
+    2 => {
+      _ = proposal.moves.remove(0)
+      :clash(with_bob.id, with_ann.id)
+    }
+    else => {
+      _ = proposal.moves.remove(1)
+      :clash(with_ann.id, with_bob.id)
+    }
+  }
+
+  expect show.accept_absence(proposal, now) fails problem
+  expect show.person(ann).absences.is_empty() and show.diary(acme) == [with_ann, with_bob]
+}
+
+test "7: a proposal outlives a change to another diary, and a restart" {
+  (start, with_ann, with_bob) = show_for_a_swap()
+  var show = start
+  proposal = show.propose_absence(ann, [span(900, 1030)], at(800), Effort { max_moves: 1 }).proposal
+  show.set_absences(cogs, [span(900, 1000)])
+  show = Show.restore(show.snapshot())
+  show.accept_absence(proposal, at(800))
+  expect show.diary(acme) == [move(with_bob, 900).moved(), move(with_ann, 1030).moved()]
+}
+
+test "a stranger can't be away" {
+  expect new_show().propose_absence(PersonId(99), [], at(800)) fails :unknown_person(PersonId(99))
+}
