@@ -2,12 +2,14 @@
 // timetable, and calls none of the library's functions.
 
 import random
+import ./absence { AbsenceProposal }
 import ./diary { Show }
 import ./meeting { Meeting, MeetingId }
 import ./person { PersonId }
+import ./problem { Problem, Stranded, StrandedReason }
 import ./proposal { Move, Proposal }
 import ./quota { Shortfall }
-import ./samples { draft }
+import ./samples { draft, draft_absence }
 import ./search { Effort, Request }
 import ./venue { Span, Venue }
 
@@ -82,6 +84,95 @@ fn Model.best(self, request: Request, max_moves: Int) -> (Int, Meeting)? {
   none
 }
 
+// Returns every way that the meetings that are left can join `timetable`, with so many moves.
+fn Model.ways_to_finish(
+  self,
+  timetable: List<Meeting>,
+  left: [Meeting],
+  moves: Int,
+) -> List<List<Meeting>> {
+  was = left.first() else return [timetable]
+  var ways = List<List<Meeting>>()
+  for slot in Set.of(@venue.slots) {
+    is_move = slot != was.slot
+    if is_move and (moves == 0 or was.is_pinned or min(was.slot.start, slot.start) <= @now) {
+      continue
+    }
+
+    meeting = Meeting { ..was, slot }
+    if @allows(meeting, timetable) {
+      // allow(may-not-terminate): One fewer meeting is left each time.
+      ways.append(@ways_to_finish(timetable + [meeting], left[1..], moves - Int(is_move)))
+    }
+  }
+
+  ways
+}
+
+// Returns every timetable that the best rescue of a meeting could leave, or none if it has no
+// rescue. The spec says which slot it gets, and not which of the others give way.
+fn Model.rescues(
+  self,
+  meeting: Meeting,
+  timetable: [Meeting],
+  max_moves: Int,
+) -> List<List<Meeting>> {
+  to_come = @venue.slots.filter(slot => slot.start > @now).sorted_by(slot => slot.start)
+  for moves in 0..=max_moves {
+    for slot in to_come.sorted_by(slot => (slot.start - meeting.slot.start).abs()) {
+      rescued = Meeting { ..meeting, slot }
+      if not @allows(rescued, []) { continue }
+      ways = @ways_to_finish([rescued], timetable, moves)
+      if not ways.is_empty() { return ways }
+    }
+  }
+
+  []
+}
+
+type Outcome { meetings: List<Meeting>, stranded: List<Stranded> = [] }
+
+fn Outcome.stranding(self, meeting: Meeting, reason: StrandedReason) -> Outcome {
+  Outcome { ..self, stranded: @stranded + [Stranded { meeting, reason }] }
+}
+
+// Returns every way that the rescues could end, once the model has some new absences.
+fn Model.outcomes(self, max_moves: Int) -> List<Outcome> {
+  covered = @meetings.filter(meeting => not @allows(meeting, []))
+  var outcomes: List<Outcome> = [
+    Outcome { meetings: @meetings.filter(meeting => not covered.has(meeting)) },
+  ]
+  for meeting in covered.sorted_by(meeting => meeting.slot.start) {
+    var next = List<Outcome>()
+    for so_far in outcomes {
+      if meeting.slot.start <= @now {
+        next.push(so_far.stranding(meeting, :begun))
+      } else if meeting.is_pinned {
+        next.push(so_far.stranding(meeting, :pinned))
+      } else {
+        ways = @rescues(meeting, so_far.meetings, max_moves)
+        if ways.is_empty() { next.push(so_far.stranding(meeting, :no_room)) }
+        for meetings in ways { next.push(Outcome { ..so_far, meetings }) }
+      }
+    }
+
+    outcomes = next
+  }
+
+  outcomes
+}
+
+fn Model.with_absences(self, person: PersonId, absences: List<Span>) -> Model {
+  var model = self
+  model.absences[Int(person)] = absences
+  model
+}
+
+fn Model.after(self, moves: [Move]) -> List<Meeting> {
+  @meetings.filter(meeting => not moves.any(move => move.meeting == meeting))
+    + moves.map(move => Meeting { ..move.meeting, slot: move.to })
+}
+
 fn Model.has(self, id: MeetingId) -> Bool { @meetings.any(meeting => meeting.id == id) }
 
 fn Model.shortfalls(self, meetings: [Meeting]) -> List<Shortfall> {
@@ -95,22 +186,27 @@ fn Model.shortfalls(self, meetings: [Meeting]) -> List<Shortfall> {
 
 // A proposal that hasn't been accepted yet, and how long the history was when it was made.
 type Pending { proposal: Proposal, made_at: Size }
+type PendingAbsence { proposal: AbsenceProposal, made_at: Size }
 
 type Trial {
   rng: random.Rng,
   show: Show,
   model: Model,
   pending: List<Pending> = [],
+  pending_absences: List<PendingAbsence> = [],
   // What has happened, so that a test can tell whether the hard cases came up.
   seen: Set<Text> = Set(),
 }
 
 // The slots are out of order, and may overlap, start together or be listed twice. A walk may be
 // longer than a detour.
-fn Trial.new(seed: u64) -> Trial {
+fn Trial.new(seed: u64, slot_count: Size) -> Trial {
   var rng = random.new(seed)
-  var slots =
-    List.filled_by(5, i => Span { start: i32(30 * i), end: i32(30 * i + 15 + rng.below(17)) })
+  var slots = List.filled_by(slot_count, i => Span {
+    start: i32(30 * i),
+    end: i32(30 * i + 15 + rng.below(17)),
+  })
+
   if rng.below(4) == 0 {
     slots.push(Span { ..slots[2], end: slots[2].end + i32(rng.below(2)) })
   }
@@ -255,13 +351,16 @@ fn Trial.cancel_or_pin(edit self) {
   @model.history.extend(parties(meeting))
 }
 
+fn Trial.any_absences(edit self, longest: Int) -> List<Span> {
+  List.filled_by(@rng.below(3), _ => {
+    start = @rng.below(150)
+    Span { start: i32(start), end: i32(start + 1 + @rng.below(longest)) }
+  })
+}
+
 fn Trial.set_absences(edit self) {
   person = PersonId(@rng.below(person_count))
-  absences = List.filled_by(@rng.below(3), _ => {
-    start = @rng.below(150)
-    Span { start: i32(start), end: i32(start + 1 + @rng.below(40)) }
-  })
-
+  absences = @any_absences(40)
   if @model.meetings.any(
     meeting => parties(meeting).has(person) and is_during(meeting.slot, absences)
   ) {
@@ -274,18 +373,153 @@ fn Trial.set_absences(edit self) {
   @model.absences[Int(person)] = absences
 }
 
+// Random times seldom cover several meetings and leave room for them, so this is sometimes just the
+// slots of two of the person's meetings.
+fn Trial.propose_absence(edit self) {
+  person = PersonId(@rng.below(person_count))
+  var own = @model.meetings.filter(meeting => parties(meeting).has(person))
+  @rng.shuffle(edit own)
+  absences = if @rng.below(2) == 0 {
+    own.first_items(2).map(meeting => meeting.slot)
+  } else {
+    @any_absences(70)
+  }
+
+  effort = Effort { max_moves: u8(@rng.below(4)) }
+  outcomes = @model.with_absences(person, absences).outcomes(effort.max_moves)
+  @propose_absence_in_a_hurry(person, absences, effort)
+
+  offer = @show.propose_absence(person, absences, @model.now, effort) catch problem {
+    :stranded(stranded) = problem else fail problem
+    expect outcomes.any(outcome => outcome.stranded == stranded) and not stranded.is_empty()
+    for entry in stranded { @seen.add("stranded: {entry.reason}") }
+    return
+  }
+
+  moves = offer.proposal.moves
+  after = @model.after(moves)
+  expect after.size == @model.meetings.size and moves.all(move => move.to != move.meeting.slot)
+  expect outcomes.any(
+    outcome => outcome.stranded.is_empty() and Set.of(outcome.meetings) == Set.of(after)
+  )
+  expect offer.proposal.absence.person == person and offer.proposal.absence.spans == absences
+  expect Set.of(offer.proposal.diaries.keys()) == Set.of(moved_parties(moves) + [person])
+  expect offer.still_short == @model.shortfalls(after)
+
+  rescued = moves.count(
+    move => parties(move.meeting).has(person) and is_during(move.meeting.slot, absences)
+  )
+  if rescued > 1 and moves.size > rescued { @seen.add("several rescues, and other moves") }
+  if moves.size - rescued > effort.max_moves { @seen.add("more moves than one rescue may make") }
+  @pending_absences.push(PendingAbsence { proposal: offer.proposal, made_at: @model.history.size })
+}
+
+fn moved_parties(moves: [Move]) -> List<PersonId> {
+  moves.flat_map(move => [move.meeting.buyer, move.meeting.exhibitor])
+}
+
+// Finds about the fewest steps that give an answer. It's the same answer as with more, and those
+// steps are still enough for a proposal once any stranded meetings are cancelled.
+fn Trial.propose_absence_in_a_hurry(
+  edit self,
+  person: PersonId,
+  absences: List<Span>,
+  effort: Effort,
+) {
+  var hurried = Effort { ..effort, max_steps: 0 }
+  while absence_answer(@show, person, absences, @model.now, hurried) == :refused(:out_of_steps) {
+    hurried.max_steps += 1 + hurried.max_steps / 8
+  }
+
+  answer = absence_answer(@show, person, absences, @model.now, hurried)
+  expect answer == absence_answer(@show, person, absences, @model.now, effort)
+
+  :refused(:stranded(stranded)) = answer else return
+  var show = copy @show
+  for entry in stranded { _ = show.cancel(entry.meeting.id) }
+  proposal = show.propose_absence(person, absences, @model.now, hurried).proposal
+  show.accept_absence(proposal, @model.now)
+  if proposal.moves.size > 1 { @seen.add("moves after cancelling the stranded") }
+}
+
+type AbsenceAnswer = proposed(AbsenceProposal) | refused(Problem)
+
+fn absence_answer(
+  show: Show,
+  person: PersonId,
+  absences: List<Span>,
+  now: i32,
+  effort: Effort,
+) -> AbsenceAnswer {
+  offer = show.propose_absence(person, absences, now, effort) catch problem {
+    return :refused(problem)
+  }
+
+  :proposed(offer.proposal)
+}
+
+fn Trial.accept_absence(edit self) {
+  PendingAbsence { proposal, made_at } = @pending_absences.pop() else return
+  AbsenceProposal { absence, moves, .. } = proposal
+  touched = moved_parties(moves) + [absence.person]
+
+  if @model.history[made_at..].any(person => touched.has(person)) {
+    expect @show.accept_absence(proposal, @model.now) fails :stale(_)
+    @seen.add("stale absence")
+  } else if moves.any(move => min(move.meeting.slot.start, move.to.start) <= @model.now) {
+    expect @show.accept_absence(proposal, @model.now) fails :too_late(_)
+  } else {
+    @show.accept_absence(proposal, @model.now)
+    if made_at < @model.history.size { @seen.add("absence accepted after other changes") }
+    @model.meetings = @model.after(moves)
+    @model.history.extend(moved_parties(moves))
+    if absence.spans != @model.absences[Int(absence.person)] { @model.history.push(absence.person) }
+    @model.absences[Int(absence.person)] = absence.spans
+  }
+}
+
+// Sends a proposal of an absence that's made up at random, to a copy of the show.
+fn Trial.accept_made_up_absence(edit self) {
+  person = PersonId(@rng.below(person_count))
+  absences = @any_absences(40)
+  var moves = List<Move>()
+  for meeting in copy @model.meetings {
+    if @rng.below(4) == 0 { moves.push(Move { meeting, to: @any_slot() }) }
+  }
+
+  model = @model.with_absences(person, absences)
+  after = model.after(moves)
+  var is_valid = moves.all(move => {
+    not move.meeting.is_pinned and min(move.meeting.slot.start, move.to.start) > model.now
+  })
+
+  for at, meeting in after { is_valid = is_valid and model.allows(meeting, after[..at]) }
+
+  var show = copy @show
+  proposal = draft_absence(show, person, absences, moves)
+  if is_valid {
+    show.accept_absence(proposal, model.now)
+    expect Set.of(show.snapshot().meetings) == Set.of(after)
+    if not moves.is_empty() { @seen.add("absence made up and accepted") }
+  } else {
+    expect show.accept_absence(proposal, model.now) fails
+    expect show.snapshot() == @show.snapshot()
+  }
+}
+
 fn Trial.compare(self) {
   for at, meeting in @model.meetings { expect @model.allows(meeting, @model.meetings[..at]) }
   for number in 0..person_count {
     own = @model.meetings.filter(meeting => parties(meeting).has(PersonId(number)))
     expect @show.diary(PersonId(number)) == own.sorted_by(meeting => meeting.slot.start)
+    expect @show.person(PersonId(number)).absences == @model.absences[number]
   }
 
   expect @show.shortfalls() == @model.shortfalls(@model.meetings)
 }
 
-fn run_trial(seed: u64) -> Set<Text> {
-  var trial = Trial.new(seed)
+fn run_trial(seed: u64, proposes_absences: Bool = false) -> Set<Text> {
+  var trial = Trial.new(seed, if proposes_absences { 6 } else { 5 })
   for step in 0..40 {
     // Now and then, a request has the id of the one before.
     id = MeetingId(step - Int(trial.rng.below(8) == 0))
@@ -301,6 +535,12 @@ fn run_trial(seed: u64) -> Set<Text> {
       16..=17 => trial.set_absences()
       18 => trial.show = Show.restore(trial.show.snapshot())
       else => trial.model.now += i32(trial.rng.below(8))
+    }
+
+    if proposes_absences {
+      trial.accept_made_up_absence()
+      if trial.rng.below(2) == 0 { trial.propose_absence() }
+      if trial.rng.below(3) == 0 { trial.accept_absence() }
     }
 
     trial.compare()
@@ -324,6 +564,28 @@ test "the trials reach the hard cases" {
     "id taken",
     "made up and accepted",
     "accepted after other changes",
+  ] {
+    expect seen.has(case)
+  }
+}
+
+test "a show where absences are proposed agrees with the model" (seed: u64) {
+  _ = run_trial(seed, proposes_absences: true)
+}
+
+test "the trials with absences reach their hard cases" {
+  var seen = Set<Text>()
+  for seed in 0..100 { seen.add_all(run_trial(u64(seed), proposes_absences: true)) }
+  for case in [
+    "stranded: begun",
+    "stranded: pinned",
+    "stranded: no_room",
+    "several rescues, and other moves",
+    "more moves than one rescue may make",
+    "moves after cancelling the stranded",
+    "stale absence",
+    "absence made up and accepted",
+    "absence accepted after other changes",
   ] {
     expect seen.has(case)
   }
