@@ -3,7 +3,7 @@
 import ./meeting { MeetingId }
 import ./proposal { Move }
 import ./quota { Shortfall }
-import ./samples { acme, ann, bob, bolt, book, cogs }
+import ./samples { acme, ann, bob, bolt, book, cat, cogs }
 import ./venue { Span, Venue }
 
 // Times here are written as on a clock, so 930 is half past nine.
@@ -173,4 +173,83 @@ test "7: a proposal outlives a change to another diary, and a restart" {
 
 test "a stranger can't be away" {
   expect new_show().propose_absence(PersonId(99), [], at(800)) fails :unknown_person(PersonId(99))
+}
+
+// The first rescue pushes Bob out of 10:00, and the second lets him back in.
+test "a meeting that ends up where it is isn't listed, and its buyer's diary isn't touched" {
+  var show = new_show()
+  show.add_person(cat, :buyer(0))
+  with_acme = meet(edit show, ann, acme, 900)
+  with_bolt = meet(edit show, ann, bolt, 930)
+  bobs = meet(edit show, bob, acme, 1000)
+  cats = meet(edit show, cat, acme, 1030)
+  show.set_absences(bolt, [span(1030, 1100)])
+  show.set_absences(bob, [span(900, 930)])
+  show.set_absences(cat, [span(900, 930), span(1000, 1030)])
+  away = [span(900, 1000)]
+
+  var without_bolt = copy show
+  _ = without_bolt.cancel(with_bolt.id)
+  expect without_bolt.propose_absence(ann, away, at(800)).proposal.moves.has(move(bobs, 930))
+
+  proposal = show.propose_absence(ann, away, at(800)).proposal
+  expect proposal.moves == [move(with_acme, 1030), move(with_bolt, 1000), move(cats, 930)]
+  expect not proposal.diaries.has(bob)
+  show.set_absences(bob, [])
+  show.accept_absence(proposal, at(800))
+}
+
+test "each rescue has all of the steps" {
+  var show = new_show()
+  _ = meet(edit show, ann, acme, 900)
+  _ = meet(edit show, ann, bolt, 930)
+  away = [span(900, 1000)]
+
+  // For each meeting, four slots are listed, and the two that Ann is there for are tried.
+  expect show.propose_absence(ann, away, at(800), Effort { max_steps: 6 }) succeeds
+  expect show.propose_absence(ann, away, at(800), Effort { max_steps: 5 }) fails :out_of_steps
+}
+
+test "if a rescue runs out of steps, not even a pinned meeting is called stranded" {
+  var show = new_show()
+  pinned_first = each(false, true)
+  _ = meet(edit show, ann, acme, 900, is_pinned: pinned_first)
+  _ = meet(edit show, ann, bolt, 930, is_pinned: not pinned_first)
+  expect show.propose_absence(ann, [span(900, 1000)], at(800), Effort {
+    max_steps: 0,
+  }) fails :out_of_steps
+}
+
+test "a stranded meeting is in nobody's way" {
+  var show = new_show()
+  far_away = meet(edit show, ann, acme, 930, hall: 1, is_pinned: true)
+  _ = meet(edit show, ann, bolt, 1030)
+
+  // The slots that are left are both too near to the pinned meeting for the walk.
+  away = [span(930, 950), span(1030, 1050)]
+  expect show.propose_absence(ann, away, at(800)) fails stranded([(far_away, :pinned)])
+}
+
+test "a meeting that's over is stranded too, and so is each one of someone who's away for good" {
+  var show = new_show()
+  with_bolt = meet(edit show, ann, bolt, 1030)
+  with_acme = meet(edit show, ann, acme, 900)
+  for_good = Span { start: Minute.min_value(), end: Minute.max_value() }
+  expect show.propose_absence(ann, [for_good, span(900, 901)], at(1000)) fails stranded([
+    (with_acme, :begun),
+    (with_bolt, :no_room),
+  ])
+}
+
+test "a stand whose other slots are all taken is told so, without using up the steps" {
+  starts = List.filled_by(48, i => i / 2 * 100 + i % 2 * 30)
+  var show = new_show(starts)
+  for index, time in starts {
+    show.add_person(PersonId(100 + index), :buyer(0))
+    _ = meet(edit show, PersonId(100 + index), acme, time)
+  }
+
+  closed = show.diary(acme).filter(meeting => meeting.slot.overlaps(span(900, 1000)))
+  problem = stranded(closed.map(meeting => (meeting, StrandedReason.no_room)))
+  expect show.propose_absence(acme, [span(900, 1000)], -1) fails problem
 }
