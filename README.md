@@ -7,7 +7,7 @@ A library, called from Rust, that keeps the diaries of a trade show's buyers and
 stet build --lib rust diary.stet -o dist/rust
 cargo run --manifest-path hosts/rust/Cargo.toml
 ```
-That runs [a small organizer](hosts/rust/src/main.rs), which is the place to start your own from. Ann can only meet at 9:00, so Bob's two meetings swap to let her in:
+That runs [a small organizer](hosts/rust/src/main.rs), which is the place to start your own from. Ann can only meet at 9:00, so Bob's two meetings swap to let her in. Then two flights are late:
 ```text
 Bob with Acme: 9:00
   still short: Ann, Bob, Cat
@@ -20,6 +20,13 @@ Ann with Acme: 9:00
 Ann with Bolt: there's no room for the meeting within max_moves
 Cat with Acme: 9:30
   still short: Ann, Cat
+Bob's flight is late, until 9:30
+  Bob with Cogs is cancelled, as there's no room
+  still short: Ann, Bob, Cat
+Cat's flight is late, until 10:00
+  Cat with Acme moves from 9:30 to 10:00
+  Bob with Acme moves from 10:00 to 9:30
+  still short: Ann, Bob, Cat
 ```
 For your own service, build the crate with `stet release` in place of `stet build`, and add `stet_diary = { path = "dist/rust" }` to its dependencies. With `--serde`, proposals and snapshots implement `Serialize` and `Deserialize`.
 

@@ -1,6 +1,10 @@
-//! A small organizer: it books a morning's requests, and prints the messages that it would send.
+//! A small organizer: it books a morning's requests, rearranges them around two late flights, and
+//! prints the messages that it would send.
 use std::error::Error;
-use stet_diary::{stet, Effort, MeetingId, PersonId, Problem, Request, Role, Show, Span, Venue};
+use stet_diary::{
+    stet, Effort, MeetingId, Move, PersonId, Problem, Request, Role, Shortfall, Show, Span,
+    Stranded, StrandedReason, Venue,
+};
 
 const NAMES: [&str; 6] = ["Ann", "Bob", "Cat", "Acme", "Bolt", "Cogs"];
 const ANN: PersonId = PersonId(0);
@@ -17,8 +21,8 @@ fn name(person: PersonId) -> &'static str {
     NAMES[person.0 as usize]
 }
 
-fn clock(slot: &Span) -> String {
-    format!("{}:{:02}", slot.start / 60, slot.start % 60)
+fn clock(time: i32) -> String {
+    format!("{}:{:02}", time / 60, time % 60)
 }
 
 fn open_show() -> Result<Show, Box<dyn Error>> {
@@ -47,15 +51,54 @@ fn arrange(show: &mut Show, request: &Request) -> Result<(), Box<dyn Error>> {
     // A real service would ask the people involved first, and propose again if this were stale.
     show.accept(&offer.proposal, NOW)?;
 
-    println!("{}", clock(&offer.proposal.booking.slot));
-    for step in &offer.proposal.moves {
+    println!("{}", clock(offer.proposal.booking.slot.start));
+    announce(&offer.proposal.moves, &offer.still_short);
+    Ok(())
+}
+
+fn report_late_flight(
+    show: &mut Show,
+    buyer: PersonId,
+    arrives: i32,
+) -> Result<(), Box<dyn Error>> {
+    println!("{}'s flight is late, until {}", name(buyer), clock(arrives));
+
+    // The list replaces all of their absences, so it has to have those that they had already.
+    let mut absences = show.person(buyer)?.absences;
+    absences.push(Span { start: NOW, end: arrives });
+
+    let propose =
+        |show: &Show| show.propose_absence(buyer, &absences, NOW, &Effort::with_defaults());
+    let offer = match propose(show) {
+        Err(stet::Error::Failed(Problem::Stranded(stranded))) => {
+            for Stranded { meeting, reason } in stranded {
+                show.cancel(meeting.id)?;
+                let why = match reason {
+                    StrandedReason::Begun => "it has begun",
+                    StrandedReason::Pinned => "it's pinned",
+                    StrandedReason::NoRoom => "there's no room",
+                };
+                let (buyer, exhibitor) = (name(meeting.buyer), name(meeting.exhibitor));
+                println!("  {buyer} with {exhibitor} is cancelled, as {why}");
+            }
+            propose(show)?
+        }
+        answer => answer?,
+    };
+
+    show.accept_absence(&offer.proposal, NOW)?;
+    announce(&offer.proposal.moves, &offer.still_short);
+    Ok(())
+}
+
+fn announce(moves: &[Move], still_short: &[Shortfall]) {
+    for step in moves {
         let (buyer, exhibitor) = (name(step.meeting.buyer), name(step.meeting.exhibitor));
-        let (from, to) = (clock(&step.meeting.slot), clock(&step.to));
+        let (from, to) = (clock(step.meeting.slot.start), clock(step.to.start));
         println!("  {buyer} with {exhibitor} moves from {from} to {to}");
     }
-    let short: Vec<_> = offer.still_short.iter().map(|entry| name(entry.buyer)).collect();
+    let short: Vec<_> = still_short.iter().map(|entry| name(entry.buyer)).collect();
     println!("  still short: {}", short.join(", "));
-    Ok(())
 }
 
 fn main() -> Result<(), Box<dyn Error>> {
@@ -64,5 +107,6 @@ fn main() -> Result<(), Box<dyn Error>> {
     for (id, (buyer, exhibitor, hall)) in (1..).zip(wanted) {
         arrange(&mut show, &Request::with_defaults(MeetingId(id), buyer, exhibitor, hall))?;
     }
-    Ok(())
+    report_late_flight(&mut show, BOB, 570)?;
+    report_late_flight(&mut show, CAT, 600)
 }

@@ -24,6 +24,12 @@ fn request(buyer: i64) -> Request {
     Request::with_defaults(MeetingId(buyer), PersonId(buyer), ACME, 0)
 }
 
+fn book(show: &mut Show, buyer: i64) -> Meeting {
+    let offer = show.propose(&request(buyer), NOW, &Effort::with_defaults()).unwrap();
+    show.accept(&offer.proposal, NOW).unwrap();
+    offer.proposal.booking
+}
+
 #[test]
 fn the_second_of_two_proposals_for_one_diary_is_stale() {
     let mut show = show_with_slots(2);
@@ -55,10 +61,6 @@ fn a_proposal_is_accepted_after_a_restart_and_is_stale_after_the_next() {
 
 #[test]
 fn a_proposal_is_stale_if_a_crash_lost_a_meeting_that_it_was_fitted_around() {
-    let book = |show: &mut Show, buyer| {
-        let offer = show.propose(&request(buyer), NOW, &Effort::with_defaults()).unwrap();
-        show.accept(&offer.proposal, NOW).unwrap();
-    };
     let mut show = show_with_slots(2);
     let stored = show.snapshot().unwrap();
     book(&mut show, 0);
@@ -107,4 +109,50 @@ fn buyers_who_race_for_an_exhibitor_get_one_slot_each_until_they_run_out() {
     let diary = show.lock().unwrap().diary(ACME).unwrap();
     let slots: Vec<Span> = diary.into_iter().map(|meeting| meeting.slot).collect();
     assert_eq!(slots, (0..5).map(slot).collect::<Vec<_>>());
+}
+
+#[test]
+fn a_refused_absence_says_which_meetings_are_stranded() {
+    let mut show = show_with_slots(2);
+    let meetings = [book(&mut show, 0), book(&mut show, 1)];
+    let closed = [slot(0), slot(1)];
+    let refusal = show.propose_absence(ACME, &closed, 0, &Effort::with_defaults()).unwrap_err();
+    assert_eq!(refusal.to_string(), "the absence would strand 2 meetings");
+
+    let Error::Failed(Problem::Stranded(stranded)) = refusal else { panic!("{refusal}") };
+    let listed: Vec<_> = stranded.into_iter().map(|each| (each.meeting, each.reason)).collect();
+    let [first, second] = meetings;
+    assert_eq!(listed, [(first, StrandedReason::Begun), (second, StrandedReason::NoRoom)]);
+}
+
+#[test]
+fn late_buyers_who_race_for_an_exhibitors_free_slots_all_keep_their_meetings() {
+    let mut show = show_with_slots(16);
+    for buyer in 0..8 {
+        book(&mut show, buyer);
+    }
+    let (show, all_proposed) = (Mutex::new(show), std::sync::Barrier::new(8));
+    let late = [Span { start: 0, end: slot(8).start }];
+    thread::scope(|scope| {
+        for buyer in (0..8).map(PersonId) {
+            let (show, all_proposed, late) = (&show, &all_proposed, &late);
+            scope.spawn(move || {
+                let effort = Effort::with_defaults();
+                let propose = || show.lock().unwrap().propose_absence(buyer, late, NOW, &effort);
+                let mut offer = propose().unwrap();
+                all_proposed.wait();
+                loop {
+                    let outcome = show.lock().unwrap().accept_absence(&offer.proposal, NOW);
+                    match outcome {
+                        Err(Error::Failed(Problem::Stale(ACME))) => offer = propose().unwrap(),
+                        other => return other.unwrap(),
+                    }
+                }
+            });
+        }
+    });
+
+    let diary = show.lock().unwrap().diary(ACME).unwrap();
+    let slots: Vec<Span> = diary.into_iter().map(|meeting| meeting.slot).collect();
+    assert_eq!(slots, (8..16).map(slot).collect::<Vec<_>>());
 }
