@@ -78,6 +78,9 @@ fn every_call_keeps_pace_with_the_show() {
         let request = Request::with_defaults(booking.id, booking.buyer, booking.exhibitor, 0);
         show.propose(&request, NOW, &Effort::with_defaults()).unwrap();
     });
+    assert_keeps_pace("propose_absence", |show, _, _| {
+        show.propose_absence(PersonId(0), &[slot(0)], NOW, &Effort::with_defaults()).unwrap();
+    });
     assert_keeps_pace("a call for each person", |show, snapshot, _| {
         for &id in snapshot.people.keys() {
             show.add_person(PersonId(-1 - id.0), &Role::Exhibitor).unwrap();
@@ -93,4 +96,9 @@ fn every_call_keeps_pace_with_the_show() {
         }
     });
     assert_keeps_pace("accept", |show, _, proposal| show.accept(proposal, NOW).unwrap());
+    assert_keeps_pace("accept_absence", |show, _, Proposal { moves, diaries, .. }| {
+        let absence = Absence { person: PersonId(0), spans: vec![slot(0)] };
+        let proposal = AbsenceProposal { absence, moves: moves.clone(), diaries: diaries.clone() };
+        show.accept_absence(&proposal, NOW).unwrap();
+    });
 }

@@ -48,7 +48,7 @@ fn assert_can_be_attended(diary: &[Meeting], absences: &[Span], venue: &Venue) {
 }
 
 #[test]
-fn a_large_show_is_booked_and_restored() {
+fn a_large_show_is_booked_restored_and_rearranged() {
     let mut random = Random(1);
     let mut show = large_show(&mut random);
     let (mut by_moves, mut no_room, mut out_of_steps) = ([0; 4], 0, 0);
@@ -95,6 +95,81 @@ fn a_large_show_is_booked_and_restored() {
     for meeting in pinned {
         assert!(restored.diary(meeting.buyer).unwrap().contains(&meeting));
     }
+    assert_absences_keep_pace(&snapshot);
+}
+
+/// Cancels what's stranded and rearranges the rest. Returns how many meetings were lost.
+fn rearrange(show: &mut Show, person: PersonId, absences: &[Span]) -> usize {
+    let propose =
+        |show: &Show| show.propose_absence(person, absences, NOW, &Effort::with_defaults());
+    let (offer, lost) = match propose(show) {
+        Err(Error::Failed(Problem::Stranded(stranded))) => {
+            for each in &stranded {
+                show.cancel(each.meeting.id).unwrap();
+            }
+            (propose(show), stranded.len())
+        }
+        answer => (answer, 0),
+    };
+    show.accept_absence(&offer.unwrap().proposal, NOW).unwrap();
+    lost
+}
+
+/// Cancels each covered meeting, and asks for it again unless it was pinned. Returns how many
+/// meetings were lost.
+fn book_anew(show: &mut Show, person: PersonId, absences: &[Span]) -> usize {
+    let mut covered = show.diary(person).unwrap();
+    covered.retain(|Meeting { slot, .. }| {
+        absences.iter().any(|away| away.start < slot.end && slot.start < away.end)
+    });
+    for meeting in &covered {
+        show.cancel(meeting.id).unwrap();
+    }
+    show.set_absences(person, absences).unwrap();
+
+    let mut lost = covered.len();
+    for meeting in covered.iter().filter(|meeting| !meeting.is_pinned) {
+        let request =
+            Request::with_defaults(meeting.id, meeting.buyer, meeting.exhibitor, meeting.hall);
+        if let Ok(offer) = show.propose(&request, NOW, &Effort::with_defaults()) {
+            show.accept(&offer.proposal, NOW).unwrap();
+            lost -= 1;
+        }
+    }
+    lost
+}
+
+/// Has every seventh buyer and exhibitor miss the first two hours.
+fn time_absences(
+    snapshot: &Snapshot,
+    handle: fn(&mut Show, PersonId, &[Span]) -> usize,
+) -> Duration {
+    let mut show = Show::restore(snapshot).unwrap();
+    let (began, mut lost) = (Instant::now(), 0);
+    for person in (0..BUYERS + EXHIBITORS).step_by(7).map(PersonId) {
+        let mut absences = show.person(person).unwrap().absences;
+        absences.push(Span { start: 0, end: 120 });
+        lost += handle(&mut show, person, &absences);
+    }
+    let took = began.elapsed();
+
+    let after = show.snapshot().unwrap();
+    assert_eq!(after.meetings.len() + lost, snapshot.meetings.len());
+    for (&id, person) in &after.people {
+        assert_can_be_attended(&show.diary(id).unwrap(), &person.absences, &after.venue);
+    }
+    took
+}
+
+/// Compares the least times of several runs, since a busy machine can only add to them.
+fn assert_absences_keep_pace(snapshot: &Snapshot) {
+    let (mut rearranged, mut anew) = (Duration::MAX, Duration::MAX);
+    for _ in 0..3 {
+        rearranged = rearranged.min(time_absences(snapshot, rearrange));
+        anew = anew.min(time_absences(snapshot, book_anew));
+    }
+    println!("1,000 absences took {rearranged:?}, and booking their meetings anew took {anew:?}");
+    assert!(rearranged < 3 * anew);
 }
 
 #[test]
