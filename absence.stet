@@ -1,6 +1,6 @@
 // A proposal of an absence, and the rules for when one may be accepted.
 
-import ./changes { Changes, check_fit, fits }
+import ./changes { Changes, check_fit, fits, has_no_clash }
 import ./diary { Show, could_be_held }
 import ./meeting { Meeting, MeetingId }
 import ./person { Absence, PersonId, is_away, is_clear_of }
@@ -87,16 +87,48 @@ pub fn checked_changes(show: Show, proposal: AbsenceProposal, now: Minute) -> Ch
 
   // A changed diary can cause any of the other problems, so it's looked for first.
   check_seen_diary(show, proposal.diaries, proposal.absence.person)
-  for move in proposal.moves { check_seen(show, proposal.diaries, move.meeting) }
+  for at, move in proposal.moves {
+    invariant every done in proposal.moves[..at] { has_seen(proposal.diaries, show, done.meeting) }
+
+    check_seen(show, proposal.diaries, move.meeting)
+  }
+
+  prove is_fresh(proposal, show)
 
   var changes = Changes()
   add_moves(edit changes, show, proposal.moves, now)
+  proof moves_fit(show, proposal, changes)
   check_fit(show, changes, proposal.absence)
-  for id in show.booked[proposal.absence.person] {
-    if not changes.has(id) and is_covered(show.meetings[id], proposal.absence) {
-      fail :away(proposal.absence.person, id)
-    }
+  check_none_is_left(show, proposal.absence, changes)
+  changes
+}
+
+// Checks that every meeting that the absence covers is among those that are moved.
+fn check_none_is_left(show: Show, absence: Absence, changes: Changes) fails Problem {
+  require show.people.has(absence.person)
+  claim succeeds == every id, meeting in show.meetings {
+    if covers(absence, meeting) { changes.has(id) }
   }
 
-  changes
+  claim never fails :stale(_)
+
+  for id in show.booked[absence.person] {
+    if not changes.has(id) and is_covered(show.meetings[id], absence) {
+      fail :away(absence.person, id)
+    }
+  }
+}
+
+proof fn moves_fit(show: Show, proposal: AbsenceProposal, changes: Changes) {
+  require every move in proposal.moves { changes.get(move.meeting.id) == move.moved() }
+  require every id, _ in changes { is_moved(proposal.moves, id) }
+  claim fits(show, changes, proposal.absence) == every move in proposal.moves {
+    could_be_held(show.venue, show.people, move.moved(), proposal.absence)
+      and clashes_with_none(proposal.moves, show, move.moved())
+  }
+
+  prove every move in proposal.moves {
+    has_no_clash(show, changes, move.meeting.id, move.moved())
+      == clashes_with_none(proposal.moves, show, move.moved())
+  }
 }

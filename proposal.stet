@@ -207,6 +207,15 @@ pub fn checked_changes(show: Show, proposal: Proposal, now: Minute) -> Changes f
 
 pub fn check_seen(show: Show, diaries: Map<PersonId, DiaryCopy>, meeting: Meeting) fails Problem {
   claim succeeds == has_seen(diaries, show, meeting)
+  claim if show.people.has(meeting.buyer) and show.people.has(meeting.exhibitor) {
+    succeeds or fails :stale(_)
+  }
+
+  claim if fails :stale(person) {
+    meeting.involves(person)
+      and show.people.has(person)
+      and not has_seen_diary(diaries, show, person)
+  }
 
   for id in [meeting.buyer, meeting.exhibitor] { check_seen_diary(show, diaries, id) }
 }

@@ -9,7 +9,8 @@ import ./meeting { Meeting, MeetingId, can_both_be_held, clash }
 import ./person { PersonId, is_away, is_clear_of }
 import ./problem { Problem }
 import ./proposal {
-  DiaryCopy, Move, Proposal, add_diaries, copy_diary, is_acceptable, is_moved, touches,
+  DiaryCopy, Move, Proposal, add_diaries, copy_diary, has_room, is_acceptable, is_fresh, is_moved,
+  touches,
 }
 import ./timetable { Plan, Timetable, can_move }
 import ./venue { Hall, Minute, Span }
@@ -83,11 +84,16 @@ const earliest = Minute.min_value()
 
 // Says that one slot starts nearer to the ideal time than another, or as near and earlier.
 pub spec fn is_nearer(a: Span, b: Span, ideal: Minute) -> Bool {
-  (a.start - ideal).abs() < (b.start - ideal).abs()
-    or (a.start - ideal).abs() == (b.start - ideal).abs() and a.start < b.start
+  (Int(a.start) - ideal).abs() < (Int(b.start) - ideal).abs()
+    or (Int(a.start) - ideal).abs() == (Int(b.start) - ideal).abs() and a.start < b.start
 }
 
 fn nearest_first(slots: [Span], ideal: Minute) -> List<Span> {
+  claim is_permutation(result, slots)
+  claim every j in 0..result.size {
+    every i in 0..j { not is_nearer(result[j], result[i], ideal) }
+  }
+
   slots.sorted_by(slot => ((Int(slot.start) - ideal).abs(), slot.start))
 }
 
@@ -112,12 +118,18 @@ pub fn find_room(show: Show, request: Request, now: Minute, effort: Effort) -> P
   check_request(show, request, now)
   timetable = Timetable(show, none)
   proof show_is_a_timetable(timetable, now)
-  Plan { booking, moves } = find_plan(timetable, request, earliest, now, effort)
+  proof rivals_are_plans(timetable, request, now)
+  plan = find_plan(timetable, request, earliest, now, effort)
+  Plan { booking, moves } = plan
 
   var diaries = Map<PersonId, DiaryCopy>()
   for person in [booking.buyer, booking.exhibitor] { diaries[person] = copy_diary(show, person) }
   add_diaries(edit diaries, show, moves)
-  Proposal { booking, moves, diaries }
+  proposal = Proposal { booking, moves, diaries }
+  prove is_fresh(proposal, show)
+  proof is_accepted_if_allowed(proposal, plan, timetable, now)
+  proof best_plan_is_best(proposal, plan, timetable, request, now)
+  proposal
 }
 
 // Says that no plan within so many moves would give the meeting a slot in the timetable.
@@ -334,7 +346,10 @@ fn Search.first_openings(
     prove nearest.has(meeting.slot) and meeting == request.at(meeting.slot)
   }
 
-  @find_openings(timetable, choices)
+  prove is_nearest_first(choices, ideal)
+  openings = @find_openings(timetable, choices)
+  prove is_nearest_first(openings.map(opening => opening.meeting), ideal)
+  openings
 }
 
 // Returns the other slots that a booked meeting could move to, with the nearest to its own first.
@@ -382,8 +397,10 @@ fn Search.find_openings(edit self, timetable: Timetable, choices: [Meeting]) -> 
     }
   }
 
-  claim every ideal: Minute {
-    if succeeds and is_nearest_first(choices, ideal) { is_in_order(result, ideal) }
+  // They stay in the same order.
+  claim if succeeds {
+    result.map(opening => opening.meeting)
+      == choices.filter(meeting => is_open(timetable, @now, meeting))
   }
 
   claim succeeds or fails :out_of_steps
@@ -401,6 +418,9 @@ fn Search.find_openings(edit self, timetable: Timetable, choices: [Meeting]) -> 
     invariant every opening in openings {
       is_opening(timetable, @now, opening) and choices[..at].has(opening.meeting)
     }
+
+    invariant openings.map(opening => opening.meeting)
+      == choices[..at].filter(each => is_open(timetable, @now, each))
 
     if opening_at(timetable, meeting, others, @now) is some(opening) { openings.push(opening) }
   }

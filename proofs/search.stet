@@ -173,3 +173,15 @@ proof fn show_is_a_timetable(timetable: Timetable, now: Minute) {
   claim every id: MeetingId { timetable.held(id) == timetable.show.meetings.get(id) }
   claim timetable.is_valid(now)
 }
+
+proof fn is_accepted_if_allowed(proposal: Proposal, plan: Plan, timetable: Timetable, now: Minute) {
+  require timetable.absence is none, timetable.new_slots.is_empty()
+  require plan.booking == proposal.booking, plan.moves == proposal.moves
+  claim is_acceptable(proposal, timetable.show, now)
+    == (is_fresh(proposal, timetable.show) and timetable.allows(plan, now))
+
+  show_is_a_timetable(timetable, now)
+  prove every meeting: Meeting {
+    has_room(proposal, timetable.show, meeting) == timetable.has_room(plan, meeting)
+  }
+}
