@@ -17,7 +17,7 @@ import ./proposal {
   knows_everyone, touches,
 }
 import ./quota { Shortfall, find_shortfalls, lists_the_short }
-import ./rescue { rescue_all }
+import ./rescue { covers_nothing, lists_the_stranded, rescue_all }
 import ./search { Effort, Request, find_room, is_as_requested, is_best, needs_more_than }
 import ./venue { Minute, Span, Venue }
 
@@ -387,6 +387,40 @@ export fn Show.propose_absence(
   now: Minute,
   effort: Effort = Effort {},
 ) -> AbsenceOffer fails Problem {
+  spec asked = Absence { person, spans: old absences }
+
+  // It could be accepted at once, so it has its diaries as they are now.
+  claim if succeeds {
+    result.proposal.absence == asked and absence.is_acceptable(result.proposal, self, now)
+  }
+
+  claim if succeeds { lists_the_short(result.still_short, self, none) }
+
+  // Each of its moves is a real one, and the keys of its diaries are the people to tell.
+  claim if succeeds {
+    (every move in result.proposal.moves { move.to != move.meeting.slot }) and every id: PersonId {
+      result.proposal.diaries.has(id) == absence.touches(result.proposal, id)
+    }
+  }
+
+  claim if @people.has(person) {
+    succeeds or fails :stranded(_) or fails :out_of_steps
+  } else {
+    fails :unknown_person(_)
+  }
+
+  claim if fails :stranded(list) {
+    not list.is_empty() and lists_the_stranded(list, self, asked, now)
+  }
+
+  claim if @people.has(person) and covers_nothing(asked, self) {
+    succeeds and result.proposal.moves.is_empty()
+  }
+
+  // So the check below never fails. A search recurses once for each move.
+  claim never panics except ["deep recursion"]
+  claim terminates
+
   proposal = rescue_all(self, Absence { person, spans: absences }, now, effort)
   _ = absence.checked_changes(self, proposal, now) catch problem {
     panic("the rescues made a proposal that would be refused: {problem}")

@@ -110,14 +110,56 @@ pub spec fn Timetable.has_room(self, plan: Plan, meeting: Meeting) -> Bool {
 
 // Puts one of the show's meetings back in the timetable, and moves those that give way to it.
 pub fn Timetable.carry_out(edit self, plan: Plan) {
+  claim @follows(old self, plan)
+
   @new_slots[plan.booking.id] = plan.booking.slot
-  for move in plan.moves { @new_slots[move.meeting.id] = move.to }
+  for at, move in plan.moves {
+    invariant every id: MeetingId {
+      is_moved(plan.moves[..at], id)
+        or @new_slots.get(id)
+          == if id == plan.booking.id { some(plan.booking.slot) } else { (old @new_slots).get(id) }
+    }
+
+    invariant if moves_each_once(plan.moves) {
+      every done in plan.moves[..at] { @new_slots.get(done.meeting.id) == done.to }
+    }
+
+    @new_slots[move.meeting.id] = move.to
+  }
+}
+
+// Says that the timetable has the slots that the plan gives, and is otherwise as it was before.
+pub spec fn Timetable.follows(self, before: Timetable, plan: Plan) -> Bool {
+  identical(@show, before.show)
+    and @absence == before.absence
+    and (if moves_each_once(plan.moves) {
+      every move in plan.moves { @new_slots.get(move.meeting.id) == move.to }
+    })
+    and every id: MeetingId {
+      is_moved(plan.moves, id)
+        or @new_slots.get(id)
+          == if id == plan.booking.id { some(plan.booking.slot) } else { before.new_slots.get(id) }
+    }
 }
 
 // Returns the moves that take the show to this timetable, leaving out a meeting that came back.
 pub fn Timetable.moves(self) -> List<Move> {
   proved require every id, _ in @new_slots { @show.meetings.has(id) }
+  claim @is_reached_by(result)
 
   moves = @new_slots.map((id, to) => Move { meeting: @show.meetings[id], to })
+  prove moves.all_distinct(move => move.meeting.id)
+  prove every id, to in @new_slots { moves.has(Move { meeting: @show.meetings[id], to }) }
   moves.filter(move => move.to != move.meeting.slot)
+}
+
+// Says that the moves have each meeting whose slot has changed, once, and no others.
+pub spec fn Timetable.is_reached_by(self, moves: [Move]) -> Bool {
+  moves_each_once(moves)
+    and (every move in moves {
+      @show.meetings.get(move.meeting.id) == move.meeting
+        and @new_slots.get(move.meeting.id) == move.to
+        and move.to != move.meeting.slot
+    })
+    and every id, slot in @new_slots { is_moved(moves, id) or @show.meetings.get(id)?.slot == slot }
 }
