@@ -189,6 +189,10 @@ export fn Show.set_absences(edit self, person: PersonId, take absences: List<Spa
     })
 
   claim if succeeds { @people[person].absences == absences }
+  claim if succeeds {
+    @people[person].revision <= (old @people)[person].revision + 1
+  }
+
   claim every id, was in old @people {
     @people[id] == was or id == person and was.absences != absences
   }
@@ -477,6 +481,10 @@ export fn Show.accept_absence(edit self, proposal: AbsenceProposal, now: Minute)
         == (id == absent and was.absences != spans
           or any move in proposal.moves { move.meeting.involves(id) })
     }
+  }
+
+  claim if succeeds and proposal.moves.is_empty() {
+    @people[absent].revision <= (old @people)[absent].revision + 1
   }
 
   changes = absence.checked_changes(self, proposal, now)

@@ -1,11 +1,12 @@
 // Rules that span several calls. Nothing here is built into the library.
 
+import ./absence { AbsenceProposal }
 import ./diary { Show, comes_after, has_possible_revisions, same_diary, same_meetings }
 import ./meeting { Meeting, MeetingId }
 import ./person { PersonId }
 import ./proposal { Proposal, has_seen_diary, is_acceptable, is_fresh, knows_everyone, touches }
 import ./quota { Shortfall, lists_the_short, needed }
-import ./venue { Minute }
+import ./venue { Minute, Span }
 
 // Each call leaves a show that comes after the one that it was given, so any series of calls does.
 pub proof fn calls_add_up(first: Show, second: Show, third: Show) {
@@ -150,5 +151,120 @@ proof fn same_size(a: [MeetingId], b: [MeetingId]) {
 fn after_accepting(show: Show, proposal: Proposal, now: Minute) -> Show {
   var next = copy show
   next.accept(proposal, now)
+  next
+}
+
+// The rules from here on say the same of a proposal of an absence.
+
+pub proof fn a_changed_diary_refuses_an_absence(
+  proposal: AbsenceProposal,
+  person: PersonId,
+  made_from: Show,
+  changed: Show,
+  later: Show,
+  now: Minute,
+) {
+  require absence.is_fresh(proposal, made_from), absence.touches(proposal, person)
+  require comes_after(changed, made_from), not same_diary(made_from, changed, person)
+  require comes_after(later, changed)
+  claim after_absence(later, proposal, now) fails :stale(_)
+
+  prove has_seen_diary(proposal.diaries, made_from, person)
+  prove later.people[person].revision > made_from.people[person].revision
+  prove not absence.is_fresh(proposal, later)
+  prove absence.knows_everyone(later, proposal)
+}
+
+pub proof fn a_different_diary_refuses_an_absence(
+  proposal: AbsenceProposal,
+  person: PersonId,
+  made_from: Show,
+  other: Show,
+  now: Minute,
+) {
+  require absence.is_fresh(proposal, made_from), absence.touches(proposal, person)
+  require not same_meetings(made_from, other, person)
+    or made_from.people.get(person)?.absences != other.people.get(person)?.absences
+  claim after_absence(other, proposal, now) fails
+  claim if absence.knows_everyone(other, proposal) {
+    after_absence(other, proposal, now) fails :stale(_)
+  }
+
+  prove has_seen_diary(proposal.diaries, made_from, person)
+  prove not has_seen_diary(proposal.diaries, other, person)
+  prove not absence.is_fresh(proposal, other)
+}
+
+pub proof fn other_diaries_do_not_matter_to_an_absence(
+  proposal: AbsenceProposal,
+  made_from: Show,
+  made_at: Minute,
+  later: Show,
+  now: Minute,
+) {
+  require absence.is_acceptable(proposal, made_from, made_at), later.venue == made_from.venue
+  require every person: PersonId {
+    if absence.touches(proposal, person) { same_diary(made_from, later, person) }
+  }
+
+  require every move in proposal.moves { move.meeting.slot.start > now and move.to.start > now }
+  claim after_absence(later, proposal, now) succeeds
+
+  prove every person: PersonId {
+    if absence.touches(proposal, person) { has_seen_diary(proposal.diaries, later, person) }
+  } by {
+    prove has_seen_diary(proposal.diaries, made_from, person)
+      and same_diary(made_from, later, person)
+  }
+
+  prove absence.is_fresh(proposal, later)
+  prove same_diary(made_from, later, proposal.absence.person)
+  prove every move in proposal.moves {
+    same_diary(made_from, later, move.meeting.buyer)
+      and same_diary(made_from, later, move.meeting.exhibitor)
+  }
+
+  prove absence.is_acceptable(proposal, later, now)
+}
+
+// Accepting an absence leaves everyone just as short of their quota as they were.
+pub proof fn an_absence_keeps_the_shortfalls(
+  show: Show,
+  proposal: AbsenceProposal,
+  now: Minute,
+  still_short: [Shortfall],
+) {
+  require absence.is_acceptable(proposal, show, now), lists_the_short(still_short, show, none)
+  claim lists_the_short(still_short, after_absence(show, proposal, now), none)
+
+  after = after_absence(show, proposal, now)
+  prove every id: PersonId { needed(after, id, none) == needed(show, id, none) }
+}
+
+// With no moves, a fresh proposal is accepted just if the absences could be set directly, and it
+// leaves the same diaries.
+pub proof fn no_moves_is_setting_directly(show: Show, proposal: AbsenceProposal, now: Minute) {
+  spec person = proposal.absence.person
+  spec spans = proposal.absence.spans
+
+  require absence.is_fresh(proposal, show), proposal.moves.is_empty()
+
+  claim (after_absence(show, proposal, now) succeeds)
+    == (after_setting(show, person, spans) succeeds)
+  claim if after_absence(show, proposal, now) returns accepted
+      and after_setting(show, person, spans) returns set {
+    every id: PersonId { same_diary(accepted, set, id) }
+  }
+}
+
+fn after_absence(show: Show, proposal: AbsenceProposal, now: Minute) -> Show {
+  var next = copy show
+  next.accept_absence(proposal, now)
+  next
+}
+
+fn after_setting(show: Show, person: PersonId, absences: List<Span>) -> Show {
+  var next = copy show
+  next.set_absences(person, absences)
   next
 }
