@@ -87,13 +87,7 @@ pub fn checked_changes(show: Show, proposal: AbsenceProposal, now: Minute) -> Ch
 
   // A changed diary can cause any of the other problems, so it's looked for first.
   check_seen_diary(show, proposal.diaries, proposal.absence.person)
-  for at, move in proposal.moves {
-    invariant every done in proposal.moves[..at] { has_seen(proposal.diaries, show, done.meeting) }
-
-    check_seen(show, proposal.diaries, move.meeting)
-  }
-
-  prove is_fresh(proposal, show)
+  for move in proposal.moves { check_seen(show, proposal.diaries, move.meeting) }
 
   var changes = Changes()
   add_moves(edit changes, show, proposal.moves, now)

@@ -60,13 +60,7 @@ pub fn add_diaries(edit diaries: Map<PersonId, DiaryCopy>, show: Show, moves: [M
       == ((old diaries).has(person) or any move in moves { move.meeting.involves(person) })
   }
 
-  for at, move in moves {
-    invariant every person, diary in diaries { is_current(diary, show, person) }
-    invariant every person: PersonId {
-      diaries.has(person)
-        == ((old diaries).has(person) or any done in moves[..at] { done.meeting.involves(person) })
-    }
-
+  for move in moves {
     for person in [move.meeting.buyer, move.meeting.exhibitor] {
       diaries[person] = copy_diary(show, person)
     }
@@ -247,8 +241,6 @@ pub fn add_moves(edit changes: Changes, show: Show, moves: [Move], now: Minute) 
     invariant every id: MeetingId {
       is_moved(moves[..at], id) or changes.get(id) == (old changes).get(id)
     }
-
-    invariant moves_each_once(moves[..at])
 
     check_move(show, move, now)
     if changes.has(move.meeting.id) { fail :moved_twice(move.meeting.id) }

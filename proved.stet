@@ -169,7 +169,6 @@ pub proof fn a_changed_diary_refuses_an_absence(
   require comes_after(later, changed)
   claim after_absence(later, proposal, now) fails :stale(_)
 
-  prove has_seen_diary(proposal.diaries, made_from, person)
   prove later.people[person].revision > made_from.people[person].revision
   prove not absence.is_fresh(proposal, later)
   prove absence.knows_everyone(later, proposal)

@@ -77,7 +77,6 @@ pub fn rescue_all(show: Show, absence: Absence, now: Minute, effort: Effort) -> 
   var timetable = Timetable(show, absence), stranded = List<Stranded>()
   proof starts_without_the_covered(timetable, absence, now)
   for at, meeting in covered {
-    invariant identical(timetable.show, show) and timetable.absence == absence
     invariant timetable.is_valid(now)
     invariant if at == 0 { timetable.new_slots.is_empty() and stranded.is_empty() }
     invariant every waiting in covered[at..] { timetable.held(waiting.id) is none }
@@ -95,10 +94,6 @@ pub fn rescue_all(show: Show, absence: Absence, now: Minute, effort: Effort) -> 
       every i in 0..j {
         stranded[i].meeting.slot.start < stranded[j].meeting.slot.start
       }
-    }
-
-    invariant every done in covered[..at] {
-      can_move(done, now) or any entry in stranded { entry.meeting == done }
     }
 
     match find_rescue(timetable, meeting, now, effort) {

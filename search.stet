@@ -371,7 +371,6 @@ fn Search.openings_for(edit self, timetable: Timetable, id: MeetingId) -> Frozen
   nearest = nearest_first(slots, meeting.slot.start)
   choices = nearest.map(slot => Meeting { ..meeting, slot })
   prove every slot in timetable.show.venue.slots { slot == meeting.slot or nearest.has(slot) }
-  prove every slot in nearest { choices.has(Meeting { ..meeting, slot }) }
   openings = Frozen.of(@find_openings(timetable, choices))
   @known_openings[id] = openings
   openings

@@ -114,12 +114,6 @@ pub fn Timetable.carry_out(edit self, plan: Plan) {
 
   @new_slots[plan.booking.id] = plan.booking.slot
   for at, move in plan.moves {
-    invariant every id: MeetingId {
-      is_moved(plan.moves[..at], id)
-        or @new_slots.get(id)
-          == if id == plan.booking.id { some(plan.booking.slot) } else { (old @new_slots).get(id) }
-    }
-
     invariant if moves_each_once(plan.moves) {
       every done in plan.moves[..at] { @new_slots.get(done.meeting.id) == done.to }
     }
@@ -149,7 +143,6 @@ pub fn Timetable.moves(self) -> List<Move> {
 
   moves = @new_slots.map((id, to) => Move { meeting: @show.meetings[id], to })
   prove moves.all_distinct(move => move.meeting.id)
-  prove every id, to in @new_slots { moves.has(Move { meeting: @show.meetings[id], to }) }
   moves.filter(move => move.to != move.meeting.slot)
 }
 

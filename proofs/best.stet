@@ -59,8 +59,6 @@ proof fn moves_what_blocks(
 proof fn what_it_puts_is_open(rival: Plan, timetable: Timetable, now: Minute, meeting: Meeting) {
   require timetable.allows(rival, now), puts(rival, meeting)
   claim is_open(timetable, now, meeting)
-
-  what_it_puts_has_room(rival, timetable, now, meeting)
 }
 
 proof fn too_long(
@@ -91,9 +89,7 @@ proof fn too_long(
     }
 
     // That goes for those in the opening's way, as well as those that the chain displaced.
-    prove every id in opening.in_the_way { is_moved(rival.moves, id) } by {
-      moves_what_blocks(rival, timetable, now, opening.meeting, id)
-    }
+    prove every id in opening.in_the_way { is_moved(rival.moves, id) }
 
     at_least_as_many_moves(rival, all)
   }
@@ -224,9 +220,6 @@ proof fn all_ruled_out(
     if answers(rival, timetable, request, search.now) {
       search.needs_more_moves and rival.moves.size > search.max_moves
     }
-  } by {
-    what_it_puts_is_open(rival, timetable, search.now, rival.booking)
-    prove has_opening(openings, rival.booking)
   }
 }
 
@@ -248,9 +241,6 @@ proof fn nearer_ones_ruled_out(
         and is_nearer(rival.booking.slot, booking.slot, ideal) {
       rival.moves.size > search.max_moves
     }
-  } by {
-    what_it_puts_is_open(rival, timetable, search.now, rival.booking)
-    prove has_opening(openings, rival.booking)
   }
 }
 
@@ -293,8 +283,6 @@ proof fn best_plan_is_best(
   } by {
     other = Plan { booking: rival.booking, moves: rival.moves }
     is_accepted_if_allowed(rival, other, timetable, now)
-    prove answers(other, timetable, request, now)
-      and is_nearer(other.booking.slot, plan.booking.slot, earliest)
   }
 }
 

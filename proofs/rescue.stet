@@ -65,6 +65,7 @@ proof fn finished_timetable_is_acceptable(
     timetable.held(move.meeting.id) == move.moved() and may_be_made(timetable.show, move, now)
   }
 
+  // So the show, once the moves are made, is just the timetable.
   prove every id, meeting in timetable.show.meetings {
     is_moved(proposal.moves, id) or timetable.held(id) == meeting
   }

@@ -180,7 +180,6 @@ proof fn is_accepted_if_allowed(proposal: Proposal, plan: Plan, timetable: Timet
   claim is_acceptable(proposal, timetable.show, now)
     == (is_fresh(proposal, timetable.show) and timetable.allows(plan, now))
 
-  show_is_a_timetable(timetable, now)
   prove every meeting: Meeting {
     has_room(proposal, timetable.show, meeting) == timetable.has_room(plan, meeting)
   }
