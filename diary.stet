@@ -10,7 +10,7 @@ import ./changes {
   Changes, add_to_diaries, check_fit, fits, keeps_parties, put_all, raise_revisions,
 }
 import ./meeting { Meeting, MeetingId, arrives_in_time, can_both_be_held }
-import ./person { Absence, Person, PersonId, Role, absences_of, is_away, is_clear_of }
+import ./person { Absence, Person, PersonId, Role, is_away, is_clear_of, would_be_there }
 import ./problem { Problem }
 import ./proposal {
   Proposal, checked_changes, has_seen_diary, is_acceptable, is_fresh, is_moved, is_stale_for,
@@ -113,8 +113,8 @@ pub spec fn could_be_held(
     and people.has(meeting.exhibitor)
     and people[meeting.buyer].role is :buyer(_)
     and people[meeting.exhibitor].role is :exhibitor
-    and is_clear_of(absences_of(people, absence, meeting.buyer), meeting.slot)
-    and is_clear_of(absences_of(people, absence, meeting.exhibitor), meeting.slot)
+    and would_be_there(people, absence, meeting.buyer, meeting.slot)
+    and would_be_there(people, absence, meeting.exhibitor, meeting.slot)
 }
 
 // Starts a show that has no people yet.

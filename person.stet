@@ -39,6 +39,17 @@ pub spec fn is_clear_of(absences: [Span], slot: Span) -> Bool {
   every away in absences { away.end <= slot.start or slot.end <= away.start }
 }
 
+// Says that a person wouldn't be away for any of the slot, if `absence` were accepted.
+pub spec fn would_be_there(
+  people: Map<PersonId, Person>,
+  absence: Absence?,
+  id: PersonId,
+  slot: Span,
+) -> Bool {
+  if absence is some(new) and new.person == id { return is_clear_of(new.spans, slot) }
+  people.has(id) and is_clear_of(people[id].absences, slot)
+}
+
 // Returns true if any part of the slot is in one of the absences.
 pub fn is_away(absences: [Span], slot: Span) -> Bool {
   claim result == not is_clear_of(absences, slot)

@@ -72,7 +72,7 @@ pub spec fn is_best(proposal: Proposal, show: Show, request: Request, now: Minut
 
 // How hard to look.
 pub data Effort {
-  // The most meetings that a proposal may move.
+  // The most other meetings that may move, for a booking or for each rescue of a covered meeting.
   max_moves: u8 = 3,
   // Bounds the time that a search takes. A step is one slot that's considered for one meeting, and
   // takes longer if its parties have more meetings and absences.
