@@ -1,6 +1,6 @@
 # Trade Show Meeting Diary
 
-A library, called from Rust, that keeps the diaries of a trade show's buyers and exhibitors. When a pair has no free slot in common, it finds the shortest chain of moves that opens one. It returns that as a proposal to accept, along with the buyers who'd still be short of their quota. Your service keeps the messages, the storage and the clock.
+A library, called from Rust, that keeps the diaries of a trade show's buyers and exhibitors. When a pair has no free slot in common, it finds the shortest chain of moves that opens one. It returns that as a proposal to accept, along with the buyers who'd still be short of their quota. It rearranges the diaries around a new absence in the same way. Your service keeps the messages, the storage and the clock.
 
 ## Try it
 ```sh
@@ -37,19 +37,29 @@ You choose the ids of people and meetings. Times are minutes from any moment tha
 |-|-|
 | `Show::new(&venue)` | Starts a show, from its slots and walking times |
 | `add_person(id, &role)` | Adds an exhibitor, or a buyer with a quota |
-| `set_absences(id, &spans)` | Replaces the times when someone can't meet |
+| `set_absences(id, &spans)` | Replaces the times when someone can't meet, unless they'd miss a meeting |
 | `propose(&request, now, &effort)` | Returns a proposal, and the buyers who'd still be short. It changes nothing |
 | `accept(&proposal, now)` | Books the meeting and makes all of the moves, or else changes nothing |
+| `propose_absence(id, &spans, now, &effort)` | Returns a proposal that moves the meetings they'd miss, and the buyers who are short. It changes nothing |
+| `accept_absence(&proposal, now)` | Replaces their absences and makes all of the moves, or else changes nothing |
 | `set_pinned(id, is_pinned)`, `cancel(id)` | Change one meeting |
 | `diary(id)`, `person(id)`, `shortfalls()` | Read the show |
 | `snapshot()`, `Show::restore(&snapshot)` | Turn a show into plain data, and back |
 
 - `Effort` limits a search, by default to 3 moves and 1,000,000 steps. `NoRoom` means that there's no way within that many moves. `OutOfSteps` means that the search stopped before it knew, so try again with more steps before you turn the pair away. The default can run out on a nearly full diary of about 35 slots or more.
-- If `accept` fails with `Stale`, propose again.
+- If `accept` or `accept_absence` fails with `Stale`, propose again.
 - A proposal is plain data, so it can wait in a message, even across a restart. The keys of its `diaries` are the people to tell.
 - A proposal holds a copy of each of those people's meetings and absences. So keep it within your service, and show people just its `booking` and `moves`.
 
-In a test with 7,000 people, 48 slots and 80,000 requests, booking them all took about 6 s, the slowest search 4 ms, and restoring the show 0.3 s. A search that used up the default steps took 10 ms.
+### A late flight
+Give `propose_absence` the person's whole list of absences, with any that they had already. The meetings that overlap it are *covered*, and are rescued one at a time, earliest first. Each gets the slot that needs the fewest other moves, and of those the nearest to its old start. `Effort` applies to each rescue separately.
+
+- `Stranded` lists each covered meeting that has begun, is pinned or has no room, with the reason. Cancel just those, and the same request gets a proposal. Or unpin one, and ask again.
+- **Going one at a time may strand a meeting that a wider search could save.** An earlier rescue can take the only slot that a later one could use. A higher `max_moves` may help.
+- If any rescue runs out of steps, the answer is `OutOfSteps`, and nothing is called stranded.
+
+### Speed
+In a test with 7,000 people, 48 slots and 80,000 requests, booking them all took about 6 s, the slowest search 4 ms, and restoring the show 0.3 s. A search that used up the default steps took 10 ms. In that show, 1,000 absences of two hours took 0.3 s, or about as long as booking their meetings anew.
 
 ## What's proved
 These hold for every call that returns, even with a proposal or a snapshot that has been tampered with.
@@ -57,21 +67,29 @@ These hold for every call that returns, even with a proposal or a snapshot that 
 **The diaries**
 - Nobody has two meetings at once, or too little time to walk between them.
 - Every meeting is in one of the show's slots, and outside both parties' absences.
-- No call changes the slots, the walking times, a role or a quota. Only `set_absences` changes absences, and only the named person's.
+- No call changes the slots, the walking times, a role or a quota. Only `set_absences` and `accept_absence` change absences, and only the named person's.
 - `add_person`, `set_absences`, `set_pinned` and `cancel` do just what they're asked. They're refused only for an id that's taken or unknown, or an absence over a meeting.
 - A call that's refused changes nothing.
 - `diary` lists each of a person's meetings once, earliest first, and no others.
 
-**Proposing**
+**Proposing a booking**
 - A proposal books the id, pair, hall and pin that were asked for, and the slot if one was named. It's within `max_moves`, and would be accepted at once.
 - If any proposal within `max_moves` would be accepted for the request, `propose` returns one, or else `OutOfSteps`. No other has fewer moves, or as few and an earlier slot.
 - A request that can be met with no moves always gets a proposal, if `max_steps` is at least twice the number of slots.
 - The keys of its `diaries` are just the people whose diaries it touches.
 
-**Accepting**
-- Accepting a proposal never cancels a meeting, and never moves one that's pinned or has begun. It books the meeting and makes the moves that the proposal lists, and changes no other meeting.
+**Proposing an absence**
+- A proposal has the person and the absences that were asked for, and would be accepted at once. It lists no meeting twice, and none that stays where it is. The keys of its `diaries` are just the absent person and the parties to its moves.
+- If nothing is covered, there's always a proposal, and it has no moves.
+- The only refusals are `Stranded`, `OutOfSteps` and, for an unknown person, `UnknownPerson`.
+- `Stranded` lists only covered meetings, earliest first, and all of those that have begun or are pinned. Each has the first reason that applies.
+- In the diaries that it's given, a rescue is within `max_moves`, and no other has fewer moves, or as few and a nearer start, or as near and an earlier one. It says that there's no room only if there's none within `max_moves`. That each is given the diaries that the earlier rescues left is only tested.
+
+**Accepting a booking or an absence**
+- Accepting a proposal never cancels a meeting, and never moves one that's pinned or has begun. It books the meeting or replaces the absences, makes the moves that the proposal lists, and changes no other meeting. So an absence never books one.
+- An absence with no moves, unless it's stale, is accepted just if `set_absences` would be, and leaves the same diaries.
 - Any change to a diary raises its revision, and a call leaves the revisions of those whom it doesn't concern.
-- Once a diary that a proposal touches has changed, the proposal is refused as `Stale`, even if the change is undone. So it can't be accepted twice. That holds over any calls, and any restarts from the latest snapshot.
+- Once a diary that a proposal touches has changed, the proposal is refused as `Stale`, even if the change is undone. So it can't be accepted twice, unless it's an absence that changes nothing. That holds over any calls, and any restarts from the latest snapshot.
 - Any show refuses it if the meetings or absences of someone it touches aren't those that it was made from. That includes a show from an older or an edited snapshot.
 - While the diaries it touches and the venue are unchanged it's accepted, whatever happens in other diaries, unless one of its slots has begun or another meeting has taken its id.
 
@@ -81,26 +99,29 @@ These hold for every call that returns, even with a proposal or a snapshot that 
 - A snapshot is restored exactly if its meetings keep the rules and its revisions are from 0 to 2^62. So one that wasn't edited always is, unless a revision has passed that.
 
 **Panics**
-- `propose` always ends, and can't panic unless the stack or the memory runs out.
+- `propose` and `propose_absence` always end, and can't panic unless the stack or the memory runs out.
 - In the other calls, no index or lookup can fail.
 
 ## Where the proofs stop
 - An older or an edited snapshot can put a diary back exactly as a proposal saw it, revision and all. The show then knows of no change, and accepts the proposal, even one that was accepted before.
 - A proposal isn't signed. One that was rewritten, with its `diaries` as they are now, counts as a new one, and has to keep every other rule.
-- Nothing is proved about how many steps it takes to find moves, so `OutOfSteps` is an allowed answer whenever a meeting can't be booked without them.
+- Nothing is proved about how many steps it takes to find moves, so `OutOfSteps` is an allowed answer whenever a meeting can't be booked or rescued without them.
 - The time and the walking times are taken on trust.
 
 ## What's checked or tested
 These are checked at run time:
 - Each span that comes from Rust ends after it starts, and the table of walks is square.
 - Raising a revision doesn't overflow, which would take 2^62 changes to one diary.
-- `propose` runs each answer through the same checks as `accept`, though it's proved to pass them.
+- `propose` and `propose_absence` run each answer through the checks for accepting it, though it's proved to pass them.
 
 These are only tested:
+- Cancelling just the stranded meetings is enough to get a proposal, with no more steps than the refusal took.
+- Rescues go earliest first, each with all of the `Effort`, and one that runs out of steps makes the whole answer `OutOfSteps`.
+- An absence takes about as long as booking its meetings anew.
 - A search keeps to `max_steps`, and gives the same answer with fewer steps unless it runs out. The default never runs out in one show of 80,000 random requests.
 - No call's time grows much faster than the number of people and meetings, for diaries of a given length.
 - A moved meeting tries the nearest slots first.
-- Which `Problem` a refusal gives, apart from `Stale` and `OutOfSteps`.
+- Which `Problem` a refusal gives, apart from `Stale`, `OutOfSteps` and those of `propose_absence`.
 - A chain of 255 moves fits in an ordinary thread's stack.
 - Values cross to and from Rust intact, and callers on several threads can compete for one diary.
 
@@ -112,9 +133,11 @@ Small shows are also run beside a model that tries every timetable and shares no
 | diary.stet, storage.stet | `Show`, the rules that it keeps, and its calls |
 | venue.stet, person.stet, meeting.stet, problem.stet | The data, and when two meetings clash |
 | search.stet | The search for a chain of moves |
-| proposal.stet, changes.stet | What a proposal has to pass, and how it's applied |
+| timetable.stet | What a search sees: the show, with any absence and moves that aren't accepted yet |
+| rescue.stet | The rescues of the meetings that an absence covers |
+| proposal.stet, absence.stet, changes.stet | What a proposal has to pass, and how it's applied |
 | quota.stet | Shortfalls |
 | proved.stet | The rules that span several calls |
-| proofs/ | Why the search's answers are acceptable (search.stet) and the best (best.stet), and the prover's saved proofs |
+| proofs/ | Why the search's answers are acceptable (search.stet) and the best (best.stet), why the rescues add up (rescue.stet), and the prover's saved proofs |
 | model.tests | The slow model |
 | hosts/rust/ | The Rust caller and its tests, which test/hosts.sh runs |
