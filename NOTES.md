@@ -1,7 +1,7 @@
 # Notes
 
 ## Open questions about the spec
-None.
+- **What should moving a stand do if it leaves someone too little time to walk?** The ticket says that the meetings go, and doesn't mention walks. Rule 1 outranks that, and the ticket rules out changing a time, cancelling a meeting or moving just some. So the whole move is refused as `Clash`, which names two meetings. The service has to cancel or rebook one of them, and ask again.
 
 ## Rules that must always hold
 1. Nobody has two meetings at once, or too little time to walk between them.
@@ -14,6 +14,9 @@ None.
 8. A proposal whose diaries haven't changed is accepted, unless one of its slots has begun or its id has been taken.
 9. No call changes the slots, the walking times, a role or a quota, and a restart changes nothing.
 10. If an absence strands some meetings, cancelling just those is enough: with nothing else changed, the same request then gets a proposal.
+11. Moving a stand never books or cancels a meeting, or changes its time.
+12. A meeting that has begun stays in its hall.
+13. A stand is never half moved: of the meetings that are to go, all go or none does.
 
 ## Other rules
 - Every booked meeting counts toward a quota, even a second one with the same exhibitor. The library isn't told who turned up, so the service cancels one that was missed.
@@ -21,11 +24,11 @@ None.
 - The caller gives the time, and a slot that has begun is closed: nothing is booked into it, moved into it or moved out of it.
 - By default a search stops at 1,000,000 steps, even though it can then miss a short chain in a nearly full diary.
 - Proposals stay within the service, since each holds a copy of the diaries that it touches.
-- A diary changes when a meeting in it is booked, moved, cancelled, pinned or unpinned, or its absences are replaced by a different list. Undoing the change doesn't revive a proposal. Setting a pin or absences to what they already are isn't a change.
+- A diary changes when a meeting in it is booked, moved, cancelled, pinned, unpinned or put in another hall, or its absences are replaced by a different list. Undoing the change doesn't revive a proposal. Setting a pin or absences to what they already are isn't a change.
 - A proposal touches the diaries of the new meeting's pair or of the absent person, and of both parties to each meeting that it moves. It reserves nothing, not even its id: if another pair's meeting takes that first, it's refused as `DuplicateMeeting`.
 - A slot has begun from its first minute. To give people notice, pass a later `now`.
 - Any slot will do for any meeting, whatever its length. Slots may overlap, and may be listed in any order.
-- A move changes a meeting's slot, and never its hall. Slots nearer to the old one are tried first, but it may go to another day.
+- A proposal's move changes a meeting's slot, and never its hall. Slots nearer to the old one are tried first, but it may go to another day.
 - A request may name the only slot that will do. That binds the booking alone, so pin the meeting to keep it there.
 - A pinned meeting can still be cancelled by `cancel`, and so can one that's over.
 - Walking times apply to exhibitors as well as buyers, and may differ by direction. A hall's time to itself applies between two meetings in it. No walk is needed before or after an absence.
@@ -40,3 +43,10 @@ None.
 - A covered meeting is *stranded* if it has begun (even if it's over), is pinned, or has no rescue within `max_moves`. The refusal lists them all, earliest first, each with the first of those reasons that applies. If any rescue runs out of steps, that's the whole answer.
 - The proposal lists each moved meeting once, from where it is to where it ends up. One that ends up where it is isn't listed, and doesn't make the proposal touch anyone.
 - If nothing is covered, accepting is the same as setting the absences directly. So it's never too late, and a proposal of the list that the person already has changes nothing and can be accepted again.
+
+## Moving a stand
+- The meetings that are to go are the exhibitor's that are in the hall they're leaving and haven't begun, pinned or not. Only their hall changes. If there are none, or the two halls are the same, nothing changes.
+- It changes the diaries of the exhibitor and of those meetings' buyers, so the proposals that touch them go stale.
+- The walks are judged with all of those meetings in the new hall, against every other meeting of the exhibitor and the buyers, even one that has begun.
+- The show doesn't record where a stand is. A later request may name the old hall, and so may a waiting proposal whose diaries the move didn't change.
+- The halls and the exhibitor are checked even if nothing would go. As in a request, an unknown hall is reported before a wrong person, and the hall they're leaving comes first.
