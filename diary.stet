@@ -3,7 +3,7 @@
 // A panic would cost the service its show, so each index and lookup has to be proved.
 must only panic explicitly
 
-part storage
+part stand, storage
 
 import ./absence { AbsenceProposal }
 import ./changes {
@@ -19,7 +19,7 @@ import ./proposal {
 import ./quota { Shortfall, find_shortfalls, lists_the_short }
 import ./rescue { covers_nothing, lists_the_stranded, rescue_all }
 import ./search { Effort, Request, find_room, is_as_requested, is_best, needs_more_than }
-import ./venue { Minute, Span, Venue }
+import ./venue { Hall, Minute, Span, Venue }
 
 // All of the diaries of one trade show.
 pub type Show {

@@ -1,0 +1,170 @@
+// The numbered tests are the cases of the ticket that asked for this.
+
+import ./samples { acme, ann, bob, bolt, book, request_for }
+
+// Times here are written as on a clock, so 930 is half past nine.
+fn at(time: Int) -> Minute { i32(time / 100 * 60 + time % 100) }
+
+fn slot_at(time: Int) -> Span { Span { start: at(time), end: at(time) + 20 } }
+
+fn new_show(walks: List<List<u16>> = [[0, 5, 5], [5, 0, 5], [5, 5, 0]]) -> Show {
+  var show = Show.new(Venue { slots: [900, 930, 1000, 1030].map(time => slot_at(time)), walks })
+  for buyer in [ann, bob] { show.add_person(buyer, :buyer(2)) }
+  for exhibitor in [acme, bolt] { show.add_person(exhibitor, :exhibitor) }
+  show
+}
+
+fn meet(
+  edit show: Show,
+  buyer: PersonId,
+  exhibitor: PersonId,
+  time: Int,
+  hall: Hall = 0,
+) -> Meeting {
+  meeting = Meeting {
+    id: MeetingId(show.meetings.size),
+    buyer,
+    exhibitor,
+    hall,
+    slot: slot_at(time),
+  }
+
+  book(edit show, meeting)
+  meeting
+}
+
+fn in_hall(meeting: Meeting, hall: Hall) -> Meeting { Meeting { ..meeting, hall } }
+
+// Books Acme with Bob at 10:00 and then with Ann at 9:00, in hall 0. Returns Ann's meeting first.
+fn meet_both(edit show: Show) -> (Meeting, Meeting) {
+  with_bob = meet(edit show, bob, acme, 1000)
+  (meet(edit show, ann, acme, 900), with_bob)
+}
+
+test "1: the meetings go with the stand, and are listed earliest first" {
+  var show = new_show()
+  (with_ann, with_bob) = meet_both(edit show)
+  expect show.move_stand(acme, 0, 1, at(800)) == [in_hall(with_ann, 1), in_hall(with_bob, 1)]
+  expect show.diary(acme) == [in_hall(with_ann, 1), in_hall(with_bob, 1)]
+  expect show.diary(ann) == [in_hall(with_ann, 1)] and show.diary(bob) == [in_hall(with_bob, 1)]
+  expect show.shortfalls()
+    == [Shortfall { buyer: ann, missing: 1 }, Shortfall { buyer: bob, missing: 1 }]
+}
+
+test "2: a pinned meeting goes too, and is still pinned" {
+  var show = new_show()
+  (with_ann, with_bob) = meet_both(edit show)
+  show.set_pinned(with_bob.id, true)
+  pinned = Meeting { ..with_bob, hall: 1, is_pinned: true }
+  expect show.move_stand(acme, 0, 1, at(800)) == [in_hall(with_ann, 1), pinned]
+  expect show.diary(acme) == [in_hall(with_ann, 1), pinned]
+}
+
+test "3: a meeting stays in its hall from its first minute" {
+  var start = new_show()
+  (with_ann, with_bob) = meet_both(edit start)
+
+  var show = copy start
+  expect show.move_stand(acme, 0, 1, at(859)) == [in_hall(with_ann, 1), in_hall(with_bob, 1)]
+
+  show = copy start
+  expect show.move_stand(acme, 0, 1, at(900)) == [in_hall(with_bob, 1)]
+  expect show.diary(acme) == [with_ann, in_hall(with_bob, 1)]
+
+  show = copy start
+  expect show.move_stand(acme, 0, 1, at(1000)).is_empty()
+  expect show.snapshot() == start.snapshot()
+}
+
+test "4: meetings in other halls stay, and so do other exhibitors'" {
+  var show = new_show()
+  with_ann = meet(edit show, ann, acme, 900)
+  elsewhere = meet(edit show, bob, acme, 1000, hall: 2)
+  with_bolt = meet(edit show, ann, bolt, 1030)
+  expect show.move_stand(acme, 0, 1, at(800)) == [in_hall(with_ann, 1)]
+  expect show.diary(acme) == [in_hall(with_ann, 1), elsewhere] and show.diary(bolt) == [with_bolt]
+}
+
+test "5: a move with no meetings changes nothing, and nor does one that's refused" {
+  var show = new_show()
+  _ = meet_both(edit show)
+  before = show.snapshot()
+
+  expect show.move_stand(acme, 0, 0, at(800)).is_empty()
+  expect show.move_stand(acme, 2, 1, at(800)).is_empty()
+  expect show.move_stand(bolt, 0, 1, at(800)).is_empty()
+  expect show.move_stand(ann, 0, 1, at(800)) fails :not_an_exhibitor(ann)
+  expect show.move_stand(PersonId(99), 0, 1, at(800)) fails :unknown_person(PersonId(99))
+  expect show.move_stand(bolt, 0, 3, at(800)) fails :unknown_hall(3)
+  expect show.move_stand(bolt, 3, 3, at(800)) fails :unknown_hall(3)
+  expect show.snapshot() == before
+}
+
+test "6: a move outlives a restart, and a later request still names its own hall" {
+  var show = new_show()
+  (with_ann, with_bob) = meet_both(edit show)
+  _ = show.move_stand(acme, 0, 1, at(800))
+
+  show = Show.restore(show.snapshot())
+  expect show.diary(acme) == [in_hall(with_ann, 1), in_hall(with_bob, 1)]
+  expect show.move_stand(acme, 1, 2, at(800)) == [in_hall(with_ann, 2), in_hall(with_bob, 2)]
+
+  proposal = show.propose(request_for(2, ann, acme, hall: 0), at(800)).proposal
+  expect proposal.booking.slot == slot_at(930) and proposal.booking.hall == 0
+  expect proposal.moves.is_empty()
+}
+
+test "an unknown hall is reported before a wrong person, and the same hall twice excuses neither" {
+  var show = new_show()
+  expect show.move_stand(each(acme, ann, PersonId(99)), 3, each(0, 4), at(800)) fails :unknown_hall(
+    3
+  )
+  expect show.move_stand(ann, 0, 0, at(800)) fails :not_an_exhibitor(ann)
+}
+
+// Slots are 10 minutes apart. That's just enough from hall 0 to hall 1, but not for the way back.
+const uneven_walks: List<List<u16>> = [[0, 10, 11], [11, 0, 11], [11, 11, 11]]
+
+test "if one buyer couldn't walk on in time, no meeting goes until that's put right" {
+  var show = new_show(uneven_walks)
+  with_ann = meet(edit show, ann, acme, 900)
+  with_bob = meet(edit show, bob, acme, 1000)
+  next = meet(edit show, bob, bolt, 1030)
+  before = show.snapshot()
+  expect show.move_stand(acme, 0, 1, at(800)) fails :clash(with_bob.id, next.id)
+  expect show.snapshot() == before
+
+  _ = show.cancel(next.id)
+  expect show.move_stand(acme, 0, 1, at(800)) == [in_hall(with_ann, 1), in_hall(with_bob, 1)]
+}
+
+test "the exhibitor needs time to walk from a meeting that has begun" {
+  var show = new_show(uneven_walks)
+  begun = meet(edit show, ann, acme, 900)
+  next = meet(edit show, bob, acme, 930)
+  expect show.move_stand(acme, 0, 2, at(900)) fails :clash(next.id, begun.id)
+  expect show.move_stand(acme, 0, 1, at(900)) == [in_hall(next, 1)]
+}
+
+test "meetings that go together only need the new hall's time to itself" {
+  var show = new_show(uneven_walks)
+  first = meet(edit show, ann, acme, 900)
+  second = meet(edit show, bob, acme, 930)
+  expect show.move_stand(acme, 0, 2, at(800)) fails :clash(first.id, second.id)
+  expect show.move_stand(acme, 0, 1, at(800)) == [in_hall(first, 1), in_hall(second, 1)]
+}
+
+test "a proposal goes stale if a meeting in its diaries changes hall, even if it changes back" {
+  var show = new_show()
+  _ = meet_both(edit show)
+  with_buyer = show.propose(request_for(2, bob, bolt), at(800)).proposal
+  with_exhibitor = show.propose_absence(acme, [slot_at(1030)], at(800)).proposal
+  untouched = show.propose(Request { ..request_for(2, ann, bolt), slot: slot_at(1030) }, at(800))
+
+  // Ann's meeting has begun, so only Bob's goes.
+  _ = show.move_stand(acme, 0, 1, at(900))
+  _ = show.move_stand(acme, 1, 0, at(900))
+  expect show.accept(with_buyer, at(900)) fails :stale(bob)
+  expect show.accept_absence(with_exhibitor, at(900)) fails :stale(acme)
+  show.accept(untouched.proposal, at(900))
+}
