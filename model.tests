@@ -507,6 +507,45 @@ fn Trial.accept_made_up_absence(edit self) {
   }
 }
 
+fn Trial.move_stand(edit self) {
+  exhibitor = PersonId(buyer_count + @rng.below(person_count - buyer_count))
+  (from, to) = (@rng.below(3), @rng.below(3))
+  var moved = List<Meeting>(), stayed = List<Meeting>()
+  for meeting in @model.meetings.sorted_by(meeting => meeting.slot.start) {
+    if meeting.exhibitor != exhibitor or meeting.hall != from or from == to {
+      stayed.push(meeting)
+    } else if meeting.slot.start <= @model.now {
+      stayed.push(meeting)
+      @seen.add("a meeting has begun")
+    } else {
+      moved.push(Meeting { ..meeting, hall: to })
+    }
+  }
+
+  after = stayed + moved
+  blocked =
+    moved.filter(meeting => not @model.allows(meeting, after.filter(other => other != meeting)))
+  if not blocked.is_empty() {
+    before = @show.snapshot()
+    expect @show.move_stand(exhibitor, from, to, @model.now) fails :clash(_, _)
+    expect @show.snapshot() == before
+    if blocked.size < moved.size { @seen.add("only some could go") }
+    return
+  }
+
+  expect @show.move_stand(exhibitor, from, to, @model.now) == moved
+  if moved.size > 1 { @seen.add("several go") }
+  if moved.any(meeting => meeting.is_pinned) { @seen.add("a pinned meeting goes") }
+  if moved.any(
+    meeting => not @model.allows(meeting, @model.meetings.filter(other => other.id != meeting.id))
+  ) {
+    @seen.add("one couldn't have gone alone")
+  }
+
+  @model.meetings = after
+  for meeting in moved { @model.history.extend(parties(meeting)) }
+}
+
 fn Trial.compare(self) {
   for at, meeting in @model.meetings { expect @model.allows(meeting, @model.meetings[..at]) }
   for number in 0..person_count {
@@ -518,7 +557,7 @@ fn Trial.compare(self) {
   expect @show.shortfalls() == @model.shortfalls(@model.meetings)
 }
 
-fn run_trial(seed: u64, proposes_absences: Bool = false) -> Set<Text> {
+fn run_trial(seed: u64, proposes_absences: Bool = false, moves_stands: Bool = false) -> Set<Text> {
   var trial = Trial.new(seed, if proposes_absences { 6 } else { 5 })
   for step in 0..40 {
     // Now and then, a request has the id of the one before.
@@ -542,6 +581,8 @@ fn run_trial(seed: u64, proposes_absences: Bool = false) -> Set<Text> {
       if trial.rng.below(2) == 0 { trial.propose_absence() }
       if trial.rng.below(3) == 0 { trial.accept_absence() }
     }
+
+    if moves_stands and trial.rng.below(2) == 0 { trial.move_stand() }
 
     trial.compare()
   }
@@ -586,6 +627,30 @@ test "the trials with absences reach their hard cases" {
     "stale absence",
     "absence made up and accepted",
     "absence accepted after other changes",
+  ] {
+    expect seen.has(case)
+  }
+}
+
+test "a show where stands are moved agrees with the model" (seed: u64) {
+  _ = run_trial(seed, proposes_absences: true, moves_stands: true)
+}
+
+test "the trials with stands reach their hard cases" {
+  var seen = Set<Text>()
+  for seed in 0..100 {
+    seen.add_all(run_trial(u64(seed), proposes_absences: true, moves_stands: true))
+  }
+
+  for case in [
+    "several go",
+    "a pinned meeting goes",
+    "a meeting has begun",
+    "only some could go",
+    "one couldn't have gone alone",
+    "stale",
+    "stale absence",
+    "accepted after other changes",
   ] {
     expect seen.has(case)
   }
