@@ -1,13 +1,13 @@
 # Trade Show Meeting Diary
 
-A library, called from Rust, that keeps the diaries of a trade show's buyers and exhibitors. When a pair has no free slot in common, it finds the shortest chain of moves that opens one. It returns that as a proposal to accept, along with the buyers who'd still be short of their quota. It rearranges the diaries around a new absence in the same way. Your service keeps the messages, the storage and the clock.
+A library, called from Rust, that keeps the diaries of a trade show's buyers and exhibitors. When a pair has no free slot in common, it finds the shortest chain of moves that opens one. It returns that as a proposal to accept, along with the buyers who'd still be short of their quota. It rearranges the diaries around a new absence in the same way, and moves a stand's meetings to another hall. Your service keeps the messages, the storage and the clock.
 
 ## Try it
 ```sh
 stet build --lib rust diary.stet -o dist/rust
 cargo run --manifest-path hosts/rust/Cargo.toml
 ```
-That runs [a small organizer](hosts/rust/src/main.rs), which is the place to start your own from. Ann can only meet at 9:00, so Bob's two meetings swap to let her in. Then two flights are late:
+That runs [a small organizer](hosts/rust/src/main.rs), which is the place to start your own from. Ann can only meet at 9:00, so Bob's two meetings swap to let her in. Then two flights are late, and a stand is moved:
 ```text
 Bob with Acme: 9:00
   still short: Ann, Bob, Cat
@@ -27,6 +27,10 @@ Cat's flight is late, until 10:00
   Cat with Acme moves from 9:30 to 10:00
   Bob with Acme moves from 10:00 to 9:30
   still short: Ann, Bob, Cat
+Acme's stand moves from hall 0 to hall 1
+  Ann with Acme at 9:00 is now in hall 1
+  Bob with Acme at 9:30 is now in hall 1
+  Cat with Acme at 10:00 is now in hall 1
 ```
 For your own service, build the crate with `stet release` in place of `stet build`, and add `stet_diary = { path = "dist/rust" }` to its dependencies. With `--serde`, proposals and snapshots implement `Serialize` and `Deserialize`.
 
@@ -42,6 +46,7 @@ You choose the ids of people and meetings. Times are minutes from any moment tha
 | `accept(&proposal, now)` | Books the meeting and makes all of the moves, or else changes nothing |
 | `propose_absence(id, &spans, now, &effort)` | Returns a proposal that moves the meetings they'd miss, and the buyers who are short. It changes nothing |
 | `accept_absence(&proposal, now)` | Replaces their absences and makes all of the moves, or else changes nothing |
+| `move_stand(id, from, to, now)` | Puts an exhibitor's meetings in another hall and returns them, or else changes nothing |
 | `set_pinned(id, is_pinned)`, `cancel(id)` | Change one meeting |
 | `diary(id)`, `person(id)`, `shortfalls()` | Read the show |
 | `snapshot()`, `Show::restore(&snapshot)` | Turn a show into plain data, and back |
@@ -57,6 +62,12 @@ Give `propose_absence` the person's whole list of absences, with any that they h
 - `Stranded` lists each covered meeting that has begun, is pinned or has no room, with the reason. Cancel just those, and the same request gets a proposal. Or unpin one, and ask again.
 - **Going one at a time may strand a meeting that a wider search could save.** An earlier rescue can take the only slot that a later one could use. A higher `max_moves` may help.
 - If any rescue runs out of steps, the answer is `OutOfSteps`, and nothing is called stranded.
+
+### A stand that moves
+`move_stand` takes effect at once. The exhibitor's meetings that are in hall `from` and haven't begun go to hall `to`, even pinned ones, and keep their times. It returns them earliest first, so that you can tell the buyers.
+
+- **If the new hall would leave anyone too little time to walk, the answer is `Clash`, and no meeting goes.** It names a meeting that was to go, and one that it would clash with. Cancel or rebook either, and ask again, since there may be more.
+- Proposals that touch the exhibitor or those buyers go stale. Each later request still names its own hall.
 
 ### Speed
 In a test with 7,000 people, 48 slots and 80,000 requests, booking them all took about 6 s, the slowest search 4 ms, and restoring the show 0.3 s. A search that used up the default steps took 10 ms. In that show, 1,000 absences of two hours took 0.3 s, or about as long as booking their meetings anew.
@@ -130,7 +141,7 @@ Small shows are also run beside a model that tries every timetable and shares no
 ## Layout
 | File | What it has |
 |-|-|
-| diary.stet, storage.stet | `Show`, the rules that it keeps, and its calls |
+| diary.stet, stand.stet, storage.stet | `Show`, the rules that it keeps, and its calls |
 | venue.stet, person.stet, meeting.stet, problem.stet | The data, and when two meetings clash |
 | search.stet | The search for a chain of moves |
 | timetable.stet | What a search sees: the show, with any absence and moves that aren't accepted yet |

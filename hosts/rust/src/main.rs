@@ -1,5 +1,5 @@
-//! A small organizer: it books a morning's requests, rearranges them around two late flights, and
-//! prints the messages that it would send.
+//! A small organizer: it books a morning's requests, rearranges them around two late flights,
+//! moves a stand, and prints the messages that it would send.
 use std::error::Error;
 use stet_diary::{
     stet, Effort, MeetingId, Move, PersonId, Problem, Request, Role, Shortfall, Show, Span,
@@ -91,6 +91,29 @@ fn report_late_flight(
     Ok(())
 }
 
+fn move_stand(
+    show: &mut Show,
+    exhibitor: PersonId,
+    from: usize,
+    to: usize,
+) -> Result<(), Box<dyn Error>> {
+    println!("{}'s stand moves from hall {from} to hall {to}", name(exhibitor));
+    let moved = match show.move_stand(exhibitor, from, to, NOW) {
+        // Nothing has changed. A real service would cancel or rebook one of the two, and ask again.
+        Err(stet::Error::Failed(problem @ Problem::Clash(..))) => {
+            println!("  refused: {problem}");
+            return Ok(());
+        }
+        answer => answer?,
+    };
+
+    for meeting in moved {
+        let (buyer, time) = (name(meeting.buyer), clock(meeting.slot.start));
+        println!("  {buyer} with {} at {time} is now in hall {}", name(exhibitor), meeting.hall);
+    }
+    Ok(())
+}
+
 fn announce(moves: &[Move], still_short: &[Shortfall]) {
     for step in moves {
         let (buyer, exhibitor) = (name(step.meeting.buyer), name(step.meeting.exhibitor));
@@ -108,5 +131,6 @@ fn main() -> Result<(), Box<dyn Error>> {
         arrange(&mut show, &Request::with_defaults(MeetingId(id), buyer, exhibitor, hall))?;
     }
     report_late_flight(&mut show, BOB, 570)?;
-    report_late_flight(&mut show, CAT, 600)
+    report_late_flight(&mut show, CAT, 600)?;
+    move_stand(&mut show, ACME, 0, 1)
 }

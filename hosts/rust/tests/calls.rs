@@ -9,10 +9,11 @@ fn slot(index: i32) -> Span {
     Span { start: 30 * index, end: 30 * index + 20 }
 }
 
-/// Returns a show with one hall, one exhibitor and buyers 0 to 7.
+/// Returns a show with two halls too far apart for neighboring slots, one exhibitor and buyers 0
+/// to 7.
 fn show_with_slots(count: i32) -> Show {
-    let venue = Venue { slots: (0..count).map(slot).collect(), walks: vec![vec![0]] };
-    let mut show = Show::new(&venue).unwrap();
+    let walks = vec![vec![0, 15], vec![15, 0]];
+    let mut show = Show::new(&Venue { slots: (0..count).map(slot).collect(), walks }).unwrap();
     show.add_person(ACME, &Role::Exhibitor).unwrap();
     for buyer in 0..8 {
         show.add_person(PersonId(buyer), &Role::Buyer { quota: 1 }).unwrap();
@@ -155,4 +156,38 @@ fn late_buyers_who_race_for_an_exhibitors_free_slots_all_keep_their_meetings() {
     let diary = show.lock().unwrap().diary(ACME).unwrap();
     let slots: Vec<Span> = diary.into_iter().map(|meeting| meeting.slot).collect();
     assert_eq!(slots, (8..16).map(slot).collect::<Vec<_>>());
+}
+
+#[test]
+fn a_stand_that_cannot_be_reached_in_time_is_not_moved() {
+    let mut show = show_with_slots(2);
+    let meetings = [book(&mut show, 0), book(&mut show, 1)];
+    let refusal = show.move_stand(ACME, 0, 1, slot(0).start).unwrap_err();
+    assert!(matches!(refusal, Error::Failed(Problem::Clash(MeetingId(1), MeetingId(0)))));
+    assert_eq!(show.diary(ACME).unwrap(), meetings);
+}
+
+#[test]
+fn callers_who_race_to_move_a_stand_move_it_once_and_make_its_proposals_stale() {
+    let mut show = show_with_slots(8);
+    let moved: Vec<_> = (0..4).map(|buyer| Meeting { hall: 1, ..book(&mut show, buyer) }).collect();
+    let (show, all_proposed) = (Mutex::new(show), std::sync::Barrier::new(4));
+    let listed = Mutex::new(vec![]);
+    thread::scope(|scope| {
+        for buyer in 4..8 {
+            let (show, all_proposed, listed) = (&show, &all_proposed, &listed);
+            scope.spawn(move || {
+                let effort = Effort::with_defaults();
+                let offer = show.lock().unwrap().propose(&request(buyer), NOW, &effort).unwrap();
+                all_proposed.wait();
+                let answer = show.lock().unwrap().move_stand(ACME, 0, 1, NOW).unwrap();
+                listed.lock().unwrap().extend(answer);
+                let outcome = show.lock().unwrap().accept(&offer.proposal, NOW);
+                assert!(matches!(outcome, Err(Error::Failed(Problem::Stale(ACME)))));
+            });
+        }
+    });
+
+    assert_eq!(*listed.lock().unwrap(), moved);
+    assert_eq!(show.lock().unwrap().diary(ACME).unwrap(), moved);
 }
