@@ -20,8 +20,9 @@ fn busy_show(buyers: i64) -> Snapshot {
         let exhibitor = PersonId(buyers + (buyer + index) % buyers);
         Meeting::with_defaults(MeetingId(id), PersonId(buyer), exhibitor, 0, slot(index))
     };
+    let walks = vec![vec![0, 5], vec![5, 0]];
     Snapshot {
-        venue: Venue { slots: (0..=MEETINGS_EACH).map(slot).collect(), walks: vec![vec![0]] },
+        venue: Venue { slots: (0..=MEETINGS_EACH).map(slot).collect(), walks },
         people: (0..2 * buyers).map(person).collect(),
         meetings: (0..buyers * MEETINGS_EACH).map(meeting).collect(),
     }
@@ -93,6 +94,11 @@ fn every_call_keeps_pace_with_the_show() {
         for meeting in &snapshot.meetings {
             show.set_pinned(meeting.id, true).unwrap();
             show.cancel(meeting.id).unwrap();
+        }
+    });
+    assert_keeps_pace("moving every stand", |show, snapshot, _| {
+        for (&id, _) in snapshot.people.iter().filter(|(_, each)| each.role == Role::Exhibitor) {
+            assert_eq!(show.move_stand(id, 0, 1, NOW).unwrap().len(), MEETINGS_EACH as usize);
         }
     });
     assert_keeps_pace("accept", |show, _, proposal| show.accept(proposal, NOW).unwrap());

@@ -96,6 +96,35 @@ fn a_large_show_is_booked_restored_and_rearranged() {
         assert!(restored.diary(meeting.buyer).unwrap().contains(&meeting));
     }
     assert_absences_keep_pace(&snapshot);
+    move_every_stand(&snapshot);
+}
+
+/// Moves each stand to the next hall on the second morning, which some buyers can't walk in time.
+fn move_every_stand(snapshot: &Snapshot) {
+    let mut show = Show::restore(snapshot).unwrap();
+    let (began, mut moved, mut refused) = (Instant::now(), 0, 0);
+    for stand in 0..EXHIBITORS {
+        let (exhibitor, from) = (PersonId(BUYERS + stand), stand as usize % HALLS);
+        let to = (from + 1) % HALLS;
+        let mut expected = show.diary(exhibitor).unwrap();
+        match show.move_stand(exhibitor, from, to, DAY) {
+            Ok(listed) => {
+                let first_to_go = expected.partition_point(|meeting| meeting.slot.start <= DAY);
+                expected[first_to_go..].iter_mut().for_each(|meeting| meeting.hall = to);
+                assert_eq!(listed, expected[first_to_go..]);
+                moved += 1;
+            }
+            Err(Error::Failed(Problem::Clash(..))) => refused += 1,
+            Err(other) => panic!("{other}"),
+        }
+        assert_eq!(show.diary(exhibitor).unwrap(), expected);
+    }
+    println!("{moved} stands moved and {refused} were refused, in {:?}", began.elapsed());
+    assert!(moved > 0 && refused > 0);
+
+    for (&id, person) in &snapshot.people {
+        assert_can_be_attended(&show.diary(id).unwrap(), &person.absences, &snapshot.venue);
+    }
 }
 
 /// Cancels what's stranded and rearranges the rest. Returns how many meetings were lost.
