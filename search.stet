@@ -414,6 +414,7 @@ fn Search.find_openings(edit self, timetable: Timetable, choices: [Meeting]) -> 
 
   var openings = List<Opening>()
   for at, meeting in choices {
+    // Each opening so far is a real one, for a choice that has been tried.
     invariant every opening in openings {
       is_opening(timetable, @now, opening) and choices[..at].has(opening.meeting)
     }
