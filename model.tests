@@ -527,7 +527,11 @@ fn Trial.move_stand(edit self) {
     moved.filter(meeting => not @model.allows(meeting, after.filter(other => other != meeting)))
   if not blocked.is_empty() {
     before = @show.snapshot()
-    expect @show.move_stand(exhibitor, from, to, @model.now) fails :clash(_, _)
+    (going, other) = clash_named(edit @show, exhibitor, from, to, @model.now) else panic("it moved")
+    expect going != other and blocked.any(meeting => {
+      meeting.id == going and not @model.allows(meeting, after.filter(each => each.id == other))
+    })
+
     expect @show.snapshot() == before
     if blocked.size < moved.size { @seen.add("only some could go") }
     return
@@ -544,6 +548,18 @@ fn Trial.move_stand(edit self) {
 
   @model.meetings = after
   for meeting in moved { @model.history.extend(parties(meeting)) }
+}
+
+// Returns the two meetings that a refusal names, or none if the stand is moved.
+fn clash_named(
+  edit show: Show,
+  exhibitor: PersonId,
+  from: Size,
+  to: Size,
+  now: i32,
+) -> (MeetingId, MeetingId)? {
+  _ = show.move_stand(exhibitor, from, to, now) catch :clash(going, other) { return (going, other) }
+  none
 }
 
 fn Trial.compare(self) {
