@@ -70,7 +70,7 @@ Give `propose_absence` the person's whole list of absences, with any that they h
 - Proposals that touch the exhibitor or those buyers go stale. Each later request still names its own hall.
 
 ### Speed
-In a test with 7,000 people, 48 slots and 80,000 requests, booking them all took about 6 s, the slowest search 4 ms, and restoring the show 0.3 s. A search that used up the default steps took 10 ms. In that show, 1,000 absences of two hours took 0.3 s, or about as long as booking their meetings anew.
+In a test with 7,000 people, 48 slots and 80,000 requests, booking them all took about 6 s, the slowest search 4 ms, and restoring the show 0.3 s. A search that used up the default steps took 10 ms. In that show, 1,000 absences of two hours took 0.3 s, or about as long as booking their meetings anew. Asking to move each of its 3,000 stands took 0.2 s in all.
 
 ## What's proved
 These hold for every call that returns, even with a proposal or a snapshot that has been tampered with.
@@ -104,6 +104,12 @@ These hold for every call that returns, even with a proposal or a snapshot that 
 - Any show refuses it if the meetings or absences of someone it touches aren't those that it was made from. That includes a show from an older or an edited snapshot.
 - While the diaries it touches and the venue are unchanged it's accepted, whatever happens in other diaries, unless one of its slots has begun or another meeting has taken its id.
 
+**Moving a stand**
+- It never books or cancels a meeting, and changes nothing of one but its hall. A meeting that has begun stays in its hall.
+- Unless it's refused, all of the exhibitor's meetings that are in the old hall and haven't begun go, and no others. The answer lists each that changed once, as it now is, earliest first.
+- It's refused just if a hall is unknown, the person isn't a known exhibitor, or it would leave someone too little time to walk. With no meeting to go, or the same hall twice, nothing changes.
+- It raises the revisions of just the parties to the meetings that go.
+
 **Shortfalls and snapshots**
 - A list of shortfalls has every buyer who is short, once, by the right number and in order of id, and nobody else. An offer's list is the one that accepting it at once would leave.
 - A snapshot has just the show's venue, people, revisions and meetings, and a restored show has just the snapshot's.
@@ -132,7 +138,7 @@ These are only tested:
 - A search keeps to `max_steps`, and gives the same answer with fewer steps unless it runs out. The default never runs out in one show of 80,000 random requests.
 - No call's time grows much faster than the number of people and meetings, for diaries of a given length.
 - A moved meeting tries the nearest slots first.
-- Which `Problem` a refusal gives, apart from `Stale`, `OutOfSteps` and those of `propose_absence`.
+- Which `Problem` a refusal gives, apart from `Stale`, `OutOfSteps` and those of `propose_absence`. That includes the two meetings that `move_stand` names in a `Clash`.
 - A chain of 255 moves fits in an ordinary thread's stack.
 - Values cross to and from Rust intact, and callers on several threads can compete for one diary.
 
