@@ -73,7 +73,7 @@ Give `propose_absence` the person's whole list of absences, with any that they h
 In a test with 7,000 people, 48 slots and 80,000 requests, booking them all took about 6 s, the slowest search 4 ms, and restoring the show 0.3 s. A search that used up the default steps took 10 ms. In that show, 1,000 absences of two hours took 0.3 s, or about as long as booking their meetings anew. Asking to move each of its 3,000 stands took 0.2 s in all.
 
 ## What's proved
-These hold for every call that returns, even with a proposal or a snapshot that has been tampered with.
+These hold for every call that returns. Tampering with a proposal or a snapshot can't break them, though it can make a stale proposal look fresh (see the next section).
 
 **The diaries**
 - Nobody has two meetings at once, or too little time to walk between them.
@@ -93,16 +93,16 @@ These hold for every call that returns, even with a proposal or a snapshot that 
 - A proposal has the person and the absences that were asked for, and would be accepted at once. It lists no meeting twice, and none that stays where it is. The keys of its `diaries` are just the absent person and the parties to its moves.
 - If nothing is covered, there's always a proposal, and it has no moves.
 - The only refusals are `Stranded`, `OutOfSteps` and, for an unknown person, `UnknownPerson`.
-- `Stranded` lists only covered meetings, earliest first, and all of those that have begun or are pinned. Each has the first reason that applies.
-- In the diaries that it's given, a rescue is within `max_moves`, and no other has fewer moves, or as few and a nearer start, or as near and an earlier one. It says that there's no room only if there's none within `max_moves`. That each is given the diaries that the earlier rescues left is only tested.
+- `Stranded` lists only covered meetings, earliest first, and all of those that have begun or are pinned. The reason is `Begun` if it has begun, or else `Pinned` if it's pinned, or else `NoRoom`.
+- The search for one rescue takes the fewest moves, then the start nearest to the old one, and then the earlier. It keeps to `max_moves`, and says that there's no room only if there's none within that. **How `propose_absence` uses those searches is only tested.** So it isn't proved that each covered meeting gets that rescue, or that `NoRoom` is given for just those that have none.
 
 **Accepting a booking or an absence**
 - Accepting a proposal never cancels a meeting, and never moves one that's pinned or has begun. It books the meeting or replaces the absences, makes the moves that the proposal lists, and changes no other meeting. So an absence never books one.
-- An absence with no moves, unless it's stale, is accepted just if `set_absences` would be, and leaves the same diaries.
+- Accepting an absence that has no moves and isn't stale is the same as calling `set_absences`.
 - Any change to a diary raises its revision, and a call leaves the revisions of those whom it doesn't concern.
-- Once a diary that a proposal touches has changed, the proposal is refused as `Stale`, even if the change is undone. So it can't be accepted twice, unless it's an absence that changes nothing. That holds over any calls, and any restarts from the latest snapshot.
-- Any show refuses it if the meetings or absences of someone it touches aren't those that it was made from. That includes a show from an older or an edited snapshot.
-- While the diaries it touches and the venue are unchanged it's accepted, whatever happens in other diaries, unless one of its slots has begun or another meeting has taken its id.
+- Once a diary that a proposal touches has changed, the proposal is refused as `Stale`, even if the change is undone. So it can't be accepted twice, unless it's an absence that changes nothing. That holds over any calls, and over a restart if the snapshot was taken after the last change.
+- Even after restoring an older or an edited snapshot, a proposal is refused if anyone it touches has different meetings or absences than when it was made.
+- Changes to other diaries don't matter. While the diaries that it touches and the venue are unchanged, a proposal is accepted, unless one of its slots has begun or another meeting has taken its id.
 
 **Moving a stand**
 - It never books or cancels a meeting, and changes nothing of one but its hall. A meeting that has begun stays in its hall.
@@ -120,9 +120,9 @@ These hold for every call that returns, even with a proposal or a snapshot that 
 - In the other calls, no index or lookup can fail.
 
 ## Where the proofs stop
-- An older or an edited snapshot can put a diary back exactly as a proposal saw it, revision and all. The show then knows of no change, and accepts the proposal, even one that was accepted before.
+- An older or an edited snapshot can put a diary back exactly as a proposal saw it, revision and all. The show then knows of no change, and accepts the proposal, even one that was accepted before. Your latest snapshot counts as an older one if the show has changed since.
 - A proposal isn't signed. One that was rewritten, with its `diaries` as they are now, counts as a new one, and has to keep every other rule.
-- Nothing is proved about how many steps it takes to find moves, so `OutOfSteps` is an allowed answer whenever a meeting can't be booked or rescued without them.
+- Nothing is proved about how many steps it takes to find moves, so the proofs let `propose` answer `OutOfSteps` whenever a booking needs any. They let `propose_absence` do so whenever a meeting is covered.
 - The time and the walking times are taken on trust.
 
 ## What's checked or tested
@@ -133,12 +133,12 @@ These are checked at run time:
 
 These are only tested:
 - Cancelling just the stranded meetings is enough to get a proposal, with no more steps than the refusal took.
-- Rescues go earliest first, each with all of the `Effort`, and one that runs out of steps makes the whole answer `OutOfSteps`.
+- Rescues go earliest first, each with all of the `Effort` and the diaries that the earlier ones left. Their moves make up the proposal, and one that runs out of steps makes the whole answer `OutOfSteps`.
 - An absence takes about as long as booking its meetings anew.
 - A search keeps to `max_steps`, and gives the same answer with fewer steps unless it runs out. The default never runs out in one show of 80,000 random requests.
 - No call's time grows much faster than the number of people and meetings, for diaries of a given length.
 - A moved meeting tries the nearest slots first.
-- Which `Problem` a refusal gives, apart from `Stale`, `OutOfSteps` and those of `propose_absence`. That includes the two meetings that `move_stand` names in a `Clash`.
+- Which `Problem` a refusal gives, except where a proved rule names it, and which two meetings `move_stand` names in a `Clash`.
 - A chain of 255 moves fits in an ordinary thread's stack.
 - Values cross to and from Rust intact, and callers on several threads can compete for one diary.
 
