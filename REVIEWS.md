@@ -25,3 +25,24 @@ These follow from README.md and NOTES.md, so they aren't bugs, but each could hu
 README.md said too much in two places, which the next commit corrects.
 - **Rescues.** The search for one rescue is proved, but no claim ties it to the answer of `propose_absence`. In a scratch copy, all 242 claims were still proved when each rescue was given no moves, and when `OutOfSteps` was returned at once for two covered meetings. The committed code does neither.
 - **Restarts.** Staleness is proved for a snapshot that has every change so far, and "the latest snapshot" may not (5, above).
+
+## 2027-01-07, at 5e1afd9
+**No bug was found.** This review looked where the one above didn't.
+
+### What was tried
+All of it went through a Rust caller that isn't committed, and the crate from `stet release`.
+- 1,500 packed shows of up to 49 slots and 106 people, with random 64-bit ids. In them, 15,000 requests were built from a known answer, by taking a meeting out and moving up to three others. Each got a proposal, with no more moves than that.
+- 60,000 random bookings, absences and stand moves in those shows. Each search gave the same answer in a copy whose meetings and slots were shuffled, and with the crate from `stet build`. Cancelling just the stranded meetings was always enough.
+- One size at a time: 3,000 halls, 3,000 slots, 2,000 absences each, and 100,000 people with ids in patterns that might collide in a hash table. None of those runs took over about 2 s.
+- 400,000 rounds of refusals, bookings and restarts, and 30,000 short-lived threads. Memory didn't grow. Sixteen threads that read one show without a lock all got the same answers.
+- Small stacks and memory limits. A chain of 255 moves fits in 256 KB, and in 128 KB it's refused as `TooDeep`. No show was lost. Under a limit of less than 48 bytes, `move_stand` takes effect but returns `AnswerLost`, as the crate documents.
+- README.md's demo prints what it shows. A trip through JSON is still untried, for want of serde.
+
+### For the owner to decide
+These follow from README.md and NOTES.md, so they aren't bugs, but each could hurt a user. Slots and halls are as above, and the numbers go on from there.
+
+7. **Proposing again after `Stale` can erase an absence.** Ann has Acme at 9:30. Two callers each propose her whole list: one as 9:00 to 9:30, and the other as 9:30 to 10:00. The first is accepted, so the second is `Stale`. Proposed again as it was, it's accepted. That drops her first absence, and moves the meeting to 9:00, when she's away. Should README.md say to read her absences again first, or should there be a call that adds one?
+8. **Passing a later `now`, to give notice, can cost a meeting.** Ann has Acme at 9:00 in hall 0. It's 8:50, and the service passes 9:05. An absence until 9:30 strands the meeting as `Begun`, though with the true time it's rescued. Moving Acme to hall 1 returns an empty list, and leaves Ann going to the hall that Acme has left. Should NOTES.md give that advice just for bookings?
+9. **With more moves and more steps, a refusal can take minutes.** There are 16 slots, and every buyer is away for the last. Acme has 15 buyers in the others, and a sixteenth asks. The defaults give `NoRoom` at once, but `max_moves` of 5 gives `OutOfSteps`. With 2^50 steps, `NoRoom` takes 1 s for 6 moves, 12 s for 7 and 130 s for 8, and 9 was stopped after 6 minutes. The show can't be changed meanwhile. At 3 moves, the same show takes 0.4 s with 96 slots and 48 s with 279, so the 1 s above isn't the worst case. Should README.md warn of that where it suggests more of each, or should the search notice a slot that nobody can use?
+10. **A full stand's absence can't be recorded with the default steps.** Take the show in 9 with 35 slots or more, and have Acme miss the first. `propose_absence` gives `OutOfSteps`, which names no meeting, and `set_absences` gives `Away`. The sample organizer handles `OutOfSteps` for a booking, but for an absence it would exit. Should it show how to try again?
+11. **A later rescue can make room for a meeting that was called stranded.** There are four slots, and `max_moves` is 2. Ann has Acme at 9:30, and Cogs at 10:00 and 10:30. Bob has Acme at 9:00, Cogs at 9:30 and Bolt at 10:30. Only Bolt is in hall 1. Acme is away until 10:00, which strands Bob's 9:00 as `NoRoom`. Cancel it, accept the absence and request it again, and it gets 10:30 with 2 moves. That was so for 5 of 18,255 such meetings in the random shows. Should the service ask for each again before it tells the buyer?
