@@ -168,3 +168,39 @@ test "a proposal goes stale if a meeting in its diaries changes hall, even if it
   expect show.accept_absence(with_exhibitor, at(900)) fails :stale(acme)
   show.accept(untouched.proposal, at(900))
 }
+
+const far_halls: List<List<u16>> = [[0, 15], [15, 0]]
+
+test "a stand with no meetings leaves its proposals stale for good, and no others" {
+  var show = new_show(far_halls)
+  with_acme = show.propose(request_for(1, ann, acme), at(800)).proposal
+  with_bolt = show.propose(request_for(2, ann, bolt), at(800)).proposal
+  expect show.move_stand(acme, 0, 1, at(800)).is_empty()
+  expect show.accept(with_acme, at(800)) fails :stale(acme)
+
+  show = Show.restore(show.snapshot())
+  expect show.accept(with_acme, at(800)) fails :stale(acme)
+  expect show.move_stand(acme, 1, 0, at(800)).is_empty()
+  expect show.accept(with_acme, at(800)) fails :stale(acme)
+
+  show.accept(with_bolt, at(800))
+  expect show.diary(ann) == [with_bolt.booking] and with_bolt.booking.slot == slot_at(900)
+}
+
+test "a stand whose meetings have all begun leaves its proposals stale, but only if it moves" {
+  var start = new_show(far_halls)
+  with_bob = meet(edit start, bob, acme, 900)
+  proposal = start.propose(request_for(1, ann, acme), at(905)).proposal
+  expect proposal.booking.slot == slot_at(930)
+
+  var show = copy start
+  expect show.move_stand(acme, 0, 1, at(905)).is_empty()
+  expect show.diary(acme) == [with_bob]
+  expect show.accept(proposal, at(905)) fails :stale(acme)
+
+  show = copy start
+  expect show.move_stand(acme, 0, 0, at(905)).is_empty()
+  expect show.move_stand(acme, 0, 2, at(905)) fails :unknown_hall(2)
+  expect show.snapshot() == start.snapshot()
+  show.accept(proposal, at(905))
+}
