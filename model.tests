@@ -548,6 +548,7 @@ fn Trial.move_stand(edit self) {
 
   @model.meetings = after
   for meeting in moved { @model.history.extend(parties(meeting)) }
+  if from != to { @model.history.push(exhibitor) }
 }
 
 // Returns the two meetings that a refusal names, or none if the stand is moved.

@@ -6,7 +6,7 @@ import ./meeting { Meeting, MeetingId }
 import ./person { PersonId }
 import ./proposal { Proposal, has_seen_diary, is_acceptable, is_fresh, knows_everyone, touches }
 import ./quota { Shortfall, lists_the_short, needed }
-import ./venue { Minute, Span }
+import ./venue { Hall, Minute, Span }
 
 // Each call leaves a show that comes after the one that it was given, so any series of calls does.
 pub proof fn calls_add_up(first: Show, second: Show, third: Show) {
@@ -265,5 +265,53 @@ fn after_absence(show: Show, proposal: AbsenceProposal, now: Minute) -> Show {
 fn after_setting(show: Show, person: PersonId, absences: List<Span>) -> Show {
   var next = copy show
   next.set_absences(person, absences)
+  next
+}
+
+// Nobody is sent to a stand's old hall by a proposal, of either kind, that was made before it
+// moved. There may be any calls between `made_from` and `before`, and between the move and `later`.
+pub proof fn a_moved_stand_refuses_earlier_proposals(
+  exhibitor: PersonId,
+  from: Hall,
+  to: Hall,
+  moved_at: Minute,
+  made_from: Show,
+  before: Show,
+  later: Show,
+  now: Minute,
+) {
+  require from != to, comes_after(before, made_from)
+  require after_moving(before, exhibitor, from, to, moved_at) returns moved
+    and comes_after(later, moved)
+
+  claim every proposal: Proposal {
+    if is_fresh(proposal, made_from) and touches(proposal, exhibitor) {
+      after_accepting(later, proposal, now) fails :stale(_)
+    }
+  } by {
+    a_changed_diary_refuses_a_proposal(proposal, exhibitor, made_from, later, later, now)
+  }
+
+  claim every proposal: AbsenceProposal {
+    if absence.is_fresh(proposal, made_from) and absence.touches(proposal, exhibitor) {
+      after_absence(later, proposal, now) fails :stale(_)
+    }
+  } by {
+    a_changed_diary_refuses_an_absence(proposal, exhibitor, made_from, later, later, now)
+  }
+
+  after = after_moving(before, exhibitor, from, to, moved_at)
+  prove comes_after(after, before) and comes_after(later, after)
+  prove after.people[exhibitor].revision > before.people[exhibitor].revision
+  calls_add_up(made_from, before, after)
+  calls_add_up(made_from, after, later)
+  prove later.people[exhibitor].revision > before.people[exhibitor].revision
+  prove not same_diary(made_from, later, exhibitor)
+  prove comes_after(later, later)
+}
+
+fn after_moving(show: Show, exhibitor: PersonId, from: Hall, to: Hall, now: Minute) -> Show {
+  var next = copy show
+  _ = next.move_stand(exhibitor, from, to, now)
   next
 }
