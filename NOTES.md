@@ -17,6 +17,7 @@
 11. Moving a stand never books or cancels a meeting, or changes its time.
 12. A meeting that has begun stays in its hall.
 13. A stand is never half moved: of the meetings that are to go, all go or none does.
+14. Once a stand has moved to another hall, every earlier proposal that touches its exhibitor is stale.
 
 ## Other rules
 - Every booked meeting counts toward a quota, even a second one with the same exhibitor. The library isn't told who turned up, so the service cancels one that was missed.
@@ -24,7 +25,7 @@
 - The caller gives the time, and a slot that has begun is closed: nothing is booked into it, moved into it or moved out of it.
 - By default a search stops at 1,000,000 steps, even though it can then miss a short chain in a nearly full diary.
 - Proposals stay within the service, since each holds a copy of the diaries that it touches.
-- A diary changes when a meeting in it is booked, moved, cancelled, pinned, unpinned or put in another hall, or its absences are replaced by a different list. Undoing the change doesn't revive a proposal. Setting a pin or absences to what they already are isn't a change.
+- A diary changes when a meeting in it is booked, moved, cancelled, pinned, unpinned or put in another hall, or its absences are replaced by a different list. An exhibitor's also changes when their stand moves to another hall. Undoing the change doesn't revive a proposal. Setting a pin or absences to what they already are isn't a change.
 - A proposal touches the diaries of the new meeting's pair or of the absent person, and of both parties to each meeting that it moves. It reserves nothing, not even its id: if another pair's meeting takes that first, it's refused as `DuplicateMeeting`.
 - A slot has begun from its first minute. To give people notice, pass a later `now`.
 - Any slot will do for any meeting, whatever its length. Slots may overlap, and may be listed in any order.
@@ -45,8 +46,8 @@
 - If nothing is covered, accepting is the same as setting the absences directly. So it's never too late, and a proposal of the list that the person already has changes nothing and can be accepted again.
 
 ## Moving a stand
-- The meetings that are to go are the exhibitor's that are in the hall they're leaving and haven't begun, pinned or not. Only their hall changes. If there are none, or the two halls are the same, nothing changes.
-- It changes the diaries of the exhibitor and of those meetings' buyers, so the proposals that touch them go stale.
+- The meetings that are to go are the exhibitor's that are in the hall they're leaving and haven't begun, pinned or not. Only their hall changes. If the two halls are the same, nothing changes.
+- A move between two different halls changes the exhibitor's diary, even if no meeting goes. It changes those meetings' buyers' too, and nobody else's, so the proposals that touch them go stale.
 - The walks are judged with all of those meetings in the new hall, against every other meeting of the exhibitor and the buyers, even one that has begun.
-- The show doesn't record where a stand is. A later request may name the old hall, and so may a waiting proposal whose diaries the move didn't change.
+- The show doesn't record where a stand is. A later request may name the old hall.
 - The halls and the exhibitor are checked even if nothing would go. As in a request, an unknown hall is reported before a wrong person, and the hall they're leaving comes first.

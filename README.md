@@ -67,7 +67,7 @@ Give `propose_absence` the person's whole list of absences, with any that they h
 `move_stand` takes effect at once. The exhibitor's meetings that are in hall `from` and haven't begun go to hall `to`, even pinned ones, and keep their times. It returns them earliest first, so that you can tell the buyers.
 
 - **If the new hall would leave anyone too little time to walk, the answer is `Clash`, and no meeting goes.** It names a meeting that was to go, and one that it would clash with. Cancel or rebook either, and ask again, since there may be more.
-- Proposals that touch the exhibitor or those buyers go stale. Each later request still names its own hall.
+- Proposals that touch those buyers go stale, and so do all that touch the exhibitor, even if no meeting goes. Naming the same hall twice changes nothing. Each later request still names its own hall.
 
 ### Speed
 In a test with 7,000 people, 48 slots and 80,000 requests, booking them all took about 6 s, the slowest search 4 ms, and restoring the show 0.3 s. A search that used up the default steps took 10 ms. In that show, 1,000 absences of two hours took 0.3 s, or about as long as booking their meetings anew. Asking to move each of its 3,000 stands took 0.2 s in all.
@@ -107,8 +107,8 @@ These hold for every call that returns. Tampering with a proposal or a snapshot 
 **Moving a stand**
 - It never books or cancels a meeting, and changes nothing of one but its hall. A meeting that has begun stays in its hall.
 - Unless it's refused, all of the exhibitor's meetings that are in the old hall and haven't begun go, and no others. The answer lists each that changed once, as it now is, earliest first.
-- It's refused just if a hall is unknown, the person isn't a known exhibitor, or it would leave someone too little time to walk. With no meeting to go, or the same hall twice, nothing changes.
-- It raises the revisions of just the parties to the meetings that go.
+- It's refused just if a hall is unknown, the person isn't a known exhibitor, or it would leave someone too little time to walk. With the same hall twice, nothing changes.
+- A move between two different halls raises the revisions of just the exhibitor and the buyers whose meetings go. From then on, every earlier proposal that touches the exhibitor is refused as `Stale`, even if no meeting went.
 
 **Shortfalls and snapshots**
 - A list of shortfalls has every buyer who is short, once, by the right number and in order of id, and nobody else. An offer's list is the one that accepting it at once would leave.
@@ -120,7 +120,7 @@ These hold for every call that returns. Tampering with a proposal or a snapshot 
 - In the other calls, no index or lookup can fail.
 
 ## Where the proofs stop
-- An older or an edited snapshot can put a diary back exactly as a proposal saw it, revision and all. The show then knows of no change, and accepts the proposal, even one that was accepted before. Your latest snapshot counts as an older one if the show has changed since.
+- An older or an edited snapshot can put a diary back exactly as a proposal saw it, revision and all. The show then knows of no change, and accepts the proposal, even one that was accepted before. Your latest snapshot counts as an older one if the show has changed since, even by a stand's move that listed no meetings.
 - A proposal isn't signed. One that was rewritten, with its `diaries` as they are now, counts as a new one, and has to keep every other rule.
 - Nothing is proved about how many steps it takes to find moves, so the proofs let `propose` answer `OutOfSteps` whenever a booking needs any. They let `propose_absence` do so whenever a meeting is covered.
 - The time and the walking times are taken on trust.

@@ -51,7 +51,8 @@ spec fn lists_those_to_go(list: [Meeting], move: StandMove, show: Show) -> Bool 
 
 // Puts an exhibitor's meetings that are in hall `from`, and haven't begun, in hall `to`. Returns
 // them as they now are, earliest first. If that would leave anyone too little time to walk, it's
-// refused as a `clash`, and none of them goes.
+// refused as a `clash`, and none of them goes. A move between two different halls changes the
+// exhibitor's diary, even if no meeting goes.
 export fn Show.move_stand(
   edit self,
   exhibitor: PersonId,
@@ -78,23 +79,32 @@ export fn Show.move_stand(
 
   claim if succeeds { lists_those_to_go(result, move, old self) }
 
-  // It raises the revisions of just the diaries that it changes.
+  // It raises the exhibitor's revision if the halls differ, and a buyer's if their meeting goes.
   claim if succeeds {
     every id, was in old @people {
       (@people[id].revision > was.revision)
-        == any _, meeting in old @meetings { is_to_go(meeting, move) and meeting.involves(id) }
+        == (id == exhibitor and from != to
+          or any _, meeting in old @meetings { is_to_go(meeting, move) and meeting.involves(id) })
     }
   }
 
-  // With no meeting to go, it isn't refused for a clash, and nothing changes.
+  // With no meeting to go, it isn't refused for a clash, and only the exhibitor's revision changes.
   claim if names_a_stand(move, old self)
       and (every _, was in old @meetings { not is_to_go(was, move) }) {
-    succeeds and identical(self, old self)
+    succeeds
+      and identical(@meetings, old @meetings)
+      and every id, was in old @people { id == exhibitor or @people[id] == was }
   }
+
+  claim if from == to { identical(self, old self) }
 
   check_stand(self, exhibitor, from, to)
   moved = meetings_to_go(self, exhibitor, from, to, now)
-  if moved.is_empty() { return moved }
+  if moved.is_empty() {
+    // A proposal that's waiting may still name the old hall.
+    if from != to { @people[exhibitor].revision += 1 }
+    return moved
+  }
 
   changes = Map.of(moved, meeting => (meeting.id, meeting))
   prove are_changes_for(changes, move, self)

@@ -1,4 +1,4 @@
-// The numbered tests are the cases of the ticket that asked for this.
+// The numbered tests are the cases of the ticket that first asked for this.
 
 import ./samples { acme, ann, bob, bolt, book, request_for }
 
@@ -34,6 +34,13 @@ fn meet(
 }
 
 fn in_hall(meeting: Meeting, hall: Hall) -> Meeting { Meeting { ..meeting, hall } }
+
+// What a snapshot becomes if the person's diary counts as changed once, and nothing else happens.
+fn with_new_revision(snapshot: Snapshot, person: PersonId) -> Snapshot {
+  var next = snapshot
+  next.people[person].revision += 1
+  next
+}
 
 // Books Acme with Bob at 10:00 and then with Ann at 9:00, in hall 0. Returns Ann's meeting first.
 fn meet_both(edit show: Show) -> (Meeting, Meeting) {
@@ -73,7 +80,7 @@ test "3: a meeting stays in its hall from its first minute" {
 
   show = copy start
   expect show.move_stand(acme, 0, 1, at(1000)).is_empty()
-  expect show.snapshot() == start.snapshot()
+  expect show.snapshot() == with_new_revision(start.snapshot(), acme)
 }
 
 test "4: meetings in other halls stay, and so do other exhibitors'" {
@@ -85,19 +92,21 @@ test "4: meetings in other halls stay, and so do other exhibitors'" {
   expect show.diary(acme) == [in_hall(with_ann, 1), elsewhere] and show.diary(bolt) == [with_bolt]
 }
 
-test "5: a move with no meetings changes nothing, and nor does one that's refused" {
+test "5: a move with no meetings changes just a revision, and one that's refused changes nothing" {
   var show = new_show()
   _ = meet_both(edit show)
   before = show.snapshot()
 
   expect show.move_stand(acme, 0, 0, at(800)).is_empty()
-  expect show.move_stand(acme, 2, 1, at(800)).is_empty()
-  expect show.move_stand(bolt, 0, 1, at(800)).is_empty()
   expect show.move_stand(ann, 0, 1, at(800)) fails :not_an_exhibitor(ann)
   expect show.move_stand(PersonId(99), 0, 1, at(800)) fails :unknown_person(PersonId(99))
   expect show.move_stand(bolt, 0, 3, at(800)) fails :unknown_hall(3)
   expect show.move_stand(bolt, 3, 3, at(800)) fails :unknown_hall(3)
   expect show.snapshot() == before
+
+  expect show.move_stand(acme, 2, 1, at(800)).is_empty()
+  expect show.move_stand(bolt, 0, 1, at(800)).is_empty()
+  expect show.snapshot() == with_new_revision(with_new_revision(before, acme), bolt)
 }
 
 test "6: a move outlives a restart, and a later request still names its own hall" {
