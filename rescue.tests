@@ -1,9 +1,11 @@
-// The numbered tests are the cases of the ticket that asked for this.
+// The numbered tests are the cases of the ticket that first asked for this.
 
 import ./meeting { MeetingId }
 import ./proposal { Move }
 import ./quota { Shortfall }
-import ./samples { acme, ann, bob, bolt, book, cat, cogs }
+import ./samples {
+  acme, ann, before_opening, bob, bolt, book, cat, cogs, guest, meeting_at, show_with_lunch, slot,
+}
 import ./venue { Span, Venue }
 
 // Times here are written as on a clock, so 930 is half past nine.
@@ -252,4 +254,14 @@ test "a stand whose other slots are all taken is told so, without using up the s
   closed = show.diary(acme).filter(meeting => meeting.slot.overlaps(span(900, 1000)))
   problem = stranded(closed.map(meeting => (meeting, StrandedReason.no_room)))
   expect show.propose_absence(acme, [span(900, 1000)], -1) fails problem
+}
+
+test "a stand that's full but for lunch is told which meeting to cancel, and that's enough" {
+  (start, _) = show_with_lunch(40)
+  var show = start
+  first = meeting_at(0, guest(0), acme, 0)
+  expect show.propose_absence(acme, [slot(0)], before_opening) fails stranded([(first, :no_room)])
+
+  _ = show.cancel(first.id)
+  expect show.propose_absence(acme, [slot(0)], before_opening).proposal.moves.is_empty()
 }

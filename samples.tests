@@ -1,4 +1,4 @@
-// A small show that several modules' tests start from.
+// The shows that several modules' tests start from.
 
 import ./absence { AbsenceProposal }
 import ./diary { Show }
@@ -61,4 +61,33 @@ pub fn book(edit show: Show, booking: Meeting) { show.accept(draft(show, booking
 
 pub fn request_for(id: Int, buyer: PersonId, exhibitor: PersonId, hall: Size = 0) -> Request {
   Request { id: MeetingId(id), buyer, exhibitor, hall }
+}
+
+// The people whom Acme or Ann meets in `show_with_lunch`.
+pub fn guest(index: Int) -> PersonId { PersonId(100 + index) }
+
+// There are as many guests as slots, and all are away for the last. The host, who is Acme or Ann,
+// has all but the last guest in the other slots, in order. Returns the last guest's request too.
+pub fn show_with_lunch(slot_count: Size, host: PersonId = acme) -> (Show, Request) {
+  var show = sample_show(slot_count)
+  last = slot_count - 1
+  for index in 0..slot_count {
+    show.add_person(guest(index), if host == acme { :buyer(0) } else { :exhibitor })
+    show.set_absences(guest(index), [slot(last)])
+  }
+
+  for index in 0..last {
+    Request { id, buyer, exhibitor, hall, .. } = request_for_guest(host, index)
+    book(edit show, Meeting { id, buyer, exhibitor, hall, slot: slot(index) })
+  }
+
+  (show, request_for_guest(host, last))
+}
+
+fn request_for_guest(host: PersonId, index: Int) -> Request {
+  if host == acme {
+    request_for(index, guest(index), host)
+  } else {
+    request_for(index, host, guest(index))
+  }
 }
