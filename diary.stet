@@ -18,7 +18,10 @@ import ./proposal {
 }
 import ./quota { Shortfall, find_shortfalls, lists_the_short }
 import ./rescue { covers_nothing, lists_the_stranded, rescue_all }
-import ./search { Effort, Request, find_room, is_as_requested, is_best, needs_more_than }
+import ./search {
+  Effort, Request, find_room, is_as_requested, is_best, needs_more_than, overfills_a_diary,
+}
+import ./timetable { Timetable }
 import ./venue { Hall, Minute, Span, Venue }
 
 // All of the diaries of one trade show.
@@ -284,6 +287,11 @@ export fn Show.propose(self, request: Request, now: Minute, effort: Effort = Eff
   // Given two steps for each slot, it never turns away a pair who have a free slot in common.
   claim if fails and effort.max_steps >= 2 * @venue.slots.size {
     needs_more_than(0, self, request, now)
+  }
+
+  // Whatever the limits, it doesn't run out of steps on a diary that's plainly full.
+  claim if overfills_a_diary(Timetable(self, none), request, now) {
+    fails and not fails :out_of_steps
   }
 
   // So the check below never fails. The search recurses once for each move.

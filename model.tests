@@ -84,6 +84,22 @@ fn Model.best(self, request: Request, max_moves: Int) -> (Int, Meeting)? {
   none
 }
 
+// Returns true if a pair's meeting, with those of one of them that haven't begun, would outnumber
+// the slots that at least one of those meetings could use.
+fn Model.overfills(self, pair: [PersonId; 2], timetable: [Meeting]) -> Bool {
+  pair.any(person => {
+    var pairs: List<[PersonId; 2]> = [pair]
+    for meeting in timetable {
+      if parties(meeting).has(person) and meeting.slot.start > @now { pairs.push(parties(meeting)) }
+    }
+
+    pairs.size > Set.of(@venue.slots).count(slot => {
+      slot.start > @now
+        and pairs.any(both => both.all(party => not is_during(slot, @absences[Int(party)])))
+    })
+  })
+}
+
 // Returns every way that the meetings that are left can join `timetable`, with so many moves.
 fn Model.ways_to_finish(
   self,
@@ -250,6 +266,7 @@ fn Trial.propose(edit self, id: MeetingId) {
   }
 
   effort = Effort { max_moves: u8(@rng.below(5)) }
+  @propose_with_no_steps(request, effort)
   (moves, booking) = @model.best(request, effort.max_moves) else {
     expect @show.propose(request, @model.now, effort) fails :no_room
     @seen.add("no room")
@@ -262,6 +279,14 @@ fn Trial.propose(edit self, id: MeetingId) {
   @seen.add("{moves} moves")
   @propose_in_a_hurry(request, effort, offer.proposal)
   @pending.push(Pending { proposal: offer.proposal, made_at: @model.history.size })
+}
+
+// With no steps, a pair is told that there's no room just if they'd overfill a diary.
+fn Trial.propose_with_no_steps(edit self, request: Request, effort: Effort) {
+  is_full = @model.overfills([request.buyer, request.exhibitor], @model.meetings)
+  problem: Problem = if is_full { :no_room } else { :out_of_steps }
+  expect @show.propose(request, @model.now, Effort { ..effort, max_steps: 0 }) fails problem
+  if is_full { @seen.add("a full diary") }
 }
 
 // With fewer steps, a search gives the same answer or says that it ran out.
@@ -387,6 +412,7 @@ fn Trial.propose_absence(edit self) {
 
   effort = Effort { max_moves: u8(@rng.below(4)) }
   outcomes = @model.with_absences(person, absences).outcomes(effort.max_moves)
+  @propose_absence_with_no_steps(person, absences, effort)
   @propose_absence_in_a_hurry(person, absences, effort)
 
   offer = @show.propose_absence(person, absences, @model.now, effort) catch problem {
@@ -416,6 +442,24 @@ fn Trial.propose_absence(edit self) {
 
 fn moved_parties(moves: [Move]) -> List<PersonId> {
   moves.flat_map(move => [move.meeting.buyer, move.meeting.exhibitor])
+}
+
+// With no steps, an absence runs out just if it covers a meeting that's worth a search.
+fn Trial.propose_absence_with_no_steps(
+  edit self,
+  person: PersonId,
+  absences: List<Span>,
+  effort: Effort,
+) {
+  model = @model.with_absences(person, absences)
+  left = model.meetings.filter(meeting => model.allows(meeting, []))
+  movable = model.meetings.filter(
+    meeting => not left.has(meeting) and not meeting.is_pinned and meeting.slot.start > model.now
+  )
+  needs_steps = movable.any(meeting => not model.overfills(parties(meeting), left))
+  answer = absence_answer(@show, person, absences, model.now, Effort { ..effort, max_steps: 0 })
+  expect (answer == :refused(:out_of_steps)) == needs_steps
+  if not needs_steps and not movable.is_empty() { @seen.add("stranded by a full diary") }
 }
 
 // Finds about the fewest steps that give an answer. It's the same answer as with more, and those
@@ -617,6 +661,7 @@ test "the trials reach the hard cases" {
     "3 moves",
     "4 moves",
     "no room",
+    "a full diary",
     "out of steps",
     "stale",
     "id taken",
@@ -638,6 +683,7 @@ test "the trials with absences reach their hard cases" {
     "stranded: begun",
     "stranded: pinned",
     "stranded: no_room",
+    "stranded by a full diary",
     "several rescues, and other moves",
     "more moves than one rescue may make",
     "moves after cancelling the stranded",

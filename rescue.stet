@@ -9,7 +9,7 @@ import ./meeting { Meeting, MeetingId, can_both_be_held }
 import ./person { Absence, PersonId }
 import ./problem { Problem, Stranded, StrandedReason }
 import ./proposal { DiaryCopy, add_diaries, clashes_with_none, copy_diary, is_moved, may_be_made }
-import ./search { Effort, Request, find_plan, has_no_plan, is_best_plan }
+import ./search { Effort, Request, find_plan, has_no_plan, is_best_plan, overfills_a_diary }
 import ./timetable { Plan, Timetable, can_move }
 import ./venue { Minute }
 
@@ -168,6 +168,9 @@ fn find_rescue(timetable: Timetable, meeting: Meeting, now: Minute, effort: Effo
     reason == first_reason(meeting, now)
       and if reason is :no_room { has_no_plan(timetable, request, now, effort.max_moves) }
   }
+
+  // One that would overfill a diary is stranded, whatever the limits.
+  claim if overfills_a_diary(timetable, request, now) { succeeds and result is :stranded(_) }
 
   // Given two steps for each slot, a meeting whose pair have a free slot in common gets one.
   claim if fails and effort.max_steps >= 2 * timetable.show.venue.slots.size {

@@ -6,7 +6,7 @@ part proofs/best, proofs/search
 import ./changes { check_parties }
 import ./diary { Show }
 import ./meeting { Meeting, MeetingId, can_both_be_held, clash }
-import ./person { PersonId, is_away, is_clear_of }
+import ./person { PersonId, is_away, is_clear_of, would_be_there }
 import ./problem { Problem }
 import ./proposal {
   DiaryCopy, Move, Proposal, add_diaries, copy_diary, has_room, is_acceptable, is_fresh, is_moved,
@@ -115,6 +115,10 @@ pub fn find_room(show: Show, request: Request, now: Minute, effort: Effort) -> P
     needs_more_than(0, show, request, now)
   }
 
+  claim if overfills_a_diary(Timetable(show, none), request, now) {
+    fails and not fails :out_of_steps
+  }
+
   check_request(show, request, now)
   timetable = Timetable(show, none)
   proof show_is_a_timetable(timetable, now)
@@ -159,6 +163,13 @@ pub spec fn is_best_plan(
   }
 }
 
+// Says that the meeting, with one party's others that are still to come, would outnumber the slots
+// that at least one of them could use.
+pub spec fn overfills_a_diary(timetable: Timetable, request: Request, now: Minute) -> Bool {
+  overfills(timetable, request, request.buyer, now)
+    or overfills(timetable, request, request.exhibitor, now)
+}
+
 // Finds the best way to give a slot to a meeting that has none in the timetable.
 pub fn find_plan(
   timetable: Timetable,
@@ -181,6 +192,7 @@ pub fn find_plan(
   claim if succeeds { is_best_plan(result, timetable, request, ideal, now) }
   claim succeeds or fails :out_of_steps or fails :no_room
   claim if fails :no_room { has_no_plan(timetable, request, now, effort.max_moves) }
+  claim if overfills_a_diary(timetable, request, now) { fails :no_room }
   claim if fails and effort.max_steps >= 2 * timetable.show.venue.slots.size {
     has_no_plan(timetable, request, now, 0)
   }

@@ -286,6 +286,85 @@ proof fn best_plan_is_best(
   }
 }
 
+// Says that the requested meeting, with this party's that are to come, outnumber their slots.
+spec fn overfills(timetable: Timetable, request: Request, person: PersonId, now: Minute) -> Bool {
+  others = still_to_come(timetable, person, now)
+  others.size + 1 > usable_slots(timetable, request, others, now).size
+}
+
+// A person's meetings that have a slot and haven't begun.
+spec fn still_to_come(timetable: Timetable, person: PersonId, now: Minute) -> [Meeting] {
+  opaque
+
+  claim result.all_distinct(meeting => meeting.id)
+  claim every meeting: Meeting {
+    result.has(meeting) == is_to_come(timetable, person, now, meeting)
+  }
+
+  ids = timetable.show.meetings.keys().filter(
+    id => timetable.held(id) is some(meeting) and is_to_come(timetable, person, now, meeting)
+  )
+  all = ids.map(id => timetable.held(id) else timetable.show.meetings[id])
+  prove every at, id in ids { all[at].id == id and timetable.held(id) == all[at] }
+  prove every meeting: Meeting {
+    if is_to_come(timetable, person, now, meeting) { all.has(meeting) }
+  } by {
+    prove ids.has(meeting.id)
+  }
+
+  all
+}
+
+spec fn is_to_come(timetable: Timetable, person: PersonId, now: Minute, meeting: Meeting) -> Bool {
+  timetable.held(meeting.id) == meeting and meeting.involves(person) and meeting.slot.start > now
+}
+
+// A slot that the venue lists twice counts once.
+spec fn usable_slots(
+  timetable: Timetable,
+  request: Request,
+  others: [Meeting],
+  now: Minute,
+) -> [Span] {
+  without_repeats(timetable.show.venue.slots)
+    .filter(slot => is_usable(timetable, request, others, slot, now))
+}
+
+// Says that the requested meeting, or one of the others, could use the slot.
+spec fn is_usable(
+  timetable: Timetable,
+  request: Request,
+  others: [Meeting],
+  slot: Span,
+  now: Minute,
+) -> Bool {
+  suits_both(timetable, request.buyer, request.exhibitor, slot, now) or any other in others {
+    suits_both(timetable, other.buyer, other.exhibitor, slot, now)
+  }
+}
+
+spec fn without_repeats(slots: [Span]) -> [Span] {
+  claim result.all_distinct(slot => slot)
+  claim every slot: Span { result.has(slot) == slots.has(slot) }
+
+  last = slots.last() else return []
+  rest = without_repeats(slots[..slots.size - 1])
+  if rest.has(last) { rest } else { rest + [last] }
+}
+
+// Says that the slot hasn't begun, and that neither person would be away for it.
+spec fn suits_both(
+  timetable: Timetable,
+  a: PersonId,
+  b: PersonId,
+  slot: Span,
+  now: Minute,
+) -> Bool {
+  slot.start > now
+    and would_be_there(timetable.show.people, timetable.absence, a, slot)
+    and would_be_there(timetable.show.people, timetable.absence, b, slot)
+}
+
 // Says that no plan could book this person another meeting.
 spec fn is_beyond_help(timetable: Timetable, person: PersonId, now: Minute) -> Bool {
   every rival: Plan {
