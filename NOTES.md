@@ -18,12 +18,14 @@
 12. A meeting that has begun stays in its hall.
 13. A stand is never half moved: of the meetings that are to go, all go or none does.
 14. Once a stand has moved to another hall, every earlier proposal that touches its exhibitor is stale.
+15. "No room" is said only when there's no way within the moves allowed.
 
 ## Other rules
 - Every booked meeting counts toward a quota, even a second one with the same exhibitor. The library isn't told who turned up, so the service cancels one that was missed.
 - Setting an absence directly over a meeting is refused, and the meeting is named.
 - The caller gives the time, and a slot that has begun is closed: nothing is booked into it, moved into it or moved out of it.
 - By default a search stops at 1,000,000 steps, even though it can then miss a short chain in a nearly full diary.
+- A booking or a rescue gets "no room" at once, whatever the limits, if its meeting and those of either one party that have a slot and haven't begun outnumber the slots that at least one of them could use. A meeting could use any slot that hasn't begun and for which neither party is away, so this count ignores pins, walks and a request's named slot. A slot that's listed twice counts once.
 - Proposals stay within the service, since each holds a copy of the diaries that it touches.
 - A diary changes when a meeting in it is booked, moved, cancelled, pinned, unpinned or put in another hall, or its absences are replaced by a different list. An exhibitor's also changes when their stand moves to another hall. Undoing the change doesn't revive a proposal. Setting a pin or absences to what they already are isn't a change.
 - A proposal touches the diaries of the new meeting's pair or of the absent person, and of both parties to each meeting that it moves. It reserves nothing, not even its id: if another pair's meeting takes that first, it's refused as `DuplicateMeeting`.

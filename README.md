@@ -52,6 +52,7 @@ You choose the ids of people and meetings. Times are minutes from any moment tha
 | `snapshot()`, `Show::restore(&snapshot)` | Turn a show into plain data, and back |
 
 - `Effort` limits a search, by default to 3 moves and 1,000,000 steps. `NoRoom` means that there's no way within that many moves. `OutOfSteps` means that the search stopped before it knew, so try again with more steps before you turn the pair away. The default can run out on a nearly full diary of about 35 slots or more.
+- A diary that's plainly full gets `NoRoom` at once, whatever the limits. That's when the meeting that needs a slot, with one party's others that haven't begun, outnumber the slots that at least one of them could use. A meeting could use any slot that hasn't begun and for which neither party is away.
 - If `accept` or `accept_absence` fails with `Stale`, propose again.
 - A proposal is plain data, so it can wait in a message, even across a restart. The keys of its `diaries` are the people to tell.
 - A proposal holds a copy of each of those people's meetings and absences. So keep it within your service, and show people just its `booking` and `moves`.
@@ -87,6 +88,7 @@ These hold for every call that returns. Tampering with a proposal or a snapshot 
 - A proposal books the id, pair, hall and pin that were asked for, and the slot if one was named. It's within `max_moves`, and would be accepted at once.
 - If any proposal within `max_moves` would be accepted for the request, `propose` returns one, or else `OutOfSteps`. No other has fewer moves, or as few and an earlier slot.
 - A request that can be met with no moves always gets a proposal, if `max_steps` is at least twice the number of slots.
+- A request for a plainly full diary is always refused, and never as `OutOfSteps`.
 - The keys of its `diaries` are just the people whose diaries it touches.
 
 **Proposing an absence**
@@ -94,7 +96,7 @@ These hold for every call that returns. Tampering with a proposal or a snapshot 
 - If nothing is covered, there's always a proposal, and it has no moves.
 - The only refusals are `Stranded`, `OutOfSteps` and, for an unknown person, `UnknownPerson`.
 - `Stranded` lists only covered meetings, earliest first, and all of those that have begun or are pinned. The reason is `Begun` if it has begun, or else `Pinned` if it's pinned, or else `NoRoom`.
-- The search for one rescue takes the fewest moves, then the start nearest to the old one, and then the earlier. It keeps to `max_moves`, and says that there's no room only if there's none within that. **How `propose_absence` uses those searches is only tested.** So it isn't proved that each covered meeting gets that rescue, or that `NoRoom` is given for just those that have none.
+- The search for one rescue takes the fewest moves, then the start nearest to the old one, and then the earlier. It keeps to `max_moves`, and says that there's no room only if there's none within that. It always says so of a plainly full diary. **How `propose_absence` uses those searches is only tested.** So it isn't proved that each covered meeting gets that rescue, or that `NoRoom` is given for just those that have none.
 
 **Accepting a booking or an absence**
 - Accepting a proposal never cancels a meeting, and never moves one that's pinned or has begun. It books the meeting or replaces the absences, makes the moves that the proposal lists, and changes no other meeting. So an absence never books one.
@@ -122,7 +124,7 @@ These hold for every call that returns. Tampering with a proposal or a snapshot 
 ## Where the proofs stop
 - An older or an edited snapshot can put a diary back exactly as a proposal saw it, revision and all. The show then knows of no change, and accepts the proposal, even one that was accepted before. Your latest snapshot counts as an older one if the show has changed since, even by a stand's move that listed no meetings.
 - A proposal isn't signed. One that was rewritten, with its `diaries` as they are now, counts as a new one, and has to keep every other rule.
-- Nothing is proved about how many steps it takes to find moves, so the proofs let `propose` answer `OutOfSteps` whenever a booking needs any. They let `propose_absence` do so whenever a meeting is covered.
+- Nothing is proved about how many steps it takes to find moves, so the proofs let `propose` answer `OutOfSteps` whenever a booking needs any, unless a diary is plainly full. They let `propose_absence` do so whenever a meeting is covered.
 - The time and the walking times are taken on trust.
 
 ## What's checked or tested

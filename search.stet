@@ -197,8 +197,11 @@ pub fn find_plan(
     has_no_plan(timetable, request, now, 0)
   }
 
-  if is_full(timetable, request.buyer, now) or is_full(timetable, request.exhibitor, now) {
-    fail :no_room
+  for person in [request.buyer, request.exhibitor] {
+    if is_full(timetable, request, person, now) {
+      proof overfull_has_no_plan(timetable, request, person, now)
+      fail :no_room
+    }
   }
 
   var search = Search { now, steps_left: effort.max_steps }
@@ -447,8 +450,7 @@ fn opening_at(timetable: Timetable, meeting: Meeting, others: [Meeting], now: Mi
     opening.meeting == meeting and is_opening(timetable, now, opening)
   }
 
-  if not is_available(timetable, meeting.buyer, meeting.slot, now) { return none }
-  if not is_available(timetable, meeting.exhibitor, meeting.slot, now) { return none }
+  if not could_use_its_slot(timetable, meeting, now) { return none }
   in_the_way = others.filter(other => clash(timetable.show.venue, meeting, other))
   prove every other in in_the_way {
     blocks(timetable, other.id, meeting) and timetable.held(other.id) == other
@@ -498,18 +500,62 @@ fn check_request(show: Show, request: Request, now: Minute) fails Problem {
   if slot.has_begun(now) { fail :too_late(request.id) }
 }
 
-// Returns true if a person has a meeting for every slot that they could still use. No moves can
-// help then, and a search would take all of its steps to find that out.
-fn is_full(timetable: Timetable, person: PersonId, now: Minute) -> Bool {
-  require timetable.show.people.has(person)
-  proved require timetable.is_valid(now)
-  claim if result { is_beyond_help(timetable, person, now) }
+// Returns true if a party has no free slot that the new meeting, or any of their others, could use.
+// No moves can help then, and a search would take all of its steps to find that out.
+fn is_full(timetable: Timetable, request: Request, person: PersonId, now: Minute) -> Bool {
+  require timetable.show.people.has(request.buyer), timetable.show.people.has(request.exhibitor)
+  proved require timetable.is_valid(now), person == request.buyer or person == request.exhibitor
+  claim result == overfills(timetable, request, person, now)
 
-  proof no_spare_slot(timetable, person, now)
-  to_come = timetable.show.booked[person].count(
-    id => timetable.get(id) is some(meeting) and not meeting.slot.has_begun(now)
-  )
-  to_come >= timetable.show.venue.slots.count(slot => is_available(timetable, person, slot, now))
+  to_come = meetings_to_come(timetable, person, now)
+  proof overfills_unless_a_slot_is_spare(timetable, request, person, now, to_come)
+  for at, slot in timetable.show.venue.slots {
+    invariant are_taken_if_usable(
+      timetable,
+      request,
+      to_come,
+      timetable.show.venue.slots[..at],
+      now,
+    )
+
+    if not is_available(timetable, person, slot, now) { continue }
+    if to_come.any(meeting => meeting.slot == slot) { continue }
+    if could_use_its_slot(timetable, request.at(slot), now) { return false }
+    for meeting in to_come {
+      if could_use_its_slot(timetable, Meeting { ..meeting, slot }, now) { return false }
+    }
+  }
+
+  true
+}
+
+fn meetings_to_come(timetable: Timetable, person: PersonId, now: Minute) -> List<Meeting> {
+  require timetable.show.people.has(person)
+  claim every meeting: Meeting {
+    result.has(meeting) == is_to_come(timetable, person, now, meeting)
+  }
+
+  held = timetable.show.booked[person].filter_map(id => timetable.get(id))
+  prove every id in timetable.show.booked[person] {
+    if timetable.held(id) is some(meeting) { held.has(meeting) }
+  }
+
+  prove every meeting: Meeting {
+    if is_to_come(timetable, person, now, meeting) { held.has(meeting) }
+  } by {
+    prove timetable.show.booked[person].has(meeting.id)
+  }
+
+  held.filter(meeting => not meeting.slot.has_begun(now))
+}
+
+// Returns true if the meeting could have its slot, were it not for its parties' other meetings.
+fn could_use_its_slot(timetable: Timetable, meeting: Meeting, now: Minute) -> Bool {
+  require timetable.show.people.has(meeting.buyer), timetable.show.people.has(meeting.exhibitor)
+  claim result == suits_both(timetable, meeting.buyer, meeting.exhibitor, meeting.slot, now)
+
+  is_available(timetable, meeting.buyer, meeting.slot, now)
+    and is_available(timetable, meeting.exhibitor, meeting.slot, now)
 }
 
 // Returns true if the person could use the slot, were it not for their other meetings.

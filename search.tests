@@ -157,6 +157,15 @@ test "such a diary is noticed at once, however high the limits are" {
   expect show.propose(request, before_opening, effort) fails :no_room
 }
 
+test "a slot that's listed twice doesn't hide a full diary" {
+  var show = Show.new(Venue { slots: [slot(0), slot(0)], walks: [[0]] })
+  show.add_person(ann, :buyer(0))
+  show.add_person(acme, :exhibitor)
+  book(edit show, meeting_at(1, ann, acme, 0))
+  effort = Effort { max_steps: 0 }
+  expect show.propose(request_for(2, ann, acme), before_opening, effort) fails :no_room
+}
+
 test "a diary isn't full if a booked meeting could use its free slot" {
   (start, request) = show_with_lunch(40)
   var show = start

@@ -365,27 +365,84 @@ spec fn suits_both(
     and would_be_there(timetable.show.people, timetable.absence, b, slot)
 }
 
-// Says that no plan could book this person another meeting.
-spec fn is_beyond_help(timetable: Timetable, person: PersonId, now: Minute) -> Bool {
-  every rival: Plan {
-    if timetable.allows(rival, now) { not rival.booking.involves(person) }
+// A person's meetings to come are each in a slot of their own, which they could use.
+proof fn each_has_its_own_slot(timetable: Timetable, person: PersonId, now: Minute) {
+  spec to_come = still_to_come(timetable, person, now)
+
+  require timetable.is_valid(now), timetable.show.people.has(person)
+
+  claim every meeting in to_come {
+    timetable.held(meeting.id) == meeting
+      and meeting.involves(person)
+      and meeting.slot.start > now
+      and timetable.could_hold(meeting)
+  }
+
+  claim to_come.all_distinct(meeting => meeting.slot)
+}
+
+spec fn are_taken_if_usable(
+  timetable: Timetable,
+  request: Request,
+  to_come: [Meeting],
+  slots: [Span],
+  now: Minute,
+) -> Bool {
+  every slot in slots {
+    if is_usable(timetable, request, to_come, slot, now) {
+      any meeting in to_come { meeting.slot == slot }
+    }
   }
 }
 
-proof fn no_spare_slot(timetable: Timetable, person: PersonId, now: Minute) {
+// With the new meeting, they outnumber the usable slots, unless one of those is free.
+proof fn overfills_unless_a_slot_is_spare(
+  timetable: Timetable,
+  request: Request,
+  person: PersonId,
+  now: Minute,
+  to_come: [Meeting],
+) {
   require timetable.is_valid(now), timetable.show.people.has(person)
+  require every meeting: Meeting {
+    to_come.has(meeting) == is_to_come(timetable, person, now, meeting)
+  }
 
-  spec to_come = timetable.show.booked[person].keys()
-    .filter(id => timetable.held(id) is some(meeting) and meeting.slot.start > now)
-  spec slots = timetable.show.venue.slots.filter(
-    slot => slot.start > now and is_clear_of(timetable.absences(person), slot)
-  )
-  claim if to_come.size >= slots.size { is_beyond_help(timetable, person, now) }
+  claim overfills(timetable, request, person, now)
+    == are_taken_if_usable(timetable, request, to_come, timetable.show.venue.slots, now)
 
-  prove every rival: Plan {
-    if timetable.allows(rival, now) and rival.booking.involves(person) { to_come.size < slots.size }
-  } by {
-    needs_a_spare_slot(rival, timetable, now, person, to_come, slots)
+  each_has_its_own_slot(timetable, person, now)
+  others = still_to_come(timetable, person, now)
+  usable = usable_slots(timetable, request, others, now)
+  taken = others.map(meeting => meeting.slot)
+  prove every meeting: Meeting { to_come.has(meeting) == others.has(meeting) }
+  prove every slot: Span {
+    taken.has(slot) == any meeting in to_come { meeting.slot == slot }
+  }
+
+  prove every slot: Span {
+    usable.has(slot)
+      == (timetable.show.venue.slots.has(slot)
+        and is_usable(timetable, request, to_come, slot, now))
+  }
+
+  prove every slot in taken { usable.has(slot) }
+  pigeonhole(taken, slot => slot, usable)
+  if every slot in usable { taken.has(slot) } { pigeonhole(usable, slot => slot, taken) }
+}
+
+proof fn overfull_has_no_plan(
+  timetable: Timetable,
+  request: Request,
+  person: PersonId,
+  now: Minute,
+) {
+  require timetable.is_valid(now), person == request.buyer or person == request.exhibitor
+  require overfills(timetable, request, person, now)
+  claim every rival: Plan { not answers(rival, timetable, request, now) } by {
+    if answers(rival, timetable, request, now) {
+      needs_a_spare_slot(rival, timetable, request, person, now)
+    }
   }
 }
 
@@ -395,50 +452,38 @@ spec fn after(rival: Plan, meeting: Meeting) -> Meeting {
   move.moved()
 }
 
-// Each of a person's meetings to come needs a slot of its own, and so does the new one.
+// Each of a person's meetings to come needs a usable slot of its own, and so does the new one.
 proof fn needs_a_spare_slot(
   rival: Plan,
   timetable: Timetable,
-  now: Minute,
+  request: Request,
   person: PersonId,
-  to_come: [MeetingId],
-  slots: [Span],
+  now: Minute,
 ) {
-  require timetable.is_valid(now), timetable.allows(rival, now), rival.booking.involves(person)
-  require to_come.all_distinct(id => id)
-  require every id in to_come {
-    timetable.held(id) is some(meeting) and meeting.involves(person) and meeting.slot.start > now
-  }
+  require timetable.is_valid(now), answers(rival, timetable, request, now)
+  require rival.booking.involves(person)
+  claim not overfills(timetable, request, person, now)
 
-  require every slot in timetable.show.venue.slots {
-    if slot.start > now and is_clear_of(timetable.absences(person), slot) { slots.has(slot) }
-  }
-
-  claim to_come.size < slots.size
-
-  meetings = to_come.map(id => after(rival, timetable.meeting(id))) + [rival.booking]
-  prove every at, id in to_come {
-    meetings[at].id == id
-      and meetings[at].involves(person)
-      and slots.has(meetings[at].slot)
+  each_has_its_own_slot(timetable, person, now)
+  to_come = still_to_come(timetable, person, now)
+  usable = usable_slots(timetable, request, to_come, now)
+  meetings = to_come.map(meeting => after(rival, meeting)) + [rival.booking]
+  prove every at, meeting in to_come {
+    meetings[at].involves(person)
+      and usable.has(meetings[at].slot)
       and can_both_be_held(timetable.show.venue, rival.booking, meetings[at])
   } by {
-    is_still_held(rival, timetable, now, timetable.meeting(id))
+    is_still_held(rival, timetable, now, meeting)
   }
 
   prove every j in 0..to_come.size {
     every i in 0..j { meetings[i].slot != meetings[j].slot }
   } by {
-    are_still_apart(
-      rival,
-      timetable,
-      now,
-      timetable.meeting(to_come[i]),
-      timetable.meeting(to_come[j]),
-    )
+    are_still_apart(rival, timetable, now, to_come[i], to_come[j])
   }
 
-  pigeonhole(meetings, meeting => meeting.slot, slots)
+  prove usable.has(rival.booking.slot)
+  pigeonhole(meetings, meeting => meeting.slot, usable)
 }
 
 proof fn is_still_held(rival: Plan, timetable: Timetable, now: Minute, meeting: Meeting) {
