@@ -53,6 +53,7 @@ You choose the ids of people and meetings. Times are minutes from any moment tha
 
 - `Effort` limits a search, by default to 3 moves and 1,000,000 steps. `NoRoom` means that there's no way within that many moves. `OutOfSteps` means that the search stopped before it knew, so try again with more steps before you turn the pair away. The default can run out on a nearly full diary of about 35 slots or more.
 - A diary that's plainly full gets `NoRoom` at once, whatever the limits. That's when the meeting that needs a slot, with one party's others that haven't begun, outnumber the slots that at least one of them could use. A meeting could use any slot that hasn't begun and for which neither party is away.
+- **Raising both limits can make a search take minutes,** and the show can't be changed meanwhile. With 17 slots, a stand whose one free slot suited only a pinned meeting took about 2 minutes to refuse at 8 moves. So raise `max_steps` by degrees, since it's what bounds the time.
 - If `accept` or `accept_absence` fails with `Stale`, propose again.
 - A proposal is plain data, so it can wait in a message, even across a restart. The keys of its `diaries` are the people to tell.
 - A proposal holds a copy of each of those people's meetings and absences. So keep it within your service, and show people just its `booking` and `moves`.
@@ -71,7 +72,7 @@ Give `propose_absence` the person's whole list of absences, with any that they h
 - Proposals that touch those buyers go stale, and so do all that touch the exhibitor, even if no meeting goes. Naming the same hall twice changes nothing. Each later request still names its own hall.
 
 ### Speed
-In a test with 7,000 people, 48 slots and 80,000 requests, booking them all took about 6 s, the slowest search 4 ms, and restoring the show 0.3 s. A search that used up the default steps took 10 ms. In that show, 1,000 absences of two hours took 0.3 s, or about as long as booking their meetings anew. Asking to move each of its 3,000 stands took 0.2 s in all.
+In a test with 7,000 people, 48 slots and 80,000 requests, booking them all took about 6 s, the slowest search 4 ms, and restoring the show 0.3 s. A search that used up the default steps took 10 ms, and refusing a plainly full diary of 279 slots took under 1 ms. In that show, 1,000 absences of two hours took 0.3 s, or about as long as booking their meetings anew. Asking to move each of its 3,000 stands took 0.2 s in all.
 
 ## What's proved
 These hold for every call that returns. Tampering with a proposal or a snapshot can't break them, though it can make a stale proposal look fresh (see the next section).
@@ -137,6 +138,7 @@ These are only tested:
 - Cancelling just the stranded meetings is enough to get a proposal, with no more steps than the refusal took.
 - Rescues go earliest first, each with all of the `Effort` and the diaries that the earlier ones left. Their moves make up the proposal, and one that runs out of steps makes the whole answer `OutOfSteps`.
 - An absence takes about as long as booking its meetings anew.
+- A plainly full diary of 279 slots is refused in well under a second, and a full stand's absence names the meeting to cancel.
 - A search keeps to `max_steps`, and gives the same answer with fewer steps unless it runs out. The default never runs out in one show of 80,000 random requests.
 - No call's time grows much faster than the number of people and meetings, for diaries of a given length.
 - A moved meeting tries the nearest slots first.
