@@ -134,3 +134,23 @@ fn main() -> Result<(), Box<dyn Error>> {
     report_late_flight(&mut show, CAT, 600)?;
     move_stand(&mut show, ACME, 0, 1)
 }
+
+#[test]
+fn the_organizer_carries_on_after_an_absence_runs_out_of_steps() -> Result<(), Box<dyn Error>> {
+    // The slots overlap, so Bob's day is full though half of them are unused.
+    let slots = (540..636).map(|start| Span { start, end: start + 2 }).collect();
+    let mut show = Show::new(&Venue { slots, walks: vec![vec![0]] })?;
+    show.add_person(BOB, &Role::Buyer { quota: 0 })?;
+    show.add_person(ACME, &Role::Exhibitor)?;
+    for id in 0..48 {
+        arrange(&mut show, &Request::with_defaults(MeetingId(id), BOB, ACME, 0))?;
+    }
+    let late = [Span { start: NOW, end: 542 }];
+    let answer = show.propose_absence(BOB, &late, NOW, &Effort::with_defaults());
+    assert!(matches!(answer, Err(stet::Error::Failed(Problem::OutOfSteps))));
+
+    let before = show.snapshot()?;
+    report_late_flight(&mut show, BOB, 542)?;
+    assert_eq!(show.snapshot()?, before);
+    Ok(())
+}
