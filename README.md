@@ -63,7 +63,7 @@ Give `propose_absence` the person's whole list of absences, with any that they h
 
 - `Stranded` lists each covered meeting that has begun, is pinned or has no room, with the reason. Cancel just those, and the same request gets a proposal. Or unpin one, and ask again.
 - **Going one at a time may strand a meeting that a wider search could save.** An earlier rescue can take the only slot that a later one could use. A higher `max_moves` may help.
-- If any rescue runs out of steps, the answer is `OutOfSteps`, and nothing is called stranded.
+- If any rescue runs out of steps, the answer is `OutOfSteps`, and nothing is called stranded. The absence isn't recorded, so try again with more steps.
 
 ### A stand that moves
 `move_stand` takes effect at once. The exhibitor's meetings that are in hall `from` and haven't begun go to hall `to`, even pinned ones, and keep their times. It returns them earliest first, so that you can tell the buyers.

@@ -83,6 +83,11 @@ fn report_late_flight(
             }
             propose(show)?
         }
+        // Nothing has changed. A real service would try again with more steps.
+        Err(stet::Error::Failed(problem @ Problem::OutOfSteps)) => {
+            println!("  not recorded: {problem}");
+            return Ok(());
+        }
         answer => answer?,
     };
 
