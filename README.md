@@ -54,7 +54,9 @@ You choose the ids of people and meetings. Times are minutes from any moment tha
 - `Effort` limits a search, by default to 3 moves and 1,000,000 steps. `NoRoom` means that there's no way within that many moves. `OutOfSteps` means that the search stopped before it knew, so try again with more steps before you turn the pair away. The default can run out on a nearly full diary of about 35 slots or more.
 - A diary that's plainly full gets `NoRoom` at once, whatever the limits. That's when the meeting that needs a slot, with one party's others that haven't begun, outnumber the slots that at least one of them could use. A meeting could use any slot that hasn't begun and for which neither party is away.
 - **Raising both limits can make a search take minutes,** and the show can't be changed meanwhile. With 17 slots, a stand whose one free slot suited only a pinned meeting took about 2 minutes to refuse at 8 moves. So raise `max_steps` by degrees, since it's what bounds the time.
-- If `accept` or `accept_absence` fails with `Stale`, propose again.
+- If `accept` fails with `Stale`, **check which hall the stand is in now,** and then propose again. The show doesn't record that, so the old request would book the old hall.
+- If `accept_absence` fails with `Stale`, **read the person's absences again** with `person(id)`, make your change to that list, and propose it. The old list would erase any absence that was added meanwhile.
+- Let no other caller change the show between that check or read and the proposal, even the first time. A change that comes before a proposal can't make it stale.
 - A proposal is plain data, so it can wait in a message, even across a restart. The keys of its `diaries` are the people to tell.
 - A proposal holds a copy of each of those people's meetings and absences. So keep it within your service, and show people just its `booking` and `moves`.
 
@@ -144,7 +146,7 @@ These are only tested:
 - A moved meeting tries the nearest slots first.
 - Which `Problem` a refusal gives, except where a proved rule names it, and which two meetings `move_stand` names in a `Clash`.
 - A chain of 255 moves fits in an ordinary thread's stack.
-- Values cross to and from Rust intact, and callers on several threads can compete for one diary.
+- Values cross to and from Rust intact, and callers on several threads can compete for one diary. If each reads a person's absences again after `Stale`, none is lost.
 
 Small shows are also run beside a model that tries every timetable and shares no code with the claims, in case a claim says the wrong thing.
 

@@ -17,7 +17,8 @@ pub type Problem =
   | away(person: PersonId, meeting: MeetingId)
   // Someone couldn't attend both of these.
   | clash(MeetingId, MeetingId)
-  // This person's diary isn't the one that the proposal was made from. Ask for a new proposal.
+  // This person's diary isn't the one that the proposal was made from. Check the stand's hall, or
+  // read the absences again, and then ask for a new proposal.
   | stale(PersonId)
   // The meeting would be put in, or taken out of, a slot that has begun.
   | too_late(MeetingId)

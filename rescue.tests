@@ -265,3 +265,19 @@ test "a stand that's full but for lunch is told which meeting to cancel, and tha
   _ = show.cancel(first.id)
   expect show.propose_absence(acme, [slot(0)], before_opening).proposal.moves.is_empty()
 }
+
+test "a stale absence keeps the one that overtook it only if the absences are read again" {
+  var show = new_show()
+  meeting = meet(edit show, ann, acme, 930)
+  first = show.propose_absence(ann, [span(900, 930)], at(800)).proposal
+  second = show.propose_absence(ann, [span(930, 1000)], at(800)).proposal
+  show.accept_absence(first, at(800))
+  expect show.accept_absence(second, at(800)) fails :stale(ann)
+  expect show.propose_absence(ann, second.absence.spans, at(800)).proposal.moves
+    == [move(meeting, 900)]
+
+  both = show.person(ann).absences + second.absence.spans
+  show.accept_absence(show.propose_absence(ann, both, at(800)).proposal, at(800))
+  expect show.diary(ann) == [move(meeting, 1000).moved()]
+  expect show.person(ann).absences == [span(900, 930), span(930, 1000)]
+}

@@ -48,7 +48,8 @@ fn arrange(show: &mut Show, request: &Request) -> Result<(), Box<dyn Error>> {
         answer => answer?,
     };
 
-    // A real service would ask the people involved first, and propose again if this were stale.
+    // A real service would ask the people involved first. If this were then stale, it would check
+    // which hall the stand is in now, and propose again.
     show.accept(&offer.proposal, NOW)?;
 
     println!("{}", clock(offer.proposal.booking.slot.start));
@@ -64,6 +65,7 @@ fn report_late_flight(
     println!("{}'s flight is late, until {}", name(buyer), clock(arrives));
 
     // The list replaces all of their absences, so it has to have those that they had already.
+    // If the proposal went stale, a real service would start again from here.
     let mut absences = show.person(buyer)?.absences;
     absences.push(Span { start: NOW, end: arrives });
 

@@ -159,6 +159,41 @@ fn late_buyers_who_race_for_an_exhibitors_free_slots_all_keep_their_meetings() {
 }
 
 #[test]
+fn desks_that_race_to_add_an_absence_lose_none_if_they_read_the_list_again() {
+    let mut show = show_with_slots(9);
+    let meeting = book(&mut show, 0);
+    let (show, all_proposed) = (Mutex::new(show), std::sync::Barrier::new(8));
+    thread::scope(|scope| {
+        for desk in 0..8 {
+            let (show, all_proposed, buyer) = (&show, &all_proposed, meeting.buyer);
+            scope.spawn(move || {
+                let propose = || {
+                    let show = show.lock().unwrap();
+                    let mut absences = show.person(buyer).unwrap().absences;
+                    absences.push(slot(desk));
+                    show.propose_absence(buyer, &absences, NOW, &Effort::with_defaults()).unwrap()
+                };
+                let mut offer = propose();
+                all_proposed.wait();
+                loop {
+                    let outcome = show.lock().unwrap().accept_absence(&offer.proposal, NOW);
+                    match outcome {
+                        Err(Error::Failed(Problem::Stale(_))) => offer = propose(),
+                        other => return other.unwrap(),
+                    }
+                }
+            });
+        }
+    });
+
+    let show = show.into_inner().unwrap();
+    let mut absences = show.person(meeting.buyer).unwrap().absences;
+    absences.sort_by_key(|away| away.start);
+    assert_eq!(absences, (0..8).map(slot).collect::<Vec<_>>());
+    assert_eq!(show.diary(ACME).unwrap(), [Meeting { slot: slot(8), ..meeting }]);
+}
+
+#[test]
 fn a_stand_that_cannot_be_reached_in_time_is_not_moved() {
     let mut show = show_with_slots(2);
     let meetings = [book(&mut show, 0), book(&mut show, 1)];
