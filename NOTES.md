@@ -29,7 +29,7 @@
 - Proposals stay within the service, since each holds a copy of the diaries that it touches.
 - A diary changes when a meeting in it is booked, moved, cancelled, pinned, unpinned or put in another hall, or its absences are replaced by a different list. An exhibitor's also changes when their stand moves to another hall. Undoing the change doesn't revive a proposal. Setting a pin or absences to what they already are isn't a change.
 - A proposal touches the diaries of the new meeting's pair or of the absent person, and of both parties to each meeting that it moves. It reserves nothing, not even its id: if another pair's meeting takes that first, it's refused as `DuplicateMeeting`.
-- A slot has begun from its first minute. To give people notice, pass a later `now`.
+- A slot has begun from its first minute. To give people notice of a booking, pass a later `now`. An absence or a stand's move needs the true time.
 - Any slot will do for any meeting, whatever its length. Slots may overlap, and may be listed in any order.
 - A proposal's move changes a meeting's slot, and never its hall. Slots nearer to the old one are tried first, but it may go to another day.
 - A request may name the only slot that will do. That binds the booking alone, so pin the meeting to keep it there.

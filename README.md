@@ -57,6 +57,7 @@ You choose the ids of people and meetings. Times are minutes from any moment tha
 - If `accept` fails with `Stale`, **check which hall the stand is in now,** and then propose again. The show doesn't record that, so the old request would book the old hall.
 - If `accept_absence` fails with `Stale`, **read the person's absences again** with `person(id)`, make your change to that list, and propose it. The old list would erase any absence that was added meanwhile.
 - Let no other caller change the show between that check or read and the proposal, even the first time. A change that comes before a proposal can't make it stale.
+- To give people notice of a booking, pass a later `now` to `propose` and `accept`. **Give the true time for an absence or a stand's move.** A later one makes a meeting count as begun, so it's stranded when it could be rescued, or left in the old hall.
 - A proposal is plain data, so it can wait in a message, even across a restart. The keys of its `diaries` are the people to tell.
 - A proposal holds a copy of each of those people's meetings and absences. So keep it within your service, and show people just its `booking` and `moves`.
 

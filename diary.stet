@@ -392,6 +392,7 @@ pub data AbsenceOffer {
 // Works out how to replace all of a person's absences without losing a meeting, and changes
 // nothing. The meetings that they'd miss are given new slots one at a time, earliest first, and
 // `effort` limits each of those searches. That may strand one that a wider search could save.
+// Give the true time as `now`, since a meeting that seems to have begun is stranded.
 export fn Show.propose_absence(
   self,
   person: PersonId,

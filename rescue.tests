@@ -281,3 +281,14 @@ test "a stale absence keeps the one that overtook it only if the absences are re
   expect show.diary(ann) == [move(meeting, 1000).moved()]
   expect show.person(ann).absences == [span(900, 930), span(930, 1000)]
 }
+
+test "a later time than the true one strands a meeting, and leaves it behind when the stand moves" {
+  var show = new_show()
+  meeting = meet(edit show, ann, acme, 900)
+  late = [span(800, 930)]
+  expect show.propose_absence(ann, late, at(850)).proposal.moves == [move(meeting, 930)]
+  expect show.propose_absence(ann, late, at(905)) fails stranded([(meeting, :begun)])
+
+  expect show.move_stand(acme, 0, 1, at(905)).is_empty()
+  expect show.move_stand(acme, 0, 1, at(850)) == [Meeting { ..meeting, hall: 1 }]
+}

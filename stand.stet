@@ -52,7 +52,8 @@ spec fn lists_those_to_go(list: [Meeting], move: StandMove, show: Show) -> Bool 
 // Puts an exhibitor's meetings that are in hall `from`, and haven't begun, in hall `to`. Returns
 // them as they now are, earliest first. If that would leave anyone too little time to walk, it's
 // refused as a `clash`, and none of them goes. A move between two different halls changes the
-// exhibitor's diary, even if no meeting goes.
+// exhibitor's diary, even if no meeting goes. Give the true time as `now`, since a meeting that
+// seems to have begun is left behind.
 export fn Show.move_stand(
   edit self,
   exhibitor: PersonId,
