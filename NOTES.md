@@ -1,7 +1,7 @@
 # Notes
 
 ## Open questions about the spec
-- **What should moving a stand do if it leaves someone too little time to walk?** The ticket says that the meetings go, and doesn't mention walks. Rule 1 outranks that, and the ticket rules out changing a time, cancelling a meeting or moving just some. So the whole move is refused as `Clash`, which names two meetings. The service has to cancel or rebook one of them, and ask again.
+- **What should moving a stand do if it leaves someone too little time to walk?** The ticket says that the meetings go, and doesn't mention walks. Rule 1 outranks that, and the ticket rules out changing a time, cancelling a meeting or moving just some. So the whole move is refused as `Clash`, which names two meetings. The service has to cancel one of them, move the stand, and then rebook.
 
 ## Rules that must always hold
 1. Nobody has two meetings at once, or too little time to walk between them.

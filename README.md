@@ -71,7 +71,8 @@ Give `propose_absence` the person's whole list of absences, with any that they h
 ### A stand that moves
 `move_stand` takes effect at once. The exhibitor's meetings that are in hall `from` and haven't begun go to hall `to`, even pinned ones, and keep their times. It returns them earliest first, so that you can tell the buyers.
 
-- **If the new hall would leave anyone too little time to walk, the answer is `Clash`, and no meeting goes.** It names a meeting that was to go, and one that it would clash with. Cancel or rebook either, and ask again, since there may be more.
+- **If the new hall would leave anyone too little time to walk, the answer is `Clash`, and no meeting goes.** It names a meeting that was to go, and one that it would clash with. There may be more.
+- After a `Clash`, **cancel, then move the stand, and then rebook.** Cancel either meeting and ask again, until the stand has moved. Only then request the cancelled ones, each in the hall where its stand now is. Before that, there may be no room for a meeting that fits afterward.
 - Proposals that touch those buyers go stale, and so do all that touch the exhibitor, even if no meeting goes. Naming the same hall twice changes nothing. Each later request still names its own hall.
 
 ### Speed

@@ -1,6 +1,6 @@
 // The numbered tests are the cases of the ticket that first asked for this.
 
-import ./samples { acme, ann, bob, bolt, book, request_for }
+import ./samples { acme, ann, bob, bolt, book, cat, request_for }
 
 // Times here are written as on a clock, so 930 is half past nine.
 fn at(time: Int) -> Minute { i32(time / 100 * 60 + time % 100) }
@@ -212,4 +212,25 @@ test "a stand whose meetings have all begun leaves its proposals stale, but only
   expect show.move_stand(acme, 0, 2, at(905)) fails :unknown_hall(2)
   expect show.snapshot() == start.snapshot()
   show.accept(proposal, at(905))
+}
+
+test "a meeting that's cancelled for a clash may only fit again once the stand has moved" {
+  slots = [900, 930, 1000].map(time => slot_at(time))
+  var show = Show.new(Venue { slots, walks: far_halls })
+  for buyer in [ann, bob, cat] { show.add_person(buyer, :buyer(2)) }
+  for exhibitor in [acme, bolt] { show.add_person(exhibitor, :exhibitor) }
+  with_ann = meet(edit show, ann, acme, 900)
+  with_bob = meet(edit show, bob, acme, 930)
+  with_cat = meet(edit show, cat, acme, 1000)
+  with_bolt = meet(edit show, ann, bolt, 930)
+  expect show.move_stand(acme, 0, 1, at(800)) fails :clash(with_ann.id, with_bolt.id)
+
+  _ = show.cancel(with_ann.id)
+  again = request_for(Int(with_ann.id), ann, acme, hall: 1)
+  expect show.propose(again, at(800)) fails :no_room
+
+  expect show.move_stand(acme, 0, 1, at(800)) == [in_hall(with_bob, 1), in_hall(with_cat, 1)]
+  proposal = show.propose(again, at(800)).proposal
+  expect proposal.booking == in_hall(with_ann, 1)
+  expect proposal.moves.map(move => (move.meeting, move.to)) == [(with_bolt, slot_at(1000))]
 }

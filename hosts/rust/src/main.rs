@@ -106,7 +106,8 @@ fn move_stand(
 ) -> Result<(), Box<dyn Error>> {
     println!("{}'s stand moves from hall {from} to hall {to}", name(exhibitor));
     let moved = match show.move_stand(exhibitor, from, to, NOW) {
-        // Nothing has changed. A real service would cancel or rebook one of the two, and ask again.
+        // Nothing has changed. A real service would cancel one of the two, move the stand, and only
+        // then rebook it.
         Err(stet::Error::Failed(problem @ Problem::Clash(..))) => {
             println!("  refused: {problem}");
             return Ok(());
