@@ -1,7 +1,7 @@
 # Notes
 
 ## Open questions about the spec
-- **What should moving a stand do if it leaves someone too little time to walk?** The ticket says that the meetings go, and doesn't mention walks. Rule 1 outranks that, and the ticket rules out changing a time, cancelling a meeting or moving just some. So the whole move is refused as `Clash`, which names two meetings. The service has to cancel one of them, move the stand, and then rebook.
+None.
 
 ## Rules that must always hold
 1. Nobody has two meetings at once, or too little time to walk between them.
@@ -19,6 +19,7 @@
 13. A stand is never half moved: of the meetings that are to go, all go or none does.
 14. Once a stand has moved to another hall, every earlier proposal that touches its exhibitor is stale.
 15. "No room" is said only when there's no way within the moves allowed.
+16. A stand's move that would leave anyone too little time to walk is refused whole.
 
 ## Other rules
 - Every booked meeting counts toward a quota, even a second one with the same exhibitor. The library isn't told who turned up, so the service cancels one that was missed.
