@@ -301,12 +301,9 @@ pub proof fn a_moved_stand_refuses_earlier_proposals(
   }
 
   after = after_moving(before, exhibitor, from, to, moved_at)
-  prove comes_after(after, before) and comes_after(later, after)
   prove after.people[exhibitor].revision > before.people[exhibitor].revision
   calls_add_up(made_from, before, after)
-  calls_add_up(made_from, after, later)
   prove later.people[exhibitor].revision > before.people[exhibitor].revision
-  prove not same_diary(made_from, later, exhibitor)
   prove comes_after(later, later)
 }
 

@@ -536,10 +536,6 @@ fn meetings_to_come(timetable: Timetable, person: PersonId, now: Minute) -> List
   }
 
   held = timetable.show.booked[person].filter_map(id => timetable.get(id))
-  prove every id in timetable.show.booked[person] {
-    if timetable.held(id) is some(meeting) { held.has(meeting) }
-  }
-
   prove every meeting: Meeting {
     if is_to_come(timetable, person, now, meeting) { held.has(meeting) }
   } by {

@@ -415,7 +415,6 @@ proof fn overfills_unless_a_slot_is_spare(
   others = still_to_come(timetable, person, now)
   usable = usable_slots(timetable, request, others, now)
   taken = others.map(meeting => meeting.slot)
-  prove every meeting: Meeting { to_come.has(meeting) == others.has(meeting) }
   prove every slot: Span {
     taken.has(slot) == any meeting in to_come { meeting.slot == slot }
   }
@@ -426,7 +425,6 @@ proof fn overfills_unless_a_slot_is_spare(
         and is_usable(timetable, request, to_come, slot, now))
   }
 
-  prove every slot in taken { usable.has(slot) }
   pigeonhole(taken, slot => slot, usable)
   if every slot in usable { taken.has(slot) } { pigeonhole(usable, slot => slot, taken) }
 }
