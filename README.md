@@ -52,9 +52,9 @@ You choose the ids of people and meetings. Times are minutes from any moment tha
 | `snapshot()`, `Show::restore(&snapshot)` | Turn a show into plain data, and back |
 
 - `Effort` limits a search, by default to 3 moves and 1,000,000 steps. `NoRoom` means that there's no way within that many moves. `OutOfSteps` means that the search stopped before it knew, so try again with more steps before you turn the pair away. The default can run out on a nearly full diary of about 35 slots or more.
-- A diary that's plainly full gets `NoRoom` at once, whatever the limits. That's when the meeting that needs a slot, with one party's others that haven't begun, outnumber the slots that at least one of them could use. A meeting could use any slot that hasn't begun and for which neither party is away.
+- A diary that's plainly full gets `NoRoom` at once, whatever the limits. That's when the meeting that needs a slot, and one party's others that have one and haven't begun, outnumber the slots that at least one of them could use. A meeting could use any slot that hasn't begun and for which neither party is away.
 - **Raising both limits can make a search take minutes,** and the show can't be changed meanwhile. With 17 slots, a stand whose one free slot suited only a pinned meeting took about 2 minutes to refuse at 8 moves. So raise `max_steps` by degrees, since it's what bounds the time.
-- If `accept` fails with `Stale`, **check which hall the stand is in now,** and then propose again. The show doesn't record that, so the old request would book the old hall.
+- If `accept` fails with `Stale`, **check which hall the stand is in now,** and then propose again. The show doesn't record that, so the old request may name a hall that the stand has left.
 - If `accept_absence` fails with `Stale`, **read the person's absences again** with `person(id)`, make your change to that list, and propose it. The old list would erase any absence that was added meanwhile.
 - Let no other caller change the show between that check or read and the proposal, even the first time. A change that comes before a proposal can't make it stale.
 - To give people notice of a booking, pass a later `now` to `propose` and `accept`. **Give the true time for an absence or a stand's move.** A later one makes a meeting count as begun, so it's stranded when it could be rescued, or left in the old hall.

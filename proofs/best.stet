@@ -395,7 +395,7 @@ spec fn are_taken_if_usable(
   }
 }
 
-// With the new meeting, they outnumber the usable slots, unless one of those is free.
+// A party's meetings and the new one outnumber the usable slots, unless one of those is free.
 proof fn overfills_unless_a_slot_is_spare(
   timetable: Timetable,
   request: Request,
