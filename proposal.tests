@@ -1,6 +1,7 @@
 import ./meeting { MeetingId }
 import ./samples {
-  acme, ann, before_opening, bob, bolt, book, cat, cogs, draft, meeting_at, sample_show, slot,
+  acme, ann, before_opening, bob, bolt, book, cat, cogs, draft, meeting_at, request_for,
+  sample_show, slot,
 }
 
 fn bob_and_acme() -> Meeting { meeting_at(1, bob, acme, 0) }
@@ -91,6 +92,18 @@ test "a slot that has begun is closed" {
     MeetingId(1)
   )
   show.accept(draft(show, booking, [move]), 29)
+}
+
+test "being stale is reported before a taken id, and a taken id before being too late" {
+  var show = sample_show(4)
+  show.set_absences(ann, [slot(2), slot(3)])
+  proposal = show.propose(request_for(1, ann, acme), before_opening).proposal
+  expect proposal.booking.slot == slot(0)
+  expect show.accept(proposal, 0) fails :too_late(MeetingId(1))
+  book(edit show, meeting_at(1, bob, bolt, 1))
+  expect show.accept(proposal, 0) fails :duplicate_meeting(MeetingId(1))
+  show.set_absences(ann, [slot(3), slot(2)])
+  expect show.accept(proposal, 0) fails :stale(ann)
 }
 
 test "a booking that can't be held is refused" {

@@ -4,7 +4,8 @@ import ./meeting { MeetingId }
 import ./proposal { Move }
 import ./quota { Shortfall }
 import ./samples {
-  acme, ann, before_opening, bob, bolt, book, cat, cogs, guest, meeting_at, show_with_lunch, slot,
+  acme, ann, before_opening, bob, bolt, book, cat, cogs, guest, meeting_at, request_for,
+  show_with_lunch, slot,
 }
 import ./venue { Span, Venue }
 
@@ -291,4 +292,31 @@ test "a later time than the true one strands a meeting, and leaves it behind whe
 
   expect show.move_stand(acme, 0, 1, at(905)).is_empty()
   expect show.move_stand(acme, 0, 1, at(850)) == [Meeting { ..meeting, hall: 1 }]
+}
+
+test "a stranded meeting may fit if it's requested again once the absence is accepted" {
+  var show = new_show()
+  _ = meet(edit show, ann, acme, 930)
+  for time in [1000, 1030] { _ = meet(edit show, ann, cogs, time) }
+  with_acme = meet(edit show, bob, acme, 900)
+  with_cogs = meet(edit show, bob, cogs, 930)
+  with_bolt = meet(edit show, bob, bolt, 1030, hall: 1)
+  (away, effort) = ([span(800, 1000)], Effort { max_moves: 2 })
+  expect show.propose_absence(acme, away, at(800), effort) fails stranded([(with_acme, :no_room)])
+
+  _ = show.cancel(with_acme.id)
+  show.accept_absence(show.propose_absence(acme, away, at(800), effort).proposal, at(800))
+  proposal = show.propose(request_for(Int(with_acme.id), bob, acme), at(800), effort).proposal
+  expect proposal.booking.slot == slot_at(1030)
+  expect proposal.moves == [move(with_bolt, 900), move(with_cogs, 1000)]
+}
+
+test "of two slots that start together, a rescue takes the one that's listed first" {
+  (first, second) = each((span(930, 955), span(930, 950)), (span(930, 950), span(930, 955)))
+  var show = Show.new(Venue { slots: [slot_at(900), first, second], walks: [[0, 15], [15, 0]] })
+  show.add_person(ann, :buyer(2))
+  show.add_person(acme, :exhibitor)
+  meeting = meet(edit show, ann, acme, 900)
+  expect show.propose_absence(ann, [slot_at(900)], at(800)).proposal.moves
+    == [Move { meeting, to: first }]
 }

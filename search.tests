@@ -62,6 +62,20 @@ test "a request that makes no sense is refused" {
   expect show.propose(request, 0) fails problem
 }
 
+test "a request with several faults is refused for its id, hall, people and slot, in that order" {
+  var show = sample_show(4)
+  book(edit show, meeting_at(1, bob, bolt, 0))
+  (stranger, other_stranger) = (PersonId(98), PersonId(99))
+  (request, problem) = each(
+    (request_for(1, stranger, other_stranger, hall: 3), Problem.duplicate_meeting(MeetingId(1))),
+    (request_for(2, stranger, other_stranger, hall: 3), Problem.unknown_hall(3)),
+    (request_for(2, stranger, other_stranger), Problem.unknown_person(other_stranger)),
+    (request_for(2, acme, ann), Problem.not_a_buyer(acme)),
+    (request_for(2, ann, acme), Problem.unknown_slot(slot(4))),
+  )
+  expect show.propose(Request { ..request, slot: slot(4) }, before_opening) fails problem
+}
+
 // Ann is only there for slot 0. Acme's meetings fill all but the last slot, and each of their
 // buyers can only move one slot later.
 fn show_with_queue(length: Size) -> Show {
@@ -181,6 +195,23 @@ test "a diary isn't full if the new meeting could use its free slot" {
   show.set_absences(request.buyer, [])
   proposal = show.propose(request, before_opening).proposal
   expect proposal.booking.slot == slot(39) and proposal.moves.is_empty()
+}
+
+test "the count for a full diary ignores pins, but not a slot that has begun" {
+  var show = sample_show(3)
+  with_ann = meeting_at(1, ann, acme, 0)
+  book(edit show, Meeting { ..with_ann, is_pinned: true })
+  book(edit show, meeting_at(2, bob, acme, 1))
+  for buyer in [bob, cat] { show.set_absences(buyer, [slot(2)]) }
+  request = request_for(3, cat, acme)
+  expect show.propose(request, before_opening, Effort { max_steps: 0 }) fails :out_of_steps
+  expect show.propose(request, before_opening) fails :no_room
+  expect show.propose(request, 0, Effort { max_steps: 0 }) fails :no_room
+
+  show.set_pinned(with_ann.id, false)
+  proposal = show.propose(request, before_opening).proposal
+  expect proposal.booking.slot == slot(0)
+  expect proposal.moves == [Move { meeting: with_ann, to: slot(2) }]
 }
 
 test "both parties' meetings can give way, each to the nearest slot, unless one is pinned" {

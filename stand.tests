@@ -234,3 +234,34 @@ test "a meeting that's cancelled for a clash may only fit again once the stand h
   expect proposal.booking == in_hall(with_ann, 1)
   expect proposal.moves.map(move => (move.meeting, move.to)) == [(with_bolt, slot_at(1000))]
 }
+
+test "two stands that have to leave a hall can block each other, until a meeting is cancelled" {
+  var show = new_show(far_halls)
+  with_acme = meet(edit show, ann, acme, 900)
+  with_bolt = meet(edit show, ann, bolt, 930)
+  expect show.move_stand(acme, 0, 1, at(800)) fails :clash(with_acme.id, with_bolt.id)
+  expect show.move_stand(bolt, 0, 1, at(800)) fails :clash(with_bolt.id, with_acme.id)
+
+  _ = show.cancel(with_bolt.id)
+  expect show.move_stand(acme, 0, 1, at(800)) == [in_hall(with_acme, 1)]
+  expect show.move_stand(bolt, 0, 1, at(800)).is_empty()
+  proposal = show.propose(request_for(Int(with_bolt.id), ann, bolt, hall: 1), at(800)).proposal
+  expect proposal.booking == in_hall(with_bolt, 1) and proposal.moves.is_empty()
+}
+
+fn revisions(show: Show) -> List<Int> { [ann, bob, acme].map(id => show.person(id).revision) }
+
+// Stored snapshots and proposals have these numbers in them.
+test "a revision counts each meeting or list of absences that changes, and an empty move once" {
+  var show = new_show(far_halls)
+  _ = meet_both(edit show)
+  expect revisions(show) == [1, 1, 2]
+  _ = show.move_stand(acme, 0, 1, at(800))
+  expect revisions(show) == [2, 2, 4]
+  expect show.move_stand(acme, 0, 1, at(800)).is_empty()
+  expect revisions(show) == [2, 2, 5]
+
+  show.accept_absence(show.propose_absence(ann, [slot_at(900)], at(800)).proposal, at(800))
+  expect show.diary(ann).map(meeting => meeting.slot) == [slot_at(930)]
+  expect revisions(show) == [4, 2, 6]
+}
