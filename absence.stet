@@ -2,13 +2,11 @@
 
 import ./changes { Changes, check_fit, fits, has_no_clash }
 import ./diary { Show, could_be_held }
-import ./meeting { Meeting, MeetingId }
+import ./diary_copy { DiaryCopy, check_seen, check_seen_diary, has_seen, has_seen_diary }
+import ./meeting { Meeting }
 import ./person { Absence, PersonId, is_away, is_clear_of }
 import ./problem { Problem }
-import ./proposal {
-  DiaryCopy, Move, add_moves, check_seen, check_seen_diary, clashes_with_none, has_seen,
-  has_seen_diary, is_moved, may_be_made, moves_each_once,
-}
+import ./proposal { Move, add_moves, clashes_with_none, is_moved, may_be_made, moves_each_once }
 import ./venue { Minute }
 
 // A way to rearrange the diaries around someone's new absences. It's plain data, which can be

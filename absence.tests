@@ -1,3 +1,4 @@
+import ./meeting { MeetingId }
 import ./samples {
   acme, ann, before_opening, bob, book, cat, cogs, draft_absence, meeting_at, sample_show, slot,
 }

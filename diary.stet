@@ -9,12 +9,13 @@ import ./absence { AbsenceProposal }
 import ./changes {
   Changes, add_to_diaries, check_fit, fits, keeps_parties, put_all, raise_revisions,
 }
+import ./diary_copy { has_seen_diary }
 import ./meeting { Meeting, MeetingId, arrives_in_time, can_both_be_held }
 import ./person { Absence, Person, PersonId, Role, is_away, is_clear_of, would_be_there }
 import ./problem { Problem }
 import ./proposal {
-  Proposal, checked_changes, has_seen_diary, is_acceptable, is_fresh, is_moved, is_stale_for,
-  knows_everyone, touches,
+  Proposal, checked_changes, is_acceptable, is_fresh, is_moved, is_stale_for, knows_everyone,
+  touches,
 }
 import ./quota { Shortfall, find_shortfalls, lists_the_short }
 import ./rescue { covers_nothing, lists_the_stranded, rescue_all }

@@ -2,8 +2,9 @@
 
 import ./changes { Changes, check_fit, fits }
 import ./diary { Show, can_be_held }
+import ./diary_copy { DiaryCopy, check_seen, copy_diary, has_seen, has_seen_diary, is_current }
 import ./meeting { Meeting, MeetingId, can_both_be_held }
-import ./person { Person, PersonId, Revision }
+import ./person { PersonId }
 import ./problem { Problem }
 import ./venue { Minute, Span }
 
@@ -14,41 +15,6 @@ pub data Move {
 }
 
 pub fn Move.moved(self) -> Meeting { Meeting { ..@meeting, slot: @to } }
-
-// One person's diary at some moment. The revision shows a change that was undone. The rest shows
-// one that the revision can't, since an older or an edited snapshot may give it to another diary.
-pub data DiaryCopy { revision: Revision, absences: List<Span>, meetings: Map<MeetingId, Meeting> }
-
-// Says that the copy is of this person's diary as it is now.
-pub spec fn is_current(diary: DiaryCopy, show: Show, person: PersonId) -> Bool {
-  show.people.has(person)
-    and diary.revision == show.people[person].revision
-    and diary.absences == show.people[person].absences
-    and (every id, meeting in diary.meetings {
-      meeting.involves(person) and show.meetings.get(id) == meeting
-    })
-    and every id, meeting in show.meetings {
-      if meeting.involves(person) { diary.meetings.has(id) }
-    }
-}
-
-pub fn copy_diary(show: Show, person: PersonId) -> DiaryCopy {
-  require show.people.has(person)
-  claim is_current(result, show, person)
-
-  var meetings = Map<MeetingId, Meeting>()
-  ids = show.booked[person].keys()
-  for at, id in ids {
-    invariant every done: MeetingId {
-      meetings.get(done) == if ids[..at].has(done) { show.meetings.get(done) } else { none }
-    }
-
-    meetings[id] = show.meetings[id]
-  }
-
-  Person { revision, absences, .. } = show.people[person]
-  DiaryCopy { revision, absences, meetings }
-}
 
 // Adds a copy of both parties' diaries for each move.
 pub fn add_diaries(edit diaries: Map<PersonId, DiaryCopy>, show: Show, moves: [Move]) {
@@ -74,20 +40,6 @@ pub data Proposal {
   moves: List<Move>,
   // Each diary that it touches, as of when it was made.
   diaries: Map<PersonId, DiaryCopy>,
-}
-
-// Says that a proposal's copies have this person's diary as it is now.
-pub spec fn has_seen_diary(
-  diaries: Map<PersonId, DiaryCopy>,
-  show: Show,
-  person: PersonId,
-) -> Bool {
-  diaries.has(person) and is_current(diaries[person], show, person)
-}
-
-// Says that a proposal's copies have both parties' diaries as they are now.
-pub spec fn has_seen(diaries: Map<PersonId, DiaryCopy>, show: Show, meeting: Meeting) -> Bool {
-  has_seen_diary(diaries, show, meeting.buyer) and has_seen_diary(diaries, show, meeting.exhibitor)
 }
 
 // Says that the proposal was made from every diary that it touches as that diary is now.
@@ -197,28 +149,6 @@ pub fn checked_changes(show: Show, proposal: Proposal, now: Minute) -> Changes f
   add_moves(edit changes, show, proposal.moves, now)
   check_fit(show, changes)
   changes
-}
-
-pub fn check_seen(show: Show, diaries: Map<PersonId, DiaryCopy>, meeting: Meeting) fails Problem {
-  claim succeeds == has_seen(diaries, show, meeting)
-  claim if show.people.has(meeting.buyer) and show.people.has(meeting.exhibitor) {
-    succeeds or fails :stale(_)
-  }
-
-  claim if fails :stale(person) {
-    meeting.involves(person)
-      and show.people.has(person)
-      and not has_seen_diary(diaries, show, person)
-  }
-
-  for id in [meeting.buyer, meeting.exhibitor] { check_seen_diary(show, diaries, id) }
-}
-
-pub fn check_seen_diary(show: Show, diaries: Map<PersonId, DiaryCopy>, id: PersonId) fails Problem {
-  claim succeeds == has_seen_diary(diaries, show, id)
-
-  if not show.people.has(id) { fail :unknown_person(id) }
-  if diaries.get(id) != copy_diary(show, id) { fail :stale(id) }
 }
 
 // Adds each moved meeting to some changes that so far only have new ones.

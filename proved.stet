@@ -2,9 +2,10 @@
 
 import ./absence { AbsenceProposal }
 import ./diary { Show, comes_after, has_possible_revisions, same_diary, same_meetings }
+import ./diary_copy { has_seen_diary }
 import ./meeting { Meeting, MeetingId }
 import ./person { PersonId }
-import ./proposal { Proposal, has_seen_diary, is_acceptable, is_fresh, knows_everyone, touches }
+import ./proposal { Proposal, is_acceptable, is_fresh, knows_everyone, touches }
 import ./quota { Shortfall, lists_the_short, needed }
 import ./venue { Hall, Minute, Span }
 

@@ -5,10 +5,11 @@ part proofs/rescue
 
 import ./absence { AbsenceProposal, covers, is_acceptable, is_covered, is_fresh, touches }
 import ./diary { Show }
+import ./diary_copy { DiaryCopy, copy_diary }
 import ./meeting { Meeting, MeetingId, can_both_be_held }
 import ./person { Absence, PersonId }
 import ./problem { Problem, Stranded, StrandedReason }
-import ./proposal { DiaryCopy, add_diaries, clashes_with_none, copy_diary, is_moved, may_be_made }
+import ./proposal { add_diaries, clashes_with_none, is_moved, may_be_made }
 import ./search { Effort, Request, find_plan, has_no_plan, is_best_plan, overfills_a_diary }
 import ./timetable { Plan, Timetable, can_move }
 import ./venue { Minute }

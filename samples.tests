@@ -2,9 +2,10 @@
 
 import ./absence { AbsenceProposal }
 import ./diary { Show }
+import ./diary_copy { DiaryCopy, copy_diary }
 import ./meeting { Meeting, MeetingId }
 import ./person { Absence, PersonId }
-import ./proposal { DiaryCopy, Move, Proposal, copy_diary }
+import ./proposal { Move, Proposal }
 import ./search { Request }
 import ./venue { Span, Venue }
 

@@ -5,12 +5,12 @@ part proofs/best, proofs/search
 
 import ./changes { check_parties }
 import ./diary { Show }
+import ./diary_copy { DiaryCopy, copy_diary }
 import ./meeting { Meeting, MeetingId, can_both_be_held, clash }
-import ./person { PersonId, is_away, is_clear_of, would_be_there }
+import ./person { PersonId, is_away, would_be_there }
 import ./problem { Problem }
 import ./proposal {
-  DiaryCopy, Move, Proposal, add_diaries, copy_diary, has_room, is_acceptable, is_fresh, is_moved,
-  touches,
+  Move, Proposal, add_diaries, has_room, is_acceptable, is_fresh, is_moved, touches,
 }
 import ./timetable { Plan, Timetable, can_move }
 import ./venue { Hall, Minute, Span }
