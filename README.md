@@ -160,7 +160,7 @@ Small shows are also run beside a model that tries every timetable and shares no
 | search.stet | The search for a chain of moves |
 | timetable.stet | What a search sees: the show, with any absence and moves that aren't accepted yet |
 | rescue.stet | The rescues of the meetings that an absence covers |
-| proposal.stet, absence.stet, diary_copy.stet, changes.stet | What a proposal has to pass, and how it's applied |
+| proposal.stet, diary_copy.stet, changes.stet | What a proposal of either kind has to pass, and how it's applied |
 | quota.stet | Shortfalls |
 | proved.stet | The rules that span several calls |
 | proofs/ | Why the search's answers are acceptable (search.stet) and the best (best.stet), why the rescues add up (rescue.stet), and the prover's saved proofs |

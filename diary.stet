@@ -5,7 +5,6 @@ must only panic explicitly
 
 part stand, storage
 
-import ./absence { AbsenceProposal }
 import ./changes {
   Changes, add_to_diaries, check_fit, fits, keeps_parties, put_all, raise_revisions,
 }
@@ -14,8 +13,8 @@ import ./meeting { Meeting, MeetingId, arrives_in_time, can_both_be_held }
 import ./person { Absence, Person, PersonId, Role, is_away, is_clear_of, would_be_there }
 import ./problem { Problem }
 import ./proposal {
-  Proposal, checked_changes, is_acceptable, is_fresh, is_moved, is_stale_for, knows_everyone,
-  touches,
+  AbsenceProposal, Proposal, checked_changes, is_acceptable, is_fresh, is_moved, is_stale_for,
+  knows_everyone, touches,
 }
 import ./quota { Shortfall, find_shortfalls, lists_the_short }
 import ./rescue { covers_nothing, lists_the_stranded, rescue_all }
@@ -279,7 +278,7 @@ export fn Show.propose(self, request: Request, now: Minute, effort: Effort = Eff
   }
 
   // It could be accepted at once, so it has its diaries as they are now.
-  claim if succeeds { is_acceptable(result.proposal, self, now) }
+  claim if succeeds { is_acceptable(:booking(result.proposal), self, now) }
 
   // If there's a way within `max_moves`, it finds the best one, unless it runs out of steps.
   claim if succeeds { is_best(result.proposal, self, request, now) }
@@ -302,12 +301,12 @@ export fn Show.propose(self, request: Request, now: Minute, effort: Effort = Eff
   // The keys of its diaries are the people to tell.
   claim if succeeds {
     every person: PersonId {
-      result.proposal.diaries.has(person) == touches(result.proposal, person)
+      result.proposal.diaries.has(person) == touches(:booking(result.proposal), person)
     }
   }
 
   proposal = find_room(self, request, now, effort)
-  _ = checked_changes(self, proposal, now) catch problem {
+  _ = checked_changes(self, :booking(proposal), now) catch problem {
     panic("the search made a proposal that would be refused: {problem}")
   }
 
@@ -317,7 +316,7 @@ export fn Show.propose(self, request: Request, now: Minute, effort: Effort = Eff
 // Books a proposal's meeting and makes its moves, or else changes nothing. It's refused as `stale`
 // if any diary that it touches has changed since it was made.
 export fn Show.accept(edit self, proposal: Proposal, now: Minute) fails Problem {
-  claim succeeds == is_acceptable(proposal, old self, now)
+  claim succeeds == is_acceptable(:booking(proposal), old self, now)
 
   // No meeting is cancelled, or changed except in its time. Nor is that changed if it's pinned or
   // has begun.
@@ -346,22 +345,22 @@ export fn Show.accept(edit self, proposal: Proposal, now: Minute) fails Problem 
   }
 
   // A stale proposal is refused, and the refusal names a diary that has really changed.
-  claim if not is_fresh(proposal, old self) {
-    fails and if knows_everyone(old self, proposal) { fails :stale(_) }
+  claim if not is_fresh(:booking(proposal), old self) {
+    fails and if knows_everyone(old self, :booking(proposal)) { fails :stale(_) }
   }
 
-  claim if fails :stale(person) { is_stale_for(proposal, old self, person) }
+  claim if fails :stale(person) { is_stale_for(:booking(proposal), old self, person) }
 
   // It raises the revisions of just the diaries that it touches, so it's stale if it's sent again.
   claim if succeeds {
     every id, was in old @people {
-      (@people[id].revision > was.revision) == touches(proposal, id)
+      (@people[id].revision > was.revision) == touches(:booking(proposal), id)
     }
   }
 
-  claim if succeeds { not is_fresh(proposal, self) }
+  claim if succeeds { not is_fresh(:booking(proposal), self) }
 
-  @apply(checked_changes(self, proposal, now))
+  @apply(checked_changes(self, :booking(proposal), now))
 }
 
 fn Show.apply(edit self, changes: Changes) {
@@ -405,7 +404,7 @@ export fn Show.propose_absence(
 
   // It could be accepted at once, so it has its diaries as they are now.
   claim if succeeds {
-    result.proposal.absence == asked and absence.is_acceptable(result.proposal, self, now)
+    result.proposal.absence == asked and is_acceptable(:absence(result.proposal), self, now)
   }
 
   claim if succeeds { lists_the_short(result.still_short, self, none) }
@@ -413,7 +412,7 @@ export fn Show.propose_absence(
   // Each of its moves is a real one, and the keys of its diaries are the people to tell.
   claim if succeeds {
     (every move in result.proposal.moves { move.to != move.meeting.slot }) and every id: PersonId {
-      result.proposal.diaries.has(id) == absence.touches(result.proposal, id)
+      result.proposal.diaries.has(id) == touches(:absence(result.proposal), id)
     }
   }
 
@@ -436,7 +435,7 @@ export fn Show.propose_absence(
   claim terminates
 
   proposal = rescue_all(self, Absence { person, spans: absences }, now, effort)
-  _ = absence.checked_changes(self, proposal, now) catch problem {
+  _ = checked_changes(self, :absence(proposal), now) catch problem {
     panic("the rescues made a proposal that would be refused: {problem}")
   }
 
@@ -449,7 +448,7 @@ export fn Show.accept_absence(edit self, proposal: AbsenceProposal, now: Minute)
   spec absent = proposal.absence.person
   spec spans = proposal.absence.spans
 
-  claim succeeds == absence.is_acceptable(proposal, old self, now)
+  claim succeeds == is_acceptable(:absence(proposal), old self, now)
 
   // No meeting is booked, cancelled, or changed except in its time. Nor is that changed if it's
   // pinned or has begun.
@@ -478,11 +477,11 @@ export fn Show.accept_absence(edit self, proposal: AbsenceProposal, now: Minute)
   }
 
   // A stale proposal is refused, and the refusal names a diary that has really changed.
-  claim if not absence.is_fresh(proposal, old self) {
-    fails and if absence.knows_everyone(old self, proposal) { fails :stale(_) }
+  claim if not is_fresh(:absence(proposal), old self) {
+    fails and if knows_everyone(old self, :absence(proposal)) { fails :stale(_) }
   }
 
-  claim if fails :stale(person) { absence.is_stale_for(proposal, old self, person) }
+  claim if fails :stale(person) { is_stale_for(:absence(proposal), old self, person) }
 
   // It raises the revisions of just the diaries that it changes.
   claim if succeeds {
@@ -497,7 +496,7 @@ export fn Show.accept_absence(edit self, proposal: AbsenceProposal, now: Minute)
     @people[absent].revision <= (old @people)[absent].revision + 1
   }
 
-  changes = absence.checked_changes(self, proposal, now)
+  changes = checked_changes(self, :absence(proposal), now)
   put_all(edit @meetings, changes)
   raise_revisions(edit @people, changes)
   @people[proposal.absence.person].set_absences(proposal.absence.spans)

@@ -1,6 +1,6 @@
 // A meeting, and the rule for when two of them can't both be held.
 
-import ./person { PersonId }
+import ./person { Absence, PersonId, is_away, is_clear_of }
 import ./venue { Hall, Span, Venue }
 
 // The caller chooses the ids.
@@ -43,4 +43,15 @@ pub fn clash(venue: Venue, a: Meeting, b: Meeting) -> Bool {
   (b.involves(a.buyer) or b.involves(a.exhibitor))
     and Int(b.slot.start) - a.slot.end < venue.walks[a.hall][b.hall]
     and Int(a.slot.start) - b.slot.end < venue.walks[b.hall][a.hall]
+}
+
+// Says that the absent person would miss some of this meeting.
+pub spec fn covers(absence: Absence, meeting: Meeting) -> Bool {
+  meeting.involves(absence.person) and not is_clear_of(absence.spans, meeting.slot)
+}
+
+pub fn is_covered(meeting: Meeting, absence: Absence) -> Bool {
+  claim result == covers(absence, meeting)
+
+  meeting.involves(absence.person) and is_away(absence.spans, meeting.slot)
 }

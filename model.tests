@@ -2,12 +2,11 @@
 // timetable, and calls none of the library's functions.
 
 import random
-import ./absence { AbsenceProposal }
 import ./diary { Show }
 import ./meeting { Meeting, MeetingId }
 import ./person { PersonId }
 import ./problem { Problem, Stranded, StrandedReason }
-import ./proposal { Move, Proposal }
+import ./proposal { AbsenceProposal, Move, Proposal }
 import ./quota { Shortfall }
 import ./samples { draft, draft_absence }
 import ./search { Effort, Request }

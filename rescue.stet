@@ -3,13 +3,15 @@
 
 part proofs/rescue
 
-import ./absence { AbsenceProposal, covers, is_acceptable, is_covered, is_fresh, touches }
 import ./diary { Show }
 import ./diary_copy { DiaryCopy, copy_diary }
-import ./meeting { Meeting, MeetingId, can_both_be_held }
+import ./meeting { Meeting, MeetingId, can_both_be_held, covers, is_covered }
 import ./person { Absence, PersonId }
 import ./problem { Problem, Stranded, StrandedReason }
-import ./proposal { add_diaries, clashes_with_none, is_moved, may_be_made }
+import ./proposal {
+  AbsenceProposal, add_diaries, clashes_with_none, is_acceptable, is_fresh, is_moved, may_be_made,
+  touches,
+}
 import ./search { Effort, Request, find_plan, has_no_plan, is_best_plan, overfills_a_diary }
 import ./timetable { Plan, Timetable, can_move }
 import ./venue { Minute }
@@ -49,12 +51,13 @@ pub spec fn covers_nothing(absence: Absence, show: Show) -> Bool {
 pub fn rescue_all(show: Show, absence: Absence, now: Minute, effort: Effort) -> AbsenceProposal
     fails Problem {
   claim if succeeds {
-    result.absence == absence and is_acceptable(result, show, now)
+    result.absence == absence and is_acceptable(:absence(result), show, now)
   }
 
   claim if succeeds {
-    (every move in result.moves { move.to != move.meeting.slot })
-      and every person: PersonId { result.diaries.has(person) == touches(result, person) }
+    (every move in result.moves { move.to != move.meeting.slot }) and every person: PersonId {
+      result.diaries.has(person) == touches(:absence(result), person)
+    }
   }
 
   claim if fails :stranded(list) {

@@ -1,6 +1,5 @@
 // The numbered tests are the cases of the ticket that first asked for this.
 
-import ./meeting { MeetingId }
 import ./proposal { Move }
 import ./quota { Shortfall }
 import ./samples {

@@ -1,11 +1,10 @@
 // The shows that several modules' tests start from.
 
-import ./absence { AbsenceProposal }
 import ./diary { Show }
 import ./diary_copy { DiaryCopy, copy_diary }
 import ./meeting { Meeting, MeetingId }
 import ./person { Absence, PersonId }
-import ./proposal { Move, Proposal }
+import ./proposal { AbsenceProposal, Move, Proposal }
 import ./search { Request }
 import ./venue { Span, Venue }
 

@@ -50,7 +50,7 @@ pub spec fn is_as_requested(booking: Meeting, request: Request) -> Bool {
 
 // Says that a proposal would be accepted, and would book the meeting that was asked for.
 pub spec fn would_do(rival: Proposal, show: Show, request: Request, now: Minute) -> Bool {
-  is_acceptable(rival, show, now) and is_as_requested(rival.booking, request)
+  is_acceptable(:booking(rival), show, now) and is_as_requested(rival.booking, request)
 }
 
 // Says that there's no way to fit the meeting in with so many moves or fewer.
@@ -104,9 +104,11 @@ pub fn find_room(show: Show, request: Request, now: Minute, effort: Effort) -> P
     is_as_requested(result.booking, request) and result.moves.size <= effort.max_moves
   }
 
-  claim if succeeds { is_acceptable(result, show, now) }
+  claim if succeeds { is_acceptable(:booking(result), show, now) }
   claim if succeeds {
-    every person: PersonId { result.diaries.has(person) == touches(result, person) }
+    every person: PersonId {
+      result.diaries.has(person) == touches(:booking(result), person)
+    }
   }
 
   claim if succeeds { is_best(result, show, request, now) }
@@ -130,7 +132,7 @@ pub fn find_room(show: Show, request: Request, now: Minute, effort: Effort) -> P
   for person in [booking.buyer, booking.exhibitor] { diaries[person] = copy_diary(show, person) }
   add_diaries(edit diaries, show, moves)
   proposal = Proposal { booking, moves, diaries }
-  prove is_fresh(proposal, show)
+  prove is_fresh(:booking(proposal), show)
   proof is_accepted_if_allowed(proposal, plan, timetable, now)
   proof best_plan_is_best(proposal, plan, timetable, request, now)
   proposal

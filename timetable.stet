@@ -1,9 +1,8 @@
 // The diaries as they'd be partway through being rearranged. A timetable holds only what differs
 // from the show, so making one costs nothing, however large the show is.
 
-import ./absence { covers, is_covered }
 import ./diary { Show, could_be_held }
-import ./meeting { Meeting, MeetingId, can_both_be_held }
+import ./meeting { Meeting, MeetingId, can_both_be_held, covers, is_covered }
 import ./person { Absence, PersonId, absences_of }
 import ./proposal { Move, is_moved, moves_each_once }
 import ./venue { Minute, Span }

@@ -58,8 +58,8 @@ proof fn finished_timetable_is_acceptable(
 ) {
   require timetable.is_valid(now), timetable.absence == proposal.absence
   require every id, _ in timetable.show.meetings { timetable.held(id) is not none }
-  require timetable.is_reached_by(proposal.moves), is_fresh(proposal, timetable.show)
-  claim is_acceptable(proposal, timetable.show, now)
+  require timetable.is_reached_by(proposal.moves), is_fresh(:absence(proposal), timetable.show)
+  claim is_acceptable(:absence(proposal), timetable.show, now)
 
   prove every move in proposal.moves {
     timetable.held(move.meeting.id) == move.moved() and may_be_made(timetable.show, move, now)

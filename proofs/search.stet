@@ -177,10 +177,10 @@ proof fn show_is_a_timetable(timetable: Timetable, now: Minute) {
 proof fn is_accepted_if_allowed(proposal: Proposal, plan: Plan, timetable: Timetable, now: Minute) {
   require timetable.absence is none, timetable.new_slots.is_empty()
   require plan.booking == proposal.booking, plan.moves == proposal.moves
-  claim is_acceptable(proposal, timetable.show, now)
-    == (is_fresh(proposal, timetable.show) and timetable.allows(plan, now))
+  claim is_acceptable(:booking(proposal), timetable.show, now)
+    == (is_fresh(:booking(proposal), timetable.show) and timetable.allows(plan, now))
 
   prove every meeting: Meeting {
-    has_room(proposal, timetable.show, meeting) == timetable.has_room(plan, meeting)
+    has_room(:booking(proposal), timetable.show, meeting) == timetable.has_room(plan, meeting)
   }
 }
