@@ -9,7 +9,7 @@ import ./changes {
   Changes, add_to_diaries, check_fit, fits, keeps_parties, put_all, raise_revisions,
 }
 import ./diary_copy { has_seen_diary }
-import ./meeting { Meeting, MeetingId, arrives_in_time, can_both_be_held }
+import ./meeting { Meeting, MeetingId, arrives_in_time, can_both_be_held, covers }
 import ./person { Absence, Person, PersonId, Role, is_away, is_clear_of, would_be_there }
 import ./problem { Problem }
 import ./proposal {
@@ -64,7 +64,7 @@ pub type Show {
   claim every method {
     every id, was in old @people { @people.get(id)?.role == was.role }
   }
-  claim every method except [set_absences, accept_absence] {
+  claim every method except [set_absences, accept_absence, apply] {
     every id, was in old @people { @people.get(id)?.absences == was.absences }
   }
   claim every method except [add_person] {
@@ -363,26 +363,6 @@ export fn Show.accept(edit self, proposal: Proposal, now: Minute) fails Problem 
   @apply(checked_changes(self, :booking(proposal), now))
 }
 
-fn Show.apply(edit self, changes: Changes) {
-  proved require fits(self, changes, none), keeps_parties(self, changes)
-  claim every id: MeetingId {
-    @meetings.get(id) == if changes.has(id) { changes.get(id) } else { (old @meetings).get(id) }
-  }
-
-  claim every person, was in old @people {
-    @people.get(person) == was or any _, meeting in changes { meeting.involves(person) }
-  }
-
-  claim every _, meeting in changes {
-    @people[meeting.buyer].revision > (old @people)[meeting.buyer].revision
-      and @people[meeting.exhibitor].revision > (old @people)[meeting.exhibitor].revision
-  }
-
-  put_all(edit @meetings, changes)
-  add_to_diaries(edit @booked, changes)
-  raise_revisions(edit @people, changes)
-}
-
 pub data AbsenceOffer {
   proposal: AbsenceProposal,
   // The buyers who are short of their quota, which accepting the proposal doesn't change.
@@ -496,8 +476,38 @@ export fn Show.accept_absence(edit self, proposal: AbsenceProposal, now: Minute)
     @people[absent].revision <= (old @people)[absent].revision + 1
   }
 
-  changes = checked_changes(self, :absence(proposal), now)
+  @apply(checked_changes(self, :absence(proposal), now), proposal.absence)
+}
+
+// Makes changes that have been checked. An absence goes in along with them, since a meeting may be
+// leaving a slot that the new absences cover, for one that the old ones did.
+fn Show.apply(edit self, changes: Changes, absence: Absence? = none) {
+  proved require fits(self, changes, absence), keeps_parties(self, changes)
+  proved require if absence is some(new) {
+    @people.has(new.person) and every id, meeting in @meetings {
+      if covers(new, meeting) { changes.has(id) }
+    }
+  }
+
+  claim every id: MeetingId {
+    @meetings.get(id) == if changes.has(id) { changes.get(id) } else { (old @meetings).get(id) }
+  }
+
+  claim every id, was in old @people {
+    @people[id].absences
+      == if absence is some(new) and new.person == id { new.spans } else { was.absences }
+  }
+
+  claim every id, was in old @people {
+    if any _, meeting in changes { meeting.involves(id) } {
+      @people[id].revision > was.revision
+    } else {
+      @people[id].revision == was.revision + Int(@people[id].absences != was.absences)
+    }
+  }
+
   put_all(edit @meetings, changes)
+  add_to_diaries(edit @booked, changes)
   raise_revisions(edit @people, changes)
-  @people[proposal.absence.person].set_absences(proposal.absence.spans)
+  if absence is some(new) { @people[new.person].set_absences(new.spans) }
 }

@@ -4,9 +4,7 @@ import ./diary { Show, comes_after, has_possible_revisions, same_diary, same_mee
 import ./diary_copy { has_seen_diary }
 import ./meeting { Meeting, MeetingId }
 import ./person { PersonId }
-import ./proposal {
-  AbsenceProposal, AnyProposal, Proposal, is_acceptable, is_fresh, knows_everyone, touches,
-}
+import ./proposal { AbsenceProposal, AnyProposal, is_acceptable, is_fresh, knows_everyone, touches }
 import ./quota { Shortfall, lists_the_short, needed }
 import ./venue { Hall, Minute, Span }
 
@@ -103,32 +101,35 @@ pub proof fn other_diaries_do_not_matter(
   prove is_acceptable(proposal, later, now)
 }
 
-// An offer's `still_short` is what `shortfalls` returns once the proposal has been accepted.
+// An offer's `still_short` is what `shortfalls` returns once the proposal has been accepted. An
+// absence books nobody, so it leaves everyone just as short of their quota as they were.
 pub proof fn an_offer_foretells_the_shortfalls(
   show: Show,
-  proposal: Proposal,
+  proposal: AnyProposal,
   now: Minute,
   still_short: [Shortfall],
 ) {
-  require is_acceptable(:booking(proposal), show, now),
-    lists_the_short(still_short, show, proposal.booking.buyer)
-  claim lists_the_short(still_short, after_accepting(show, :booking(proposal), now), none)
+  spec new = proposal.new_meeting()
 
-  after = after_accepting(show, :booking(proposal), now)
-  prove has_one_more(after, show, proposal.booking)
-  prove every id: PersonId {
-    needed(after, id, none) == needed(show, id, proposal.booking.buyer)
-  } by {
-    counts_one_more(after, show, proposal.booking, id)
+  require is_acceptable(proposal, show, now), lists_the_short(still_short, show, new?.buyer)
+
+  claim lists_the_short(still_short, after_accepting(show, proposal, now), none)
+
+  after = after_accepting(show, proposal, now)
+  prove adds_only(after, show, new)
+  prove every id: PersonId { needed(after, id, none) == needed(show, id, new?.buyer) } by {
+    counts_the_new_meeting(after, show, new, id)
   }
 }
 
-// Says that `after` has the same people and pairings as `before`, and one new meeting.
-spec fn has_one_more(after: Show, before: Show, new: Meeting) -> Bool {
+// Says that `after` has the same people and pairings as `before`, and the new meeting if there's
+// one.
+spec fn adds_only(after: Show, before: Show, new: Meeting?) -> Bool {
   (every id: PersonId { after.people.get(id)?.role == before.people.get(id)?.role })
-    and after.meetings.get(new.id) == new
-    and not before.meetings.has(new.id)
-    and (every id, _ in after.meetings { id == new.id or before.meetings.has(id) })
+    and (if new is some(booking) {
+      after.meetings.get(booking.id) == booking and not before.meetings.has(booking.id)
+    })
+    and (every id, _ in after.meetings { new?.id == id or before.meetings.has(id) })
     and every id, was in before.meetings {
       after.meetings.get(id) is some(kept)
         and kept.buyer == was.buyer
@@ -136,19 +137,19 @@ spec fn has_one_more(after: Show, before: Show, new: Meeting) -> Bool {
     }
 }
 
-proof fn counts_one_more(after: Show, before: Show, new: Meeting, id: PersonId) {
-  require has_one_more(after, before, new)
-  claim needed(after, id, none) == needed(before, id, new.buyer)
+proof fn counts_the_new_meeting(after: Show, before: Show, new: Meeting?, id: PersonId) {
+  require adds_only(after, before, new)
+  claim needed(after, id, none) == needed(before, id, new?.buyer)
 
   :buyer(_) = before.people.get(id)?.role else return
-  prove after.people.has(id) and id != new.exhibitor
+  prove after.people.has(id) and new?.exhibitor != id
   prove every meeting: MeetingId {
     after.booked[id].has(meeting)
-      == (before.booked[id].has(meeting) or id == new.buyer and meeting == new.id)
+      == (before.booked[id].has(meeting) or new?.buyer == id and new?.id == meeting)
   }
 
-  if id == new.buyer {
-    same_size(after.booked[id].keys(), before.booked[id].keys() + [new.id])
+  if new is some(booking) and booking.buyer == id {
+    same_size(after.booked[id].keys(), before.booked[id].keys() + [booking.id])
   } else {
     same_size(after.booked[id].keys(), before.booked[id].keys())
   }
@@ -161,20 +162,6 @@ proof fn same_size(a: [MeetingId], b: [MeetingId]) {
 
   pigeonhole(a, id => id, b)
   pigeonhole(b, id => id, a)
-}
-
-// Accepting an absence leaves everyone just as short of their quota as they were.
-pub proof fn an_absence_keeps_the_shortfalls(
-  show: Show,
-  proposal: AbsenceProposal,
-  now: Minute,
-  still_short: [Shortfall],
-) {
-  require is_acceptable(:absence(proposal), show, now), lists_the_short(still_short, show, none)
-  claim lists_the_short(still_short, after_accepting(show, :absence(proposal), now), none)
-
-  after = after_accepting(show, :absence(proposal), now)
-  prove every id: PersonId { needed(after, id, none) == needed(show, id, none) }
 }
 
 // With no moves, a fresh proposal is accepted just if the absences could be set directly, and it
