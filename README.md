@@ -157,12 +157,13 @@ Small shows are also run beside a model that tries every timetable and shares no
 |-|-|
 | diary.stet, stand.stet, storage.stet | `Show`, the rules that it keeps, and its calls |
 | venue.stet, person.stet, meeting.stet, problem.stet | The data, and when two meetings clash |
+| request.stet, booking.stet | A request for a meeting, and the making of its proposal |
 | search.stet | The search for a chain of moves |
 | timetable.stet | What a search sees: the show, with any absence and moves that aren't accepted yet |
 | rescue.stet | The rescues of the meetings that an absence covers |
 | proposal.stet, diary_copy.stet, changes.stet | What a proposal of either kind has to pass, and how it's applied |
 | quota.stet | Shortfalls |
 | proved.stet | The rules that span several calls |
-| proofs/ | Why the search's answers are acceptable (search.stet) and the best (best.stet), why the rescues add up (rescue.stet), and the prover's saved proofs |
+| proofs/ | Why the search's answers are acceptable (search.stet) and the best (best.stet), why they add up to a proposal (booking.stet and rescue.stet), and the prover's saved proofs |
 | model.tests | The slow model |
 | hosts/rust/ | The Rust caller and its tests, which test/hosts.sh runs |

@@ -5,6 +5,7 @@ must only panic explicitly
 
 part stand, storage
 
+import ./booking { find_room, is_best, needs_more_than }
 import ./changes {
   Changes, add_to_diaries, check_fit, fits, keeps_parties, put_all, raise_revisions,
 }
@@ -17,10 +18,9 @@ import ./proposal {
   knows_everyone, touches,
 }
 import ./quota { Shortfall, find_shortfalls, lists_the_short }
+import ./request { Request, is_as_requested }
 import ./rescue { covers_nothing, lists_the_stranded, rescue_all }
-import ./search {
-  Effort, Request, find_room, is_as_requested, is_best, needs_more_than, overfills_a_diary,
-}
+import ./search { Effort, overfills_a_diary }
 import ./timetable { Timetable }
 import ./venue { Hall, Minute, Span, Venue }
 

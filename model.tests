@@ -8,8 +8,9 @@ import ./person { PersonId }
 import ./problem { Problem, Stranded, StrandedReason }
 import ./proposal { AbsenceProposal, Move, Proposal }
 import ./quota { Shortfall }
+import ./request { Request }
 import ./samples { draft, draft_absence }
-import ./search { Effort, Request }
+import ./search { Effort }
 import ./venue { Span, Venue }
 
 // People 0 to 3 are buyers, whose quota is their number, and 4 to 6 are exhibitors.

@@ -12,7 +12,8 @@ import ./proposal {
   AbsenceProposal, add_diaries, clashes_with_none, is_acceptable, is_fresh, is_moved, may_be_made,
   touches,
 }
-import ./search { Effort, Request, find_plan, has_no_plan, is_best_plan, overfills_a_diary }
+import ./request { Request }
+import ./search { Effort, find_plan, has_no_plan, is_best_plan, overfills_a_diary }
 import ./timetable { Plan, Timetable, can_move }
 import ./venue { Minute }
 

@@ -5,7 +5,7 @@ import ./diary_copy { DiaryCopy, copy_diary }
 import ./meeting { Meeting, MeetingId }
 import ./person { Absence, PersonId }
 import ./proposal { AbsenceProposal, Move, Proposal }
-import ./search { Request }
+import ./request { Request }
 import ./venue { Span, Venue }
 
 pub const ann = PersonId(1)

@@ -1,74 +1,15 @@
-// Looks for room for a new meeting. It only reads the diaries, and its answer is checked like any
-// other proposal. The terms and lemmas of its proof are in its two parts.
+// Searches for the shortest chain of moves that gives a slot to a meeting that has none, which is
+// a new one or one that an absence covers. The terms and lemmas of its proof are in its two parts.
 
 part proofs/best, proofs/search
 
-import ./changes { check_parties }
-import ./diary { Show }
-import ./diary_copy { DiaryCopy, copy_diary }
 import ./meeting { Meeting, MeetingId, can_both_be_held, clash }
 import ./person { PersonId, is_away, would_be_there }
 import ./problem { Problem }
-import ./proposal {
-  Move, Proposal, add_diaries, has_room, is_acceptable, is_fresh, is_moved, touches,
-}
+import ./proposal { Move, is_moved }
+import ./request { Request, answers, is_as_requested }
 import ./timetable { Plan, Timetable, can_move }
-import ./venue { Hall, Minute, Span }
-
-pub data Request {
-  // The id that the meeting will have.
-  id: MeetingId,
-  buyer: PersonId,
-  exhibitor: PersonId,
-  hall: Hall,
-  // The only slot that will do, if the time has been agreed. Unless the meeting is pinned, it may
-  // still be moved later.
-  slot: Span? = none,
-  is_pinned: Bool = false,
-}
-
-fn Request.at(self, slot: Span) -> Meeting {
-  Meeting {
-    id: @id,
-    buyer: @buyer,
-    exhibitor: @exhibitor,
-    hall: @hall,
-    slot,
-    is_pinned: @is_pinned,
-  }
-}
-
-// Says that a meeting is the one that was asked for.
-pub spec fn is_as_requested(booking: Meeting, request: Request) -> Bool {
-  booking.id == request.id
-    and booking.buyer == request.buyer
-    and booking.exhibitor == request.exhibitor
-    and booking.hall == request.hall
-    and booking.is_pinned == request.is_pinned
-    and (request.slot is none or request.slot == booking.slot)
-}
-
-// Says that a proposal would be accepted, and would book the meeting that was asked for.
-pub spec fn would_do(rival: Proposal, show: Show, request: Request, now: Minute) -> Bool {
-  is_acceptable(:booking(rival), show, now) and is_as_requested(rival.booking, request)
-}
-
-// Says that there's no way to fit the meeting in with so many moves or fewer.
-pub spec fn needs_more_than(moves: Int, show: Show, request: Request, now: Minute) -> Bool {
-  every rival: Proposal {
-    if would_do(rival, show, request, now) { rival.moves.size > moves }
-  }
-}
-
-// Says that no other way has fewer moves, or as few and an earlier slot for the new meeting.
-pub spec fn is_best(proposal: Proposal, show: Show, request: Request, now: Minute) -> Bool {
-  needs_more_than(proposal.moves.size - 1, show, request, now) and every rival: Proposal {
-    if would_do(rival, show, request, now)
-        and rival.booking.slot.start < proposal.booking.slot.start {
-      rival.moves.size > proposal.moves.size
-    }
-  }
-}
+import ./venue { Minute, Span }
 
 // How hard to look.
 pub data Effort {
@@ -78,9 +19,6 @@ pub data Effort {
   // takes longer if its parties have more meetings and absences.
   max_steps: Size = 1_000_000,
 }
-
-// The earlier a slot starts, the nearer it is to this.
-const earliest = Minute.min_value()
 
 // Says that one slot starts nearer to the ideal time than another, or as near and earlier.
 pub spec fn is_nearer(a: Span, b: Span, ideal: Minute) -> Bool {
@@ -97,56 +35,11 @@ fn nearest_first(slots: [Span], ideal: Minute) -> List<Span> {
   slots.sorted_by(slot => ((Int(slot.start) - ideal).abs(), slot.start))
 }
 
-// Returns a proposal with the fewest moves, and of those, the earliest slot for the new meeting.
-pub fn find_room(show: Show, request: Request, now: Minute, effort: Effort) -> Proposal
-    fails Problem {
-  claim if succeeds {
-    is_as_requested(result.booking, request) and result.moves.size <= effort.max_moves
-  }
-
-  claim if succeeds { is_acceptable(:booking(result), show, now) }
-  claim if succeeds {
-    every person: PersonId {
-      result.diaries.has(person) == touches(:booking(result), person)
-    }
-  }
-
-  claim if succeeds { is_best(result, show, request, now) }
-  claim succeeds or fails :out_of_steps or needs_more_than(effort.max_moves, show, request, now)
-  claim if fails and effort.max_steps >= 2 * show.venue.slots.size {
-    needs_more_than(0, show, request, now)
-  }
-
-  claim if overfills_a_diary(Timetable(show, none), request, now) {
-    fails and not fails :out_of_steps
-  }
-
-  check_request(show, request, now)
-  timetable = Timetable(show, none)
-  proof show_is_a_timetable(timetable, now)
-  proof rivals_are_plans(timetable, request, now)
-  plan = find_plan(timetable, request, earliest, now, effort)
-  Plan { booking, moves } = plan
-
-  var diaries = Map<PersonId, DiaryCopy>()
-  for person in [booking.buyer, booking.exhibitor] { diaries[person] = copy_diary(show, person) }
-  add_diaries(edit diaries, show, moves)
-  proposal = Proposal { booking, moves, diaries }
-  prove is_fresh(:booking(proposal), show)
-  proof is_accepted_if_allowed(proposal, plan, timetable, now)
-  proof best_plan_is_best(proposal, plan, timetable, request, now)
-  proposal
-}
-
 // Says that no plan within so many moves would give the meeting a slot in the timetable.
 pub spec fn has_no_plan(timetable: Timetable, request: Request, now: Minute, moves: Int) -> Bool {
   every rival: Plan {
     if answers(rival, timetable, request, now) { rival.moves.size > moves }
   }
-}
-
-pub spec fn answers(plan: Plan, timetable: Timetable, request: Request, now: Minute) -> Bool {
-  timetable.allows(plan, now) and is_as_requested(plan.booking, request)
 }
 
 // Says that no other plan has fewer moves, or as few and a slot that's nearer to the ideal.
@@ -492,14 +385,6 @@ fn Search.plan(self, timetable: Timetable) -> Plan {
   plan = Plan { booking: @placed[0], moves }
   proof finished_chain_is_allowed(timetable, @now, @placed, @displaced, plan)
   plan
-}
-
-fn check_request(show: Show, request: Request, now: Minute) fails Problem {
-  if show.meetings.has(request.id) { fail :duplicate_meeting(request.id) }
-  check_parties(show, request.buyer, request.exhibitor, request.hall)
-  slot = request.slot else return
-  if not show.venue.slots.has(slot) { fail :unknown_slot(slot) }
-  if slot.has_begun(now) { fail :too_late(request.id) }
 }
 
 // Returns true if a party has no free slot that the new meeting, or any of their others, could use.

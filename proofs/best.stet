@@ -244,48 +244,6 @@ proof fn nearer_ones_ruled_out(
   }
 }
 
-// What no plan can do in a timetable that's just the show, no proposal can do in the show.
-proof fn rivals_are_plans(timetable: Timetable, request: Request, now: Minute) {
-  require timetable.absence is none, timetable.new_slots.is_empty()
-  claim every moves: Int {
-    if has_no_plan(timetable, request, now, moves) {
-      needs_more_than(moves, timetable.show, request, now)
-    }
-  } by {
-    prove every rival: Proposal {
-      if would_do(rival, timetable.show, request, now) { rival.moves.size > moves }
-    } by {
-      plan = Plan { booking: rival.booking, moves: rival.moves }
-      is_accepted_if_allowed(rival, plan, timetable, now)
-      prove answers(plan, timetable, request, now)
-    }
-  }
-}
-
-proof fn best_plan_is_best(
-  proposal: Proposal,
-  plan: Plan,
-  timetable: Timetable,
-  request: Request,
-  now: Minute,
-) {
-  require timetable.absence is none, timetable.new_slots.is_empty()
-  require plan.booking == proposal.booking, plan.moves == proposal.moves
-  require is_best_plan(plan, timetable, request, earliest, now)
-  claim is_best(proposal, timetable.show, request, now)
-
-  rivals_are_plans(timetable, request, now)
-  prove every rival: Proposal {
-    if would_do(rival, timetable.show, request, now)
-        and rival.booking.slot.start < proposal.booking.slot.start {
-      rival.moves.size > proposal.moves.size
-    }
-  } by {
-    other = Plan { booking: rival.booking, moves: rival.moves }
-    is_accepted_if_allowed(rival, other, timetable, now)
-  }
-}
-
 // Says that the requested meeting, with this party's that are to come, outnumber their slots.
 spec fn overfills(timetable: Timetable, request: Request, person: PersonId, now: Minute) -> Bool {
   others = still_to_come(timetable, person, now)

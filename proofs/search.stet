@@ -166,21 +166,3 @@ proof fn finished_chain_is_allowed(
 
   prove every meeting in placed { timetable.has_room(plan, meeting) }
 }
-
-// With no absence and no moves, a timetable is just the show.
-proof fn show_is_a_timetable(timetable: Timetable, now: Minute) {
-  require timetable.absence is none, timetable.new_slots.is_empty()
-  claim every id: MeetingId { timetable.held(id) == timetable.show.meetings.get(id) }
-  claim timetable.is_valid(now)
-}
-
-proof fn is_accepted_if_allowed(proposal: Proposal, plan: Plan, timetable: Timetable, now: Minute) {
-  require timetable.absence is none, timetable.new_slots.is_empty()
-  require plan.booking == proposal.booking, plan.moves == proposal.moves
-  claim is_acceptable(:booking(proposal), timetable.show, now)
-    == (is_fresh(:booking(proposal), timetable.show) and timetable.allows(plan, now))
-
-  prove every meeting: Meeting {
-    has_room(:booking(proposal), timetable.show, meeting) == timetable.has_room(plan, meeting)
-  }
-}
