@@ -52,7 +52,7 @@ You choose the ids of people and meetings. Times are minutes from any moment tha
 | `snapshot()`, `Show::restore(&snapshot)` | Turn a show into plain data, and back |
 
 - `Effort` limits a search, by default to 3 moves and 1,000,000 steps. `NoRoom` means that there's no way within that many moves. `OutOfSteps` means that the search stopped before it knew, so try again with more steps before you turn the pair away. The default can run out on a nearly full diary of about 35 slots or more.
-- A diary that's plainly full gets `NoRoom` at once, whatever the limits. That's when the meeting that needs a slot, and one party's others that have one and haven't begun, outnumber the slots that at least one of them could use. A meeting could use any slot that hasn't begun and for which neither party is away.
+- A *full diary* gets `NoRoom` at once, whatever the limits. That's when the meeting that needs a slot, and one party's others that have one and haven't begun, outnumber the slots that at least one of them could use. A meeting could use any slot that hasn't begun and for which neither party is away.
 - **Raising both limits can make a search take minutes,** and the show can't be changed meanwhile. With 17 slots, a stand whose one free slot suited only a pinned meeting took about 2 minutes to refuse at 8 moves. So raise `max_steps` by degrees, since it's what bounds the time.
 - If `accept` fails with `Stale`, **check which hall the stand is in now,** and then propose again. The show doesn't record that, so the old request may name a hall that the stand has left.
 - If `accept_absence` fails with `Stale`, **read the person's absences again** with `person(id)`, make your change to that list, and propose it. The old list would erase any absence that was added meanwhile.
@@ -76,7 +76,7 @@ Give `propose_absence` the person's whole list of absences, with any that they h
 - Proposals that touch those buyers go stale, and so do all that touch the exhibitor, even if no meeting goes. Naming the same hall twice changes nothing. Each later request still names its own hall.
 
 ### Speed
-In a test with 7,000 people, 48 slots and 80,000 requests, booking them all took about 6 s, the slowest search 4 ms, and restoring the show 0.3 s. A search that used up the default steps took 10 ms, and refusing a plainly full diary of 279 slots took under 1 ms. In that show, 1,000 absences of two hours took 0.3 s, or about as long as booking their meetings anew. Asking to move each of its 3,000 stands took 0.2 s in all.
+In a test with 7,000 people, 48 slots and 80,000 requests, booking them all took about 6 s, the slowest search 4 ms, and restoring the show 0.3 s. A search that used up the default steps took 10 ms, and refusing a full diary of 279 slots took under 1 ms. In that show, 1,000 absences of two hours took 0.3 s, or about as long as booking their meetings anew. Asking to move each of its 3,000 stands took 0.2 s in all.
 
 ## What's proved
 These hold for every call that returns. Tampering with a proposal or a snapshot can't break them, though it can make a stale proposal look fresh (see the next section).
@@ -93,7 +93,7 @@ These hold for every call that returns. Tampering with a proposal or a snapshot 
 - A proposal books the id, pair, hall and pin that were asked for, and the slot if one was named. It's within `max_moves`, and would be accepted at once.
 - If any proposal within `max_moves` would be accepted for the request, `propose` returns one, or else `OutOfSteps`. No other has fewer moves, or as few and an earlier slot.
 - A request that can be met with no moves always gets a proposal, if `max_steps` is at least twice the number of slots.
-- A request for a plainly full diary is always refused, and never as `OutOfSteps`.
+- A request for a full diary is always refused, and never as `OutOfSteps`.
 - The keys of its `diaries` are just the people whose diaries it touches.
 
 **Proposing an absence**
@@ -101,7 +101,7 @@ These hold for every call that returns. Tampering with a proposal or a snapshot 
 - If nothing is covered, there's always a proposal, and it has no moves.
 - The only refusals are `Stranded`, `OutOfSteps` and, for an unknown person, `UnknownPerson`.
 - `Stranded` lists only covered meetings, earliest first, and all of those that have begun or are pinned. The reason is `Begun` if it has begun, or else `Pinned` if it's pinned, or else `NoRoom`.
-- The search for one rescue takes the fewest moves, then the start nearest to the old one, and then the earlier. It keeps to `max_moves`, and says that there's no room only if there's none within that. It always says so of a plainly full diary. **How `propose_absence` uses those searches is only tested.** So it isn't proved that each covered meeting gets that rescue, or that `NoRoom` is given for just those that have none.
+- The search for one rescue takes the fewest moves, then the start nearest to the old one, and then the earlier. It keeps to `max_moves`, and says that there's no room only if there's none within that. It always says so of a full diary. **How `propose_absence` uses those searches is only tested.** So it isn't proved that each covered meeting gets that rescue, or that `NoRoom` is given for just those that have none.
 
 **Accepting a booking or an absence**
 - Accepting a proposal never cancels a meeting, and never moves one that's pinned or has begun. It books the meeting or replaces the absences, makes the moves that the proposal lists, and changes no other meeting. So an absence never books one.
@@ -129,7 +129,7 @@ These hold for every call that returns. Tampering with a proposal or a snapshot 
 ## Where the proofs stop
 - An older or an edited snapshot can put a diary back exactly as a proposal saw it, revision and all. The show then knows of no change, and accepts the proposal, even one that was accepted before. Your latest snapshot counts as an older one if the show has changed since, even by a stand's move that listed no meetings.
 - A proposal isn't signed. One that was rewritten, with its `diaries` as they are now, counts as a new one, and has to keep every other rule.
-- Nothing is proved about how many steps it takes to find moves, so the proofs let `propose` answer `OutOfSteps` whenever a booking needs any, unless a diary is plainly full. They let `propose_absence` do so whenever a meeting is covered.
+- Nothing is proved about how many steps it takes to find moves, so the proofs let `propose` answer `OutOfSteps` whenever a booking needs any, unless a diary is full. They let `propose_absence` do so whenever a meeting is covered.
 - The time and the walking times are taken on trust.
 
 ## What's checked or tested
@@ -142,7 +142,7 @@ These are only tested:
 - Cancelling just the stranded meetings is enough to get a proposal, with no more steps than the refusal took.
 - Rescues go earliest first, each with all of the `Effort` and the diaries that the earlier ones left. Their moves make up the proposal, and one that runs out of steps makes the whole answer `OutOfSteps`.
 - An absence takes about as long as booking its meetings anew.
-- A plainly full diary of 279 slots is refused in well under a second, and a full stand's absence names the meeting to cancel.
+- A full diary of 279 slots is refused in well under a second, and a full stand's absence names the meeting to cancel.
 - A search keeps to `max_steps`, and gives the same answer with fewer steps unless it runs out. The default never runs out in one show of 80,000 random requests.
 - No call's time grows much faster than the number of people and meetings, for diaries of a given length.
 - A moved meeting tries the nearest slots first.
@@ -159,11 +159,12 @@ Small shows are also run beside a model that tries every timetable and shares no
 | venue.stet, person.stet, meeting.stet, problem.stet | The data, and when two meetings clash |
 | request.stet, booking.stet | A request for a meeting, and the making of its proposal |
 | search.stet | The search for a chain of moves |
+| full_diary.stet | When a diary is full, and the check that spares it a search |
 | timetable.stet | What a search sees: the show, with any absence and moves that aren't accepted yet |
 | rescue.stet | The rescues of the meetings that an absence covers |
 | proposal.stet, diary_copy.stet, changes.stet | What a proposal of either kind has to pass, and how it's applied |
 | quota.stet | Shortfalls |
 | proved.stet | The rules that span several calls |
-| proofs/ | Why the search's answers are acceptable (search.stet) and the best (best.stet), why they add up to a proposal (booking.stet and rescue.stet), and the prover's saved proofs |
+| proofs/ | Why the search's answers are acceptable (search.stet) and the best (best.stet), why a full diary has no room (full_diary.stet), why the answers add up to a proposal (booking.stet and rescue.stet), and the prover's saved proofs |
 | model.tests | The slow model |
 | hosts/rust/ | The Rust caller and its tests, which test/hosts.sh runs |

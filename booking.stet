@@ -5,12 +5,13 @@ part proofs/booking
 
 import ./diary { Show }
 import ./diary_copy { DiaryCopy, copy_diary }
+import ./full_diary { either_is_full }
 import ./meeting { Meeting, MeetingId }
 import ./person { PersonId }
 import ./problem { Problem }
 import ./proposal { Proposal, add_diaries, has_room, is_acceptable, is_fresh, touches }
 import ./request { Request, answers, check_request, is_as_requested }
-import ./search { Effort, find_plan, has_no_plan, is_best_plan, overfills_a_diary }
+import ./search { Effort, find_plan, has_no_plan, is_best_plan }
 import ./timetable { Plan, Timetable }
 import ./venue { Minute }
 
@@ -59,9 +60,7 @@ pub fn find_room(show: Show, request: Request, now: Minute, effort: Effort) -> P
     needs_more_than(0, show, request, now)
   }
 
-  claim if overfills_a_diary(Timetable(show, none), request, now) {
-    fails and not fails :out_of_steps
-  }
+  claim if either_is_full(Timetable(show, none), request, now) { fails and not fails :out_of_steps }
 
   check_request(show, request, now)
   timetable = Timetable(show, none)

@@ -10,6 +10,7 @@ import ./changes {
   Changes, add_to_diaries, check_fit, fits, keeps_parties, put_all, raise_revisions,
 }
 import ./diary_copy { has_seen_diary }
+import ./full_diary { either_is_full }
 import ./meeting { Meeting, MeetingId, arrives_in_time, can_both_be_held, covers }
 import ./person { Absence, Person, PersonId, Role, is_away, is_clear_of, would_be_there }
 import ./problem { Problem }
@@ -20,7 +21,7 @@ import ./proposal {
 import ./quota { Shortfall, find_shortfalls, lists_the_short }
 import ./request { Request, is_as_requested }
 import ./rescue { covers_nothing, lists_the_stranded, rescue_all }
-import ./search { Effort, overfills_a_diary }
+import ./search { Effort }
 import ./timetable { Timetable }
 import ./venue { Hall, Minute, Span, Venue }
 
@@ -289,10 +290,8 @@ export fn Show.propose(self, request: Request, now: Minute, effort: Effort = Eff
     needs_more_than(0, self, request, now)
   }
 
-  // Whatever the limits, it doesn't run out of steps on a diary that's plainly full.
-  claim if overfills_a_diary(Timetable(self, none), request, now) {
-    fails and not fails :out_of_steps
-  }
+  // Whatever the limits, it doesn't run out of steps on a full diary.
+  claim if either_is_full(Timetable(self, none), request, now) { fails and not fails :out_of_steps }
 
   // So the check below never fails. The search recurses once for each move.
   claim never panics except ["deep recursion"]

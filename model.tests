@@ -86,7 +86,7 @@ fn Model.best(self, request: Request, max_moves: Int) -> (Int, Meeting)? {
 
 // Returns true if a pair's meeting, with those of one of them that haven't begun, would outnumber
 // the slots that at least one of those meetings could use.
-fn Model.overfills(self, pair: [PersonId; 2], timetable: [Meeting]) -> Bool {
+fn Model.either_is_full(self, pair: [PersonId; 2], timetable: [Meeting]) -> Bool {
   pair.any(person => {
     var pairs: List<[PersonId; 2]> = [pair]
     for meeting in timetable {
@@ -281,9 +281,9 @@ fn Trial.propose(edit self, id: MeetingId) {
   @pending.push(Pending { proposal: offer.proposal, made_at: @model.history.size })
 }
 
-// With no steps, a pair is told that there's no room just if they'd overfill a diary.
+// With no steps, a pair is told that there's no room just if either has a full diary.
 fn Trial.propose_with_no_steps(edit self, request: Request, effort: Effort) {
-  is_full = @model.overfills([request.buyer, request.exhibitor], @model.meetings)
+  is_full = @model.either_is_full([request.buyer, request.exhibitor], @model.meetings)
   problem: Problem = if is_full { :no_room } else { :out_of_steps }
   expect @show.propose(request, @model.now, Effort { ..effort, max_steps: 0 }) fails problem
   if is_full { @seen.add("a full diary") }
@@ -456,7 +456,7 @@ fn Trial.propose_absence_with_no_steps(
   movable = model.meetings.filter(
     meeting => not left.has(meeting) and not meeting.is_pinned and meeting.slot.start > model.now
   )
-  needs_steps = movable.any(meeting => not model.overfills(parties(meeting), left))
+  needs_steps = movable.any(meeting => not model.either_is_full(parties(meeting), left))
   answer = absence_answer(@show, person, absences, model.now, Effort { ..effort, max_steps: 0 })
   expect (answer == :refused(:out_of_steps)) == needs_steps
   if not needs_steps and not movable.is_empty() { @seen.add("stranded by a full diary") }

@@ -5,6 +5,7 @@ part proofs/rescue
 
 import ./diary { Show }
 import ./diary_copy { DiaryCopy, copy_diary }
+import ./full_diary { either_is_full }
 import ./meeting { Meeting, MeetingId, can_both_be_held, covers, is_covered }
 import ./person { Absence, PersonId }
 import ./problem { Problem, Stranded, StrandedReason }
@@ -13,7 +14,7 @@ import ./proposal {
   touches,
 }
 import ./request { Request }
-import ./search { Effort, find_plan, has_no_plan, is_best_plan, overfills_a_diary }
+import ./search { Effort, find_plan, has_no_plan, is_best_plan }
 import ./timetable { Plan, Timetable, can_move }
 import ./venue { Minute }
 
@@ -174,8 +175,8 @@ fn find_rescue(timetable: Timetable, meeting: Meeting, now: Minute, effort: Effo
       and if reason is :no_room { has_no_plan(timetable, request, now, effort.max_moves) }
   }
 
-  // One that would overfill a diary is stranded, whatever the limits.
-  claim if overfills_a_diary(timetable, request, now) { succeeds and result is :stranded(_) }
+  // One for which a party's diary is full is stranded, whatever the limits.
+  claim if either_is_full(timetable, request, now) { succeeds and result is :stranded(_) }
 
   // Given two steps for each slot, a meeting whose pair have a free slot in common gets one.
   claim if fails and effort.max_steps >= 2 * timetable.show.venue.slots.size {

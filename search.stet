@@ -3,12 +3,12 @@
 
 part proofs/best, proofs/search
 
+import ./full_diary { check_neither_is_full, either_is_full }
 import ./meeting { Meeting, MeetingId, can_both_be_held, clash }
-import ./person { PersonId, is_away, would_be_there }
 import ./problem { Problem }
 import ./proposal { Move, is_moved }
 import ./request { Request, answers, is_as_requested }
-import ./timetable { Plan, Timetable, can_move }
+import ./timetable { Plan, Timetable, can_move, could_use_its_slot }
 import ./venue { Minute, Span }
 
 // How hard to look.
@@ -58,13 +58,6 @@ pub spec fn is_best_plan(
   }
 }
 
-// Says that the meeting, with one party's others that are still to come, would outnumber the slots
-// that at least one of them could use.
-pub spec fn overfills_a_diary(timetable: Timetable, request: Request, now: Minute) -> Bool {
-  overfills(timetable, request, request.buyer, now)
-    or overfills(timetable, request, request.exhibitor, now)
-}
-
 // Finds the best way to give a slot to a meeting that has none in the timetable.
 pub fn find_plan(
   timetable: Timetable,
@@ -87,17 +80,12 @@ pub fn find_plan(
   claim if succeeds { is_best_plan(result, timetable, request, ideal, now) }
   claim succeeds or fails :out_of_steps or fails :no_room
   claim if fails :no_room { has_no_plan(timetable, request, now, effort.max_moves) }
-  claim if overfills_a_diary(timetable, request, now) { fails :no_room }
+  claim if either_is_full(timetable, request, now) { fails :no_room }
   claim if fails and effort.max_steps >= 2 * timetable.show.venue.slots.size {
     has_no_plan(timetable, request, now, 0)
   }
 
-  for person in [request.buyer, request.exhibitor] {
-    if is_full(timetable, request, person, now) {
-      proof overfull_has_no_plan(timetable, request, person, now)
-      fail :no_room
-    }
-  }
+  check_neither_is_full(timetable, request, now)
 
   var search = Search { now, steps_left: effort.max_steps }
   openings = search.first_openings(timetable, request, ideal)
@@ -385,65 +373,4 @@ fn Search.plan(self, timetable: Timetable) -> Plan {
   plan = Plan { booking: @placed[0], moves }
   proof finished_chain_is_allowed(timetable, @now, @placed, @displaced, plan)
   plan
-}
-
-// Returns true if a party has no free slot that the new meeting, or any of their others, could use.
-// No moves can help then, and a search would take all of its steps to find that out.
-fn is_full(timetable: Timetable, request: Request, person: PersonId, now: Minute) -> Bool {
-  require timetable.show.people.has(request.buyer), timetable.show.people.has(request.exhibitor)
-  proved require timetable.is_valid(now), person == request.buyer or person == request.exhibitor
-  claim result == overfills(timetable, request, person, now)
-
-  to_come = meetings_to_come(timetable, person, now)
-  proof overfills_unless_a_slot_is_spare(timetable, request, person, now, to_come)
-  for at, slot in timetable.show.venue.slots {
-    invariant are_taken_if_usable(
-      timetable,
-      request,
-      to_come,
-      timetable.show.venue.slots[..at],
-      now,
-    )
-
-    if not is_available(timetable, person, slot, now) { continue }
-    if to_come.any(meeting => meeting.slot == slot) { continue }
-    if could_use_its_slot(timetable, request.at(slot), now) { return false }
-    for meeting in to_come {
-      if could_use_its_slot(timetable, Meeting { ..meeting, slot }, now) { return false }
-    }
-  }
-
-  true
-}
-
-fn meetings_to_come(timetable: Timetable, person: PersonId, now: Minute) -> List<Meeting> {
-  require timetable.show.people.has(person)
-  claim every meeting: Meeting {
-    result.has(meeting) == is_to_come(timetable, person, now, meeting)
-  }
-
-  held = timetable.show.booked[person].filter_map(id => timetable.get(id))
-  prove every meeting: Meeting {
-    if is_to_come(timetable, person, now, meeting) { held.has(meeting) }
-  } by {
-    prove timetable.show.booked[person].has(meeting.id)
-  }
-
-  held.filter(meeting => not meeting.slot.has_begun(now))
-}
-
-// Returns true if the meeting could have its slot, were it not for its parties' other meetings.
-fn could_use_its_slot(timetable: Timetable, meeting: Meeting, now: Minute) -> Bool {
-  require timetable.show.people.has(meeting.buyer), timetable.show.people.has(meeting.exhibitor)
-  claim result == suits_both(timetable, meeting.buyer, meeting.exhibitor, meeting.slot, now)
-
-  is_available(timetable, meeting.buyer, meeting.slot, now)
-    and is_available(timetable, meeting.exhibitor, meeting.slot, now)
-}
-
-// Returns true if the person could use the slot, were it not for their other meetings.
-fn is_available(timetable: Timetable, person: PersonId, slot: Span, now: Minute) -> Bool {
-  require timetable.show.people.has(person)
-
-  not slot.has_begun(now) and not is_away(timetable.absences(person), slot)
 }

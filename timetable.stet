@@ -3,7 +3,7 @@
 
 import ./diary { Show, could_be_held }
 import ./meeting { Meeting, MeetingId, can_both_be_held, covers, is_covered }
-import ./person { Absence, PersonId, absences_of }
+import ./person { Absence, PersonId, absences_of, is_away, would_be_there }
 import ./proposal { Move, is_moved, moves_each_once }
 import ./venue { Minute, Span }
 
@@ -52,6 +52,35 @@ pub fn Timetable.absences(self, person: PersonId) -> [Span] {
   require @show.people.has(person)
 
   absences_of(@show.people, @absence, person)
+}
+
+// Says that the slot hasn't begun, and that neither person would be away for it.
+pub spec fn suits_both(
+  timetable: Timetable,
+  a: PersonId,
+  b: PersonId,
+  slot: Span,
+  now: Minute,
+) -> Bool {
+  slot.start > now
+    and would_be_there(timetable.show.people, timetable.absence, a, slot)
+    and would_be_there(timetable.show.people, timetable.absence, b, slot)
+}
+
+// Returns true if the meeting could have its slot, were it not for its parties' other meetings.
+pub fn could_use_its_slot(timetable: Timetable, meeting: Meeting, now: Minute) -> Bool {
+  require timetable.show.people.has(meeting.buyer), timetable.show.people.has(meeting.exhibitor)
+  claim result == suits_both(timetable, meeting.buyer, meeting.exhibitor, meeting.slot, now)
+
+  is_available(timetable, meeting.buyer, meeting.slot, now)
+    and is_available(timetable, meeting.exhibitor, meeting.slot, now)
+}
+
+// Returns true if the person could use the slot, were it not for their other meetings.
+pub fn is_available(timetable: Timetable, person: PersonId, slot: Span, now: Minute) -> Bool {
+  require timetable.show.people.has(person)
+
+  not slot.has_begun(now) and not is_away(timetable.absences(person), slot)
 }
 
 pub spec fn can_move(meeting: Meeting, now: Minute) -> Bool {
