@@ -288,13 +288,7 @@ fn Search.find_openings(edit self, timetable: Timetable, choices: [Meeting]) -> 
     }
   }
 
-  claim if succeeds {
-    every meeting in choices {
-      if is_open(timetable, @now, meeting) { has_opening(result, meeting) }
-    }
-  }
-
-  // They stay in the same order.
+  // None is left out, and they stay in the same order.
   claim if succeeds {
     result.map(opening => opening.meeting)
       == choices.filter(meeting => is_open(timetable, @now, meeting))

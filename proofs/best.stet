@@ -180,7 +180,7 @@ spec fn are_first_openings(
   openings: [Opening],
 ) -> Bool {
   (every opening in openings { is_as_requested(opening.meeting, request) })
-    and is_in_order(openings, ideal)
+    and is_nearest_first(openings.map(opening => opening.meeting), ideal)
     and every meeting: Meeting {
       if is_as_requested(meeting, request) and is_open(timetable, now, meeting) {
         has_opening(openings, meeting)
@@ -191,14 +191,6 @@ spec fn are_first_openings(
 spec fn is_nearest_first(meetings: [Meeting], ideal: Minute) -> Bool {
   every j in 0..meetings.size {
     every i in 0..j { not is_nearer(meetings[j].slot, meetings[i].slot, ideal) }
-  }
-}
-
-spec fn is_in_order(openings: [Opening], ideal: Minute) -> Bool {
-  every j in 0..openings.size {
-    every i in 0..j {
-      not is_nearer(openings[j].meeting.slot, openings[i].meeting.slot, ideal)
-    }
   }
 }
 
