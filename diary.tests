@@ -1,5 +1,5 @@
 import ./samples {
-  acme, ann, before_opening, bob, bolt, book, cogs, meeting_at, request_for, sample_show, slot,
+  acme, ann, at, bob, bolt, book, cogs, meeting_at, request_for, sample_show, slot_at,
 }
 
 test "a new person has an empty diary" {
@@ -23,100 +23,100 @@ test "a stranger has no diary" {
 
 test "new absences change a diary, and the same ones don't" {
   var show = sample_show(2)
-  show.set_absences(ann, [slot(0)])
-  show.set_absences(ann, [slot(0)])
-  expect show.person(ann).absences == [slot(0)] and show.person(ann).revision == 1
+  show.set_absences(ann, [slot_at(900)])
+  show.set_absences(ann, [slot_at(900)])
+  expect show.person(ann).absences == [slot_at(900)] and show.person(ann).revision == 1
 }
 
 test "cancelling a meeting frees its slot, and changes both diaries" {
   var show = sample_show(1)
-  book(edit show, meeting_at(1, ann, acme, 0))
-  expect show.cancel(MeetingId(1)) == meeting_at(1, ann, acme, 0)
+  book(edit show, meeting_at(1, ann, acme, 900))
+  expect show.cancel(MeetingId(1)) == meeting_at(1, ann, acme, 900)
   for person in [ann, acme] {
     expect show.diary(person).is_empty() and show.person(person).revision == 2
   }
 
   expect show.cancel(MeetingId(1)) fails :unknown_meeting(MeetingId(1))
-  book(edit show, meeting_at(2, bob, acme, 0))
+  book(edit show, meeting_at(2, bob, acme, 900))
 }
 
 test "pinning a meeting stops a proposal that would have moved it, and unpinning allows a new one" {
   var show = sample_show(2)
-  book(edit show, meeting_at(1, bob, acme, 0))
-  show.set_absences(ann, [slot(1)])
+  book(edit show, meeting_at(1, bob, acme, 900))
+  show.set_absences(ann, [slot_at(930)])
   request = request_for(2, ann, acme)
-  proposal = show.propose(request, before_opening).proposal
+  proposal = show.propose(request, at(800)).proposal
 
   show.set_pinned(MeetingId(1), true)
-  expect show.accept(proposal, before_opening) fails :stale(acme)
-  expect show.propose(request, before_opening) fails :no_room
+  expect show.accept(proposal, at(800)) fails :stale(acme)
+  expect show.propose(request, at(800)) fails :no_room
 
   show.set_pinned(MeetingId(1), false)
-  expect show.accept(proposal, before_opening) fails :stale(acme)
-  show.accept(show.propose(request, before_opening).proposal, before_opening)
+  expect show.accept(proposal, at(800)) fails :stale(acme)
+  show.accept(show.propose(request, at(800)).proposal, at(800))
   expect show.set_pinned(MeetingId(9), true) fails :unknown_meeting(MeetingId(9))
 }
 
 test "a proposal outlives a restart, and so does its being stale" {
   var show = sample_show(3)
-  stale = show.propose(request_for(2, ann, acme), before_opening).proposal
-  book(edit show, meeting_at(1, bob, acme, 2))
-  fresh = show.propose(request_for(2, ann, acme), before_opening).proposal
+  stale = show.propose(request_for(2, ann, acme), at(800)).proposal
+  book(edit show, meeting_at(1, bob, acme, 1000))
+  fresh = show.propose(request_for(2, ann, acme), at(800)).proposal
 
   var restored = Show.restore(show.snapshot())
   expect restored.snapshot() == show.snapshot() and restored.diary(bob) == show.diary(bob)
-  expect restored.accept(stale, before_opening) fails :stale(acme)
-  restored.accept(fresh, before_opening)
+  expect restored.accept(stale, at(800)) fails :stale(acme)
+  restored.accept(fresh, at(800))
 }
 
 test "a proposal is stale if a crash lost part of a diary, though its revision comes round again" {
   var show = sample_show(3)
   stored = show.snapshot()
-  book(edit show, meeting_at(1, ann, bolt, 0))
-  proposal = show.propose(request_for(2, ann, acme), before_opening).proposal
+  book(edit show, meeting_at(1, ann, bolt, 900))
+  proposal = show.propose(request_for(2, ann, acme), at(800)).proposal
 
   var restored = Show.restore(stored)
-  book(edit restored, meeting_at(3, ann, cogs, 2))
+  book(edit restored, meeting_at(3, ann, cogs, 1000))
   expect restored.person(ann).revision == show.person(ann).revision
-  expect restored.accept(proposal, before_opening) fails :stale(ann)
+  expect restored.accept(proposal, at(800)) fails :stale(ann)
 }
 
 test "a proposal is stale if a diary that it touches was edited in a snapshot" {
   var show = sample_show(3)
-  book(edit show, meeting_at(1, ann, bolt, 0))
-  proposal = show.propose(request_for(2, ann, acme), before_opening).proposal
+  book(edit show, meeting_at(1, ann, bolt, 900))
+  proposal = show.propose(request_for(2, ann, acme), at(800)).proposal
 
   var snapshot = show.snapshot()
   match each(0..6) {
-    0 => snapshot.meetings[0].slot = slot(2)
+    0 => snapshot.meetings[0].slot = slot_at(1000)
     1 => snapshot.meetings[0].hall = 1
     2 => snapshot.meetings[0].is_pinned = true
     3 => snapshot.meetings.clear()
-    4 => snapshot.meetings.push(meeting_at(3, ann, cogs, 2))
-    else => snapshot.people[ann].absences.push(slot(2))
+    4 => snapshot.meetings.push(meeting_at(3, ann, cogs, 1000))
+    else => snapshot.people[ann].absences.push(slot_at(1000))
   }
 
   var restored = Show.restore(snapshot)
-  expect restored.accept(proposal, before_opening) fails :stale(ann)
+  expect restored.accept(proposal, at(800)) fails :stale(ann)
 }
 
 test "a proposal isn't stale if a snapshot is stored in another order, or has a new quota" {
   var show = sample_show(3)
-  book(edit show, meeting_at(1, ann, bolt, 0))
-  book(edit show, meeting_at(2, ann, cogs, 1))
-  proposal = show.propose(request_for(3, ann, acme), before_opening).proposal
+  book(edit show, meeting_at(1, ann, bolt, 900))
+  book(edit show, meeting_at(2, ann, cogs, 930))
+  proposal = show.propose(request_for(3, ann, acme), at(800)).proposal
 
   var snapshot = show.snapshot()
   snapshot.meetings.reverse()
   snapshot.people[ann].role = :buyer(3)
   var restored = Show.restore(snapshot)
-  restored.accept(proposal, before_opening)
+  restored.accept(proposal, at(800))
 }
 
 test "a snapshot that breaks a rule isn't restored" {
   var show = sample_show(3)
-  book(edit show, meeting_at(1, ann, acme, 0))
-  book(edit show, meeting_at(2, bob, acme, 1, hall: 1))
+  book(edit show, meeting_at(1, ann, acme, 900))
+  book(edit show, meeting_at(2, bob, acme, 930, hall: 1))
   var snapshot = show.snapshot()
 
   snapshot.venue.walks[0][1] = 11
@@ -133,18 +133,18 @@ test "the highest revision that can be restored still has room to go up" {
   var snapshot = sample_show(1).snapshot()
   snapshot.people[ann].revision = 1 << 62
   var show = Show.restore(snapshot)
-  book(edit show, meeting_at(1, ann, acme, 0))
+  book(edit show, meeting_at(1, ann, acme, 900))
   expect Show.restore(show.snapshot()) fails :impossible_revision(ann)
 }
 
 test "a proposal from before the walks were lengthened is checked against the new ones" {
   var show = sample_show(2)
-  book(edit show, meeting_at(1, ann, bolt, 0))
-  proposal = show.propose(request_for(2, ann, acme, hall: 1), before_opening).proposal
+  book(edit show, meeting_at(1, ann, bolt, 900))
+  proposal = show.propose(request_for(2, ann, acme, hall: 1), at(800)).proposal
   var snapshot = show.snapshot()
   snapshot.venue.walks[0][1] = 11
   var restored = Show.restore(snapshot)
-  expect restored.accept(proposal, before_opening) fails :clash(MeetingId(2), MeetingId(1))
+  expect restored.accept(proposal, at(800)) fails :clash(MeetingId(2), MeetingId(1))
 }
 
 test "shortfalls come in order of id, whatever order the people were stored in" {
@@ -155,8 +155,8 @@ test "shortfalls come in order of id, whatever order the people were stored in" 
 
 test "pinning a meeting that's already pinned doesn't make a proposal stale" {
   var show = sample_show(2)
-  book(edit show, Meeting { ..meeting_at(1, bob, acme, 0), is_pinned: true })
-  proposal = show.propose(request_for(2, ann, acme), before_opening).proposal
+  book(edit show, Meeting { ..meeting_at(1, bob, acme, 900), is_pinned: true })
+  proposal = show.propose(request_for(2, ann, acme), at(800)).proposal
   show.set_pinned(MeetingId(1), true)
-  show.accept(proposal, before_opening)
+  show.accept(proposal, at(800))
 }

@@ -3,17 +3,10 @@
 import ./proposal { Move }
 import ./quota { Shortfall }
 import ./samples {
-  acme, ann, before_opening, bob, bolt, book, cat, cogs, guest, meeting_at, request_for,
-  show_with_lunch, slot,
+  acme, ann, at, bob, bolt, book, cat, cogs, guest, meeting_at, nth_start, request_for,
+  show_with_lunch, slot_at, span,
 }
 import ./venue { Span, Venue }
-
-// Times here are written as on a clock, so 930 is half past nine.
-fn at(time: Int) -> Minute { i32(time / 100 * 60 + time % 100) }
-
-fn span(start: Int, end: Int) -> Span { Span { start: at(start), end: at(end) } }
-
-fn slot_at(time: Int) -> Span { Span { start: at(time), end: at(time) + 20 } }
 
 fn new_show(starts: [Int] = [900, 930, 1000, 1030]) -> Show {
   var show = Show.new(Venue { slots: starts.map(time => slot_at(time)), walks: [[0, 15], [15, 0]] })
@@ -244,26 +237,26 @@ test "a meeting that's over is stranded too, and so is each one of someone who's
 }
 
 test "a stand whose other slots are all taken is told so, without using up the steps" {
-  starts = List.filled_by(48, i => i / 2 * 100 + i % 2 * 30)
+  starts = List.filled_by(48, i => nth_start(i))
   var show = new_show(starts)
   for index, time in starts {
     show.add_person(PersonId(100 + index), :buyer(0))
     _ = meet(edit show, PersonId(100 + index), acme, time)
   }
 
-  closed = show.diary(acme).filter(meeting => meeting.slot.overlaps(span(900, 1000)))
+  closed = show.diary(acme).filter(meeting => meeting.slot.overlaps(span(1800, 1900)))
   problem = stranded(closed.map(meeting => (meeting, StrandedReason.no_room)))
-  expect show.propose_absence(acme, [span(900, 1000)], -1) fails problem
+  expect show.propose_absence(acme, [span(1800, 1900)], at(800)) fails problem
 }
 
 test "a stand that's full but for lunch is told which meeting to cancel, and that's enough" {
   (start, _) = show_with_lunch(40)
   var show = start
-  first = meeting_at(0, guest(0), acme, 0)
-  expect show.propose_absence(acme, [slot(0)], before_opening) fails stranded([(first, :no_room)])
+  first = meeting_at(0, guest(0), acme, 900)
+  expect show.propose_absence(acme, [slot_at(900)], at(800)) fails stranded([(first, :no_room)])
 
   _ = show.cancel(first.id)
-  expect show.propose_absence(acme, [slot(0)], before_opening).proposal.moves.is_empty()
+  expect show.propose_absence(acme, [slot_at(900)], at(800)).proposal.moves.is_empty()
 }
 
 test "a stale absence keeps the one that overtook it only if the absences are read again" {

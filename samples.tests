@@ -6,7 +6,7 @@ import ./meeting { Meeting, MeetingId }
 import ./person { Absence, PersonId }
 import ./proposal { AbsenceProposal, Move, Proposal }
 import ./request { Request }
-import ./venue { Span, Venue }
+import ./venue { Minute, Span, Venue }
 
 pub const ann = PersonId(1)
 pub const bob = PersonId(2)
@@ -15,28 +15,34 @@ pub const acme = PersonId(11)
 pub const bolt = PersonId(12)
 pub const cogs = PersonId(13)
 
-// The slots last 20 minutes, and one starts every half hour.
-pub fn slot(index: Int) -> Span { Span { start: i32(30 * index), end: i32(30 * index + 20) } }
+// Times in tests are written as on a clock, so 930 is half past nine.
+pub fn at(time: Int) -> Minute { i32(time / 100 * 60 + time % 100) }
+
+pub fn span(start: Int, end: Int) -> Span { Span { start: at(start), end: at(end) } }
+
+pub fn slot_at(time: Int) -> Span { Span { start: at(time), end: at(time) + 20 } }
+
+// A sample show has a slot every half hour from 9:00. In a long one, the hours go on past 24.
+pub fn nth_start(index: Int) -> Int { 900 + index / 2 * 100 + index % 2 * 30 }
 
 // Halls 0 and 1 are near enough for meetings in neighboring slots, and hall 2 isn't.
 pub fn sample_show(slot_count: Size) -> Show {
   walks: List<List<u16>> = [[0, 10, 11], [10, 0, 11], [11, 11, 0]]
-  var show = Show.new(Venue { slots: List.filled_by(slot_count, i => slot(i)), walks })
+  var show =
+    Show.new(Venue { slots: List.filled_by(slot_count, i => slot_at(nth_start(i))), walks })
   for buyer in [ann, bob, cat] { show.add_person(buyer, :buyer(2)) }
   for exhibitor in [acme, bolt, cogs] { show.add_person(exhibitor, :exhibitor) }
   show
 }
 
-pub const before_opening: i32 = -1
-
 pub fn meeting_at(
   id: Int,
   buyer: PersonId,
   exhibitor: PersonId,
-  index: Int,
+  time: Int,
   hall: Size = 0,
 ) -> Meeting {
-  Meeting { id: MeetingId(id), buyer, exhibitor, hall, slot: slot(index) }
+  Meeting { id: MeetingId(id), buyer, exhibitor, hall, slot: slot_at(time) }
 }
 
 // Makes a proposal by hand, from the diaries as they are now.
@@ -57,7 +63,7 @@ fn all_diaries(show: Show) -> Map<PersonId, DiaryCopy> {
   Map.of_pairs(show.people.map((id, _) => (id, copy_diary(show, id))))
 }
 
-pub fn book(edit show: Show, booking: Meeting) { show.accept(draft(show, booking), before_opening) }
+pub fn book(edit show: Show, booking: Meeting) { show.accept(draft(show, booking), at(800)) }
 
 pub fn request_for(id: Int, buyer: PersonId, exhibitor: PersonId, hall: Size = 0) -> Request {
   Request { id: MeetingId(id), buyer, exhibitor, hall }
@@ -73,12 +79,12 @@ pub fn show_with_lunch(slot_count: Size, host: PersonId = acme) -> (Show, Reques
   last = slot_count - 1
   for index in 0..slot_count {
     show.add_person(guest(index), if host == acme { :buyer(0) } else { :exhibitor })
-    show.set_absences(guest(index), [slot(last)])
+    show.set_absences(guest(index), [slot_at(nth_start(last))])
   }
 
   for index in 0..last {
     Request { id, buyer, exhibitor, hall, .. } = request_for_guest(host, index)
-    book(edit show, Meeting { id, buyer, exhibitor, hall, slot: slot(index) })
+    book(edit show, Meeting { id, buyer, exhibitor, hall, slot: slot_at(nth_start(index)) })
   }
 
   (show, request_for_guest(host, last))

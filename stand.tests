@@ -1,11 +1,6 @@
 // The numbered tests are the cases of the ticket that first asked for this.
 
-import ./samples { acme, ann, bob, bolt, book, cat, request_for }
-
-// Times here are written as on a clock, so 930 is half past nine.
-fn at(time: Int) -> Minute { i32(time / 100 * 60 + time % 100) }
-
-fn slot_at(time: Int) -> Span { Span { start: at(time), end: at(time) + 20 } }
+import ./samples { acme, ann, at, bob, bolt, book, cat, request_for, slot_at }
 
 fn new_show(walks: List<List<u16>> = [[0, 5, 5], [5, 0, 5], [5, 5, 0]]) -> Show {
   var show = Show.new(Venue { slots: [900, 930, 1000, 1030].map(time => slot_at(time)), walks })
