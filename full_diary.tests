@@ -1,7 +1,6 @@
-import ./diary { Show }
 import ./proposal { Move }
 import ./samples {
-  acme, ann, at, bob, book, cat, guest, meeting_at, nth_start, request_for, sample_show,
+  acme, ann, at, bob, book, cat, guest, meeting_at, nth_start, request_for, sample_show, show_in,
   show_with_lunch, slot_at,
 }
 import ./search { Effort }
@@ -20,9 +19,7 @@ test "such a diary is noticed at once, however high the limits are" {
 }
 
 test "a slot that's listed twice doesn't hide a full diary" {
-  var show = Show.new(Venue { slots: [slot_at(900), slot_at(900)], walks: [[0]] })
-  show.add_person(ann, :buyer(0))
-  show.add_person(acme, :exhibitor)
+  var show = show_in(Venue { slots: [slot_at(900), slot_at(900)], walks: [[0]] })
   book(edit show, meeting_at(1, ann, acme, 900))
   effort = Effort { max_steps: 0 }
   expect show.propose(request_for(2, ann, acme), at(800), effort) fails :no_room

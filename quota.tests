@@ -1,7 +1,7 @@
 import ./meeting { MeetingId }
-import ./samples { acme, ann, at, bob, bolt, book, cat, meeting_at, request_for, sample_show }
-
-fn short_by(buyer: PersonId, missing: Int) -> Shortfall { Shortfall { buyer, missing } }
+import ./samples {
+  acme, ann, at, bob, bolt, book, cat, meeting_at, request_for, sample_show, short_by,
+}
 
 test "an offer lists those who'd still be short once it's accepted" {
   var show = sample_show(3)

@@ -1,44 +1,18 @@
-// The numbered tests are the cases of the ticket that first asked for this.
-
 import ./proposal { Move }
-import ./quota { Shortfall }
 import ./samples {
-  acme, ann, at, bob, bolt, book, cat, cogs, guest, meeting_at, nth_start, request_for,
-  show_with_lunch, slot_at, span,
+  acme, ann, at, bob, bolt, cat, cogs, far_halls, guest, meet, meeting_at, nth_start, request_for,
+  sample_show, short_by, show_in, show_with_lunch, slot_at, span,
 }
 import ./venue { Span, Venue }
 
-fn new_show(starts: [Int] = [900, 930, 1000, 1030]) -> Show {
-  var show = Show.new(Venue { slots: starts.map(time => slot_at(time)), walks: [[0, 15], [15, 0]] })
-  for buyer in [ann, bob] { show.add_person(buyer, :buyer(2)) }
-  for exhibitor in [acme, bolt, cogs] { show.add_person(exhibitor, :exhibitor) }
-  show
-}
-
-fn meet(
-  edit show: Show,
-  buyer: PersonId,
-  exhibitor: PersonId,
-  time: Int,
-  hall: Size = 0,
-  is_pinned: Bool = false,
-) -> Meeting {
-  id = MeetingId(show.meetings.size)
-  meeting = Meeting { id, buyer, exhibitor, hall, slot: slot_at(time), is_pinned }
-  book(edit show, meeting)
-  meeting
-}
-
 fn move(meeting: Meeting, time: Int) -> Move { Move { meeting, to: slot_at(time) } }
-
-fn short_by(buyer: PersonId, missing: Int) -> Shortfall { Shortfall { buyer, missing } }
 
 fn stranded(meetings: [(Meeting, StrandedReason)]) -> Problem {
   :stranded(meetings.map(((meeting, reason)) => Stranded { meeting, reason }))
 }
 
-test "1: covered meetings move to the nearest free slots, once the proposal is accepted" {
-  var show = new_show()
+test "covered meetings move to the nearest free slots, once the proposal is accepted" {
+  var show = sample_show()
   with_acme = meet(edit show, ann, acme, 900)
   with_bolt = meet(edit show, ann, bolt, 930)
   before = show.snapshot()
@@ -46,7 +20,7 @@ test "1: covered meetings move to the nearest free slots, once the proposal is a
   offer = show.propose_absence(ann, [span(900, 1000)], at(800))
   expect offer.proposal.moves == [move(with_acme, 1000), move(with_bolt, 1030)]
   expect Set.of(offer.proposal.diaries.keys()) == Set.of([ann, acme, bolt])
-  expect offer.still_short == [short_by(bob, 2)]
+  expect offer.still_short == [short_by(bob, 2), short_by(cat, 2)]
   expect show.snapshot() == before
 
   show.accept_absence(offer.proposal, at(800))
@@ -55,8 +29,8 @@ test "1: covered meetings move to the nearest free slots, once the proposal is a
   expect show.accept_absence(offer.proposal, at(800)) fails :stale(ann)
 }
 
-test "2: the old absences no longer count, and the earlier of two slots wins unless it has begun" {
-  var show = new_show()
+test "the old absences no longer count, and the earlier of two slots wins unless it has begun" {
+  var show = sample_show()
   meeting = meet(edit show, ann, acme, 930)
   show.set_absences(ann, [span(900, 920)])
   expect show.propose_absence(ann, [span(930, 950)], at(800)).proposal.moves == [move(meeting, 900)]
@@ -69,14 +43,14 @@ test "2: the old absences no longer count, and the earlier of two slots wins unl
 
 // Acme has Ann at 9:00 and Bob at 10:30, and neither can take a slot between those.
 fn show_for_a_swap() -> (Show, Meeting, Meeting) {
-  var show = new_show()
+  var show = sample_show()
   with_ann = meet(edit show, ann, acme, 900)
   with_bob = meet(edit show, bob, acme, 1030)
   show.set_absences(bob, [span(930, 1030)])
   (show, with_ann, with_bob)
 }
 
-test "3: another meeting can take a covered one's slot, within the limits" {
+test "another meeting can take a covered one's slot, within the limits" {
   (show, with_ann, with_bob) = show_for_a_swap()
   away = [span(900, 1030)]
   expect show.propose_absence(ann, away, at(800), Effort { max_moves: 1 }).proposal.moves
@@ -87,8 +61,8 @@ test "3: another meeting can take a covered one's slot, within the limits" {
   expect show.propose_absence(ann, away, at(800), Effort { max_steps: 0 }) fails :out_of_steps
 }
 
-test "4: every stranded meeting is listed with its first reason, and cancelling those is enough" {
-  var show = new_show()
+test "every stranded meeting is listed with its first reason, and cancelling those is enough" {
+  var show = sample_show()
   with_acme = meet(edit show, ann, acme, 900, is_pinned: true)
   with_bolt = meet(edit show, ann, bolt, 930)
   with_cogs = meet(edit show, ann, cogs, 1000)
@@ -105,11 +79,11 @@ test "4: every stranded meeting is listed with its first reason, and cancelling 
   for meeting in [with_acme, with_cogs] { _ = show.cancel(meeting.id) }
   offer = show.propose_absence(ann, away, at(800))
   expect offer.proposal.moves == [move(with_bolt, 1030)]
-  expect offer.still_short == [short_by(ann, 1), short_by(bob, 2)]
+  expect offer.still_short == [short_by(ann, 1), short_by(bob, 2), short_by(cat, 2)]
 }
 
-test "5: moving a meeting that was just rescued counts as a move, and it's listed once" {
-  var show = new_show()
+test "moving a meeting that was just rescued counts as a move, and it's listed once" {
+  var show = sample_show()
   with_acme = meet(edit show, ann, acme, 900)
   with_bolt = meet(edit show, ann, bolt, 930)
   show.set_absences(bolt, [span(1030, 1100)])
@@ -121,15 +95,15 @@ test "5: moving a meeting that was just rescued counts as a move, and it's liste
   ])
 }
 
-test "6: an exhibitor can be away, and a rescue leaves time to walk" {
-  var show = new_show([900, 930, 1000, 1030, 1100])
+test "an exhibitor can be away, and a rescue leaves time to walk" {
+  var show = sample_show(5, far_halls)
   with_acme = meet(edit show, ann, acme, 900)
   _ = meet(edit show, ann, bolt, 1000, hall: 1, is_pinned: true)
   expect show.propose_absence(acme, [span(900, 930)], at(800)).proposal.moves
     == [move(with_acme, 1100)]
 }
 
-test "7: a proposal that's stale, too late or missing a move changes nothing" {
+test "a proposal that's stale, too late or missing a move changes nothing" {
   (start, with_ann, with_bob) = show_for_a_swap()
   var show = start, now = at(800)
   var proposal = show.propose_absence(ann, [span(900, 1030)], now, Effort { max_moves: 1 }).proposal
@@ -156,7 +130,7 @@ test "7: a proposal that's stale, too late or missing a move changes nothing" {
   expect show.person(ann).absences.is_empty() and show.diary(acme) == [with_ann, with_bob]
 }
 
-test "7: a proposal outlives a change to another diary, and a restart" {
+test "a proposal outlives a change to another diary, and a restart" {
   (start, with_ann, with_bob) = show_for_a_swap()
   var show = start
   proposal = show.propose_absence(ann, [span(900, 1030)], at(800), Effort { max_moves: 1 }).proposal
@@ -167,13 +141,14 @@ test "7: a proposal outlives a change to another diary, and a restart" {
 }
 
 test "a stranger can't be away" {
-  expect new_show().propose_absence(PersonId(99), [], at(800)) fails :unknown_person(PersonId(99))
+  expect sample_show().propose_absence(PersonId(99), [], at(800)) fails :unknown_person(
+    PersonId(99)
+  )
 }
 
 // The first rescue pushes Bob out of 10:00, and the second lets him back in.
 test "a meeting that ends up where it is isn't listed, and its buyer's diary isn't touched" {
-  var show = new_show()
-  show.add_person(cat, :buyer(0))
+  var show = sample_show()
   with_acme = meet(edit show, ann, acme, 900)
   with_bolt = meet(edit show, ann, bolt, 930)
   bobs = meet(edit show, bob, acme, 1000)
@@ -195,7 +170,7 @@ test "a meeting that ends up where it is isn't listed, and its buyer's diary isn
 }
 
 test "each rescue has all of the steps" {
-  var show = new_show()
+  var show = sample_show()
   _ = meet(edit show, ann, acme, 900)
   _ = meet(edit show, ann, bolt, 930)
   away = [span(900, 1000)]
@@ -206,7 +181,7 @@ test "each rescue has all of the steps" {
 }
 
 test "if a rescue runs out of steps, not even a pinned meeting is called stranded" {
-  var show = new_show()
+  var show = sample_show()
   pinned_first = each(false, true)
   _ = meet(edit show, ann, acme, 900, is_pinned: pinned_first)
   _ = meet(edit show, ann, bolt, 930, is_pinned: not pinned_first)
@@ -216,7 +191,7 @@ test "if a rescue runs out of steps, not even a pinned meeting is called strande
 }
 
 test "a stranded meeting is in nobody's way" {
-  var show = new_show()
+  var show = sample_show(4, far_halls)
   far_away = meet(edit show, ann, acme, 930, hall: 1, is_pinned: true)
   _ = meet(edit show, ann, bolt, 1030)
 
@@ -226,7 +201,7 @@ test "a stranded meeting is in nobody's way" {
 }
 
 test "a meeting that's over is stranded too, and so is each one of someone who's away for good" {
-  var show = new_show()
+  var show = sample_show()
   with_bolt = meet(edit show, ann, bolt, 1030)
   with_acme = meet(edit show, ann, acme, 900)
   for_good = Span { start: Minute.min_value(), end: Minute.max_value() }
@@ -237,11 +212,10 @@ test "a meeting that's over is stranded too, and so is each one of someone who's
 }
 
 test "a stand whose other slots are all taken is told so, without using up the steps" {
-  starts = List.filled_by(48, i => nth_start(i))
-  var show = new_show(starts)
-  for index, time in starts {
-    show.add_person(PersonId(100 + index), :buyer(0))
-    _ = meet(edit show, PersonId(100 + index), acme, time)
+  var show = sample_show(48)
+  for index in 0..48 {
+    show.add_person(guest(index), :buyer(0))
+    _ = meet(edit show, guest(index), acme, nth_start(index))
   }
 
   closed = show.diary(acme).filter(meeting => meeting.slot.overlaps(span(1800, 1900)))
@@ -260,7 +234,7 @@ test "a stand that's full but for lunch is told which meeting to cancel, and tha
 }
 
 test "a stale absence keeps the one that overtook it only if the absences are read again" {
-  var show = new_show()
+  var show = sample_show()
   meeting = meet(edit show, ann, acme, 930)
   first = show.propose_absence(ann, [span(900, 930)], at(800)).proposal
   second = show.propose_absence(ann, [span(930, 1000)], at(800)).proposal
@@ -276,7 +250,7 @@ test "a stale absence keeps the one that overtook it only if the absences are re
 }
 
 test "a later time than the true one strands a meeting, and leaves it behind when the stand moves" {
-  var show = new_show()
+  var show = sample_show()
   meeting = meet(edit show, ann, acme, 900)
   late = [span(800, 930)]
   expect show.propose_absence(ann, late, at(850)).proposal.moves == [move(meeting, 930)]
@@ -287,7 +261,7 @@ test "a later time than the true one strands a meeting, and leaves it behind whe
 }
 
 test "a stranded meeting may fit if it's requested again once the absence is accepted" {
-  var show = new_show()
+  var show = sample_show(4, far_halls)
   _ = meet(edit show, ann, acme, 930)
   for time in [1000, 1030] { _ = meet(edit show, ann, cogs, time) }
   with_acme = meet(edit show, bob, acme, 900)
@@ -305,9 +279,7 @@ test "a stranded meeting may fit if it's requested again once the absence is acc
 
 test "of two slots that start together, a rescue takes the one that's listed first" {
   (first, second) = each((span(930, 955), span(930, 950)), (span(930, 950), span(930, 955)))
-  var show = Show.new(Venue { slots: [slot_at(900), first, second], walks: [[0, 15], [15, 0]] })
-  show.add_person(ann, :buyer(2))
-  show.add_person(acme, :exhibitor)
+  var show = show_in(Venue { slots: [slot_at(900), first, second], walks: far_halls })
   meeting = meet(edit show, ann, acme, 900)
   expect show.propose_absence(ann, [slot_at(900)], at(800)).proposal.moves
     == [Move { meeting, to: first }]

@@ -1,10 +1,11 @@
-// The shows that several modules' tests start from.
+// The people, times and shows that several modules' tests start from.
 
 import ./diary { Show }
 import ./diary_copy { DiaryCopy, copy_diary }
 import ./meeting { Meeting, MeetingId }
 import ./person { Absence, PersonId }
 import ./proposal { AbsenceProposal, Move, Proposal }
+import ./quota { Shortfall }
 import ./request { Request }
 import ./venue { Minute, Span, Venue }
 
@@ -26,10 +27,17 @@ pub fn slot_at(time: Int) -> Span { Span { start: at(time), end: at(time) + 20 }
 pub fn nth_start(index: Int) -> Int { 900 + index / 2 * 100 + index % 2 * 30 }
 
 // Halls 0 and 1 are near enough for meetings in neighboring slots, and hall 2 isn't.
-pub fn sample_show(slot_count: Size) -> Show {
-  walks: List<List<u16>> = [[0, 10, 11], [10, 0, 11], [11, 11, 0]]
-  var show =
-    Show.new(Venue { slots: List.filled_by(slot_count, i => slot_at(nth_start(i))), walks })
+const three_halls: List<List<u16>> = [[0, 10, 11], [10, 0, 11], [11, 11, 0]]
+
+// Two halls that are too far apart for meetings in neighboring slots.
+pub const far_halls: List<List<u16>> = [[0, 15], [15, 0]]
+
+pub fn sample_show(slot_count: Size = 4, walks: List<List<u16>> = three_halls) -> Show {
+  show_in(Venue { slots: List.filled_by(slot_count, i => slot_at(nth_start(i))), walks })
+}
+
+pub fn show_in(venue: Venue) -> Show {
+  var show = Show.new(venue)
   for buyer in [ann, bob, cat] { show.add_person(buyer, :buyer(2)) }
   for exhibitor in [acme, bolt, cogs] { show.add_person(exhibitor, :exhibitor) }
   show
@@ -65,11 +73,27 @@ fn all_diaries(show: Show) -> Map<PersonId, DiaryCopy> {
 
 pub fn book(edit show: Show, booking: Meeting) { show.accept(draft(show, booking), at(800)) }
 
+// Books a meeting under the next id, in a show where none has been cancelled, and returns it.
+pub fn meet(
+  edit show: Show,
+  buyer: PersonId,
+  exhibitor: PersonId,
+  time: Int,
+  hall: Size = 0,
+  is_pinned: Bool = false,
+) -> Meeting {
+  meeting = Meeting { ..meeting_at(show.meetings.size, buyer, exhibitor, time, hall), is_pinned }
+  book(edit show, meeting)
+  meeting
+}
+
 pub fn request_for(id: Int, buyer: PersonId, exhibitor: PersonId, hall: Size = 0) -> Request {
   Request { id: MeetingId(id), buyer, exhibitor, hall }
 }
 
-// The people whom Acme or Ann meets in `show_with_lunch`.
+pub fn short_by(buyer: PersonId, missing: Int) -> Shortfall { Shortfall { buyer, missing } }
+
+// One of the many people whom a host meets in a long show.
 pub fn guest(index: Int) -> PersonId { PersonId(100 + index) }
 
 // There are as many guests as slots, and all are away for the last. The host, who is Acme or Ann,

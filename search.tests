@@ -3,18 +3,16 @@ import ./diary_copy { DiaryCopy }
 import ./person { PersonId }
 import ./samples {
   acme, ann, at, bob, bolt, book, cat, cogs, meeting_at, nth_start, request_for, sample_show,
-  slot_at,
+  show_in, slot_at,
 }
 import ./venue { Venue }
 
 test "a pair gets the earliest slot that both have free, however the slots are listed" {
-  var show = Show.new(Venue {
+  var show = show_in(Venue {
     slots: [slot_at(1030), slot_at(1000), slot_at(900), slot_at(930)],
     walks: [[0]],
   })
 
-  show.add_person(ann, :buyer(0))
-  show.add_person(acme, :exhibitor)
   show.set_absences(ann, [slot_at(900)])
   book(edit show, meeting_at(1, ann, acme, 930))
 

@@ -1,32 +1,8 @@
-// The numbered tests are the cases of the ticket that first asked for this.
-
-import ./samples { acme, ann, at, bob, bolt, book, cat, request_for, slot_at }
-
-fn new_show(walks: List<List<u16>> = [[0, 5, 5], [5, 0, 5], [5, 5, 0]]) -> Show {
-  var show = Show.new(Venue { slots: [900, 930, 1000, 1030].map(time => slot_at(time)), walks })
-  for buyer in [ann, bob] { show.add_person(buyer, :buyer(2)) }
-  for exhibitor in [acme, bolt] { show.add_person(exhibitor, :exhibitor) }
-  show
+import ./samples {
+  acme, ann, at, bob, bolt, cat, far_halls, meet, request_for, sample_show, short_by, slot_at,
 }
 
-fn meet(
-  edit show: Show,
-  buyer: PersonId,
-  exhibitor: PersonId,
-  time: Int,
-  hall: Hall = 0,
-) -> Meeting {
-  meeting = Meeting {
-    id: MeetingId(show.meetings.size),
-    buyer,
-    exhibitor,
-    hall,
-    slot: slot_at(time),
-  }
-
-  book(edit show, meeting)
-  meeting
-}
+const near_halls: List<List<u16>> = [[0, 5, 5], [5, 0, 5], [5, 5, 0]]
 
 fn in_hall(meeting: Meeting, hall: Hall) -> Meeting { Meeting { ..meeting, hall } }
 
@@ -43,18 +19,17 @@ fn meet_both(edit show: Show) -> (Meeting, Meeting) {
   (meet(edit show, ann, acme, 900), with_bob)
 }
 
-test "1: the meetings go with the stand, and are listed earliest first" {
-  var show = new_show()
+test "the meetings go with the stand, and are listed earliest first" {
+  var show = sample_show(4, near_halls)
   (with_ann, with_bob) = meet_both(edit show)
   expect show.move_stand(acme, 0, 1, at(800)) == [in_hall(with_ann, 1), in_hall(with_bob, 1)]
   expect show.diary(acme) == [in_hall(with_ann, 1), in_hall(with_bob, 1)]
   expect show.diary(ann) == [in_hall(with_ann, 1)] and show.diary(bob) == [in_hall(with_bob, 1)]
-  expect show.shortfalls()
-    == [Shortfall { buyer: ann, missing: 1 }, Shortfall { buyer: bob, missing: 1 }]
+  expect show.shortfalls() == [short_by(ann, 1), short_by(bob, 1), short_by(cat, 2)]
 }
 
-test "2: a pinned meeting goes too, and is still pinned" {
-  var show = new_show()
+test "a pinned meeting goes too, and is still pinned" {
+  var show = sample_show(4, near_halls)
   (with_ann, with_bob) = meet_both(edit show)
   show.set_pinned(with_bob.id, true)
   pinned = Meeting { ..with_bob, hall: 1, is_pinned: true }
@@ -62,8 +37,8 @@ test "2: a pinned meeting goes too, and is still pinned" {
   expect show.diary(acme) == [in_hall(with_ann, 1), pinned]
 }
 
-test "3: a meeting stays in its hall from its first minute" {
-  var start = new_show()
+test "a meeting stays in its hall from its first minute" {
+  var start = sample_show(4, near_halls)
   (with_ann, with_bob) = meet_both(edit start)
 
   var show = copy start
@@ -78,8 +53,8 @@ test "3: a meeting stays in its hall from its first minute" {
   expect show.snapshot() == with_new_revision(start.snapshot(), acme)
 }
 
-test "4: meetings in other halls stay, and so do other exhibitors'" {
-  var show = new_show()
+test "meetings in other halls stay, and so do other exhibitors'" {
+  var show = sample_show(4, near_halls)
   with_ann = meet(edit show, ann, acme, 900)
   elsewhere = meet(edit show, bob, acme, 1000, hall: 2)
   with_bolt = meet(edit show, ann, bolt, 1030)
@@ -87,8 +62,8 @@ test "4: meetings in other halls stay, and so do other exhibitors'" {
   expect show.diary(acme) == [in_hall(with_ann, 1), elsewhere] and show.diary(bolt) == [with_bolt]
 }
 
-test "5: a move with no meetings changes just a revision, and one that's refused changes nothing" {
-  var show = new_show()
+test "a move with no meetings changes just a revision, and one that's refused changes nothing" {
+  var show = sample_show(4, near_halls)
   _ = meet_both(edit show)
   before = show.snapshot()
 
@@ -104,8 +79,8 @@ test "5: a move with no meetings changes just a revision, and one that's refused
   expect show.snapshot() == with_new_revision(with_new_revision(before, acme), bolt)
 }
 
-test "6: a move outlives a restart, and a later request still names its own hall" {
-  var show = new_show()
+test "a move outlives a restart, and a later request still names its own hall" {
+  var show = sample_show(4, near_halls)
   (with_ann, with_bob) = meet_both(edit show)
   _ = show.move_stand(acme, 0, 1, at(800))
 
@@ -119,7 +94,7 @@ test "6: a move outlives a restart, and a later request still names its own hall
 }
 
 test "an unknown hall is reported before a wrong person, and the same hall twice excuses neither" {
-  var show = new_show()
+  var show = sample_show(4, near_halls)
   expect show.move_stand(each(acme, ann, PersonId(99)), 3, each(0, 4), at(800)) fails :unknown_hall(
     3
   )
@@ -130,7 +105,7 @@ test "an unknown hall is reported before a wrong person, and the same hall twice
 const uneven_walks: List<List<u16>> = [[0, 10, 11], [11, 0, 11], [11, 11, 11]]
 
 test "if one buyer couldn't walk on in time, no meeting goes until that's put right" {
-  var show = new_show(uneven_walks)
+  var show = sample_show(4, uneven_walks)
   with_ann = meet(edit show, ann, acme, 900)
   with_bob = meet(edit show, bob, acme, 1000)
   next = meet(edit show, bob, bolt, 1030)
@@ -143,7 +118,7 @@ test "if one buyer couldn't walk on in time, no meeting goes until that's put ri
 }
 
 test "the exhibitor needs time to walk from a meeting that has begun" {
-  var show = new_show(uneven_walks)
+  var show = sample_show(4, uneven_walks)
   begun = meet(edit show, ann, acme, 900)
   next = meet(edit show, bob, acme, 930)
   expect show.move_stand(acme, 0, 2, at(900)) fails :clash(next.id, begun.id)
@@ -151,7 +126,7 @@ test "the exhibitor needs time to walk from a meeting that has begun" {
 }
 
 test "meetings that go together only need the new hall's time to itself" {
-  var show = new_show(uneven_walks)
+  var show = sample_show(4, uneven_walks)
   first = meet(edit show, ann, acme, 900)
   second = meet(edit show, bob, acme, 930)
   expect show.move_stand(acme, 0, 2, at(800)) fails :clash(first.id, second.id)
@@ -159,7 +134,7 @@ test "meetings that go together only need the new hall's time to itself" {
 }
 
 test "a proposal goes stale if a meeting in its diaries changes hall, even if it changes back" {
-  var show = new_show()
+  var show = sample_show(4, near_halls)
   _ = meet_both(edit show)
   with_buyer = show.propose(request_for(2, bob, bolt), at(800)).proposal
   with_exhibitor = show.propose_absence(acme, [slot_at(1030)], at(800)).proposal
@@ -173,10 +148,8 @@ test "a proposal goes stale if a meeting in its diaries changes hall, even if it
   show.accept(untouched.proposal, at(900))
 }
 
-const far_halls: List<List<u16>> = [[0, 15], [15, 0]]
-
 test "a stand with no meetings leaves its proposals stale for good, and no others" {
-  var show = new_show(far_halls)
+  var show = sample_show(4, far_halls)
   with_acme = show.propose(request_for(1, ann, acme), at(800)).proposal
   with_bolt = show.propose(request_for(2, ann, bolt), at(800)).proposal
   expect show.move_stand(acme, 0, 1, at(800)).is_empty()
@@ -192,7 +165,7 @@ test "a stand with no meetings leaves its proposals stale for good, and no other
 }
 
 test "a stand whose meetings have all begun leaves its proposals stale, but only if it moves" {
-  var start = new_show(far_halls)
+  var start = sample_show(4, far_halls)
   with_bob = meet(edit start, bob, acme, 900)
   proposal = start.propose(request_for(1, ann, acme), at(905)).proposal
   expect proposal.booking.slot == slot_at(930)
@@ -210,10 +183,7 @@ test "a stand whose meetings have all begun leaves its proposals stale, but only
 }
 
 test "a meeting that's cancelled for a clash may only fit again once the stand has moved" {
-  slots = [900, 930, 1000].map(time => slot_at(time))
-  var show = Show.new(Venue { slots, walks: far_halls })
-  for buyer in [ann, bob, cat] { show.add_person(buyer, :buyer(2)) }
-  for exhibitor in [acme, bolt] { show.add_person(exhibitor, :exhibitor) }
+  var show = sample_show(3, far_halls)
   with_ann = meet(edit show, ann, acme, 900)
   with_bob = meet(edit show, bob, acme, 930)
   with_cat = meet(edit show, cat, acme, 1000)
@@ -231,7 +201,7 @@ test "a meeting that's cancelled for a clash may only fit again once the stand h
 }
 
 test "two stands that have to leave a hall can block each other, until a meeting is cancelled" {
-  var show = new_show(far_halls)
+  var show = sample_show(4, far_halls)
   with_acme = meet(edit show, ann, acme, 900)
   with_bolt = meet(edit show, ann, bolt, 930)
   expect show.move_stand(acme, 0, 1, at(800)) fails :clash(with_acme.id, with_bolt.id)
@@ -248,7 +218,7 @@ fn revisions(show: Show) -> List<Int> { [ann, bob, acme].map(id => show.person(i
 
 // Stored snapshots and proposals have these numbers in them.
 test "a revision counts each meeting or list of absences that changes, and an empty move once" {
-  var show = new_show(far_halls)
+  var show = sample_show(4, far_halls)
   _ = meet_both(edit show)
   expect revisions(show) == [1, 1, 2]
   _ = show.move_stand(acme, 0, 1, at(800))
