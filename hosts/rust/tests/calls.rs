@@ -1,17 +1,16 @@
 //! Calls the library as the organizer's service would.
-use std::{sync::Mutex, thread};
+mod common;
+
+use common::{slot, NOW};
+use std::sync::{Barrier, Mutex};
+use std::thread;
 use stet_diary::{stet::Error, *};
 
-const NOW: i32 = -1;
 const ACME: PersonId = PersonId(100);
-
-fn slot(index: i32) -> Span {
-    Span { start: 30 * index, end: 30 * index + 20 }
-}
 
 /// Returns a show with two halls too far apart for neighboring slots, one exhibitor and buyers 0
 /// to 7.
-fn show_with_slots(count: i32) -> Show {
+fn show_with_slots(count: i64) -> Show {
     let walks = vec![vec![0, 15], vec![15, 0]];
     let mut show = Show::new(&Venue { slots: (0..count).map(slot).collect(), walks }).unwrap();
     show.add_person(ACME, &Role::Exhibitor).unwrap();
@@ -29,6 +28,49 @@ fn book(show: &mut Show, buyer: i64) -> Meeting {
     let offer = show.propose(&request(buyer), NOW, &Effort::with_defaults()).unwrap();
     show.accept(&offer.proposal, NOW).unwrap();
     offer.proposal.booking
+}
+
+fn slots_taken(show: &Show, person: PersonId) -> Vec<Span> {
+    show.diary(person).unwrap().into_iter().map(|meeting| meeting.slot).collect()
+}
+
+#[derive(Default)]
+struct Setbacks {
+    /// Whom each refusal as stale named.
+    stale: Vec<PersonId>,
+    /// Why each caller who gave up got no proposal.
+    refusals: Vec<Problem>,
+}
+
+/// Has callers 0 to 7 each make a proposal on their own thread, and wait until all have. Each then
+/// accepts theirs, and proposes again for as long as it's stale.
+fn race<Offered>(
+    show: &mut Show,
+    propose: impl Fn(&Show, i64) -> Result<Offered, Error<Problem>> + Sync,
+    accept: impl Fn(&mut Show, &Offered) -> Result<(), Error<Problem>> + Sync,
+) -> Setbacks {
+    let (show, all_proposed) = (Mutex::new(show), Barrier::new(8));
+    let setbacks = Mutex::new(Setbacks::default());
+    let take_part = |caller| {
+        let mut answer = propose(&show.lock().unwrap(), caller);
+        all_proposed.wait();
+        while let Ok(offer) = &answer {
+            let outcome = accept(&mut show.lock().unwrap(), offer);
+            let Err(Error::Failed(Problem::Stale(person))) = outcome else {
+                return outcome.unwrap();
+            };
+            setbacks.lock().unwrap().stale.push(person);
+            answer = propose(&show.lock().unwrap(), caller);
+        }
+        let Err(Error::Failed(problem)) = answer else { panic!("the call was stopped") };
+        setbacks.lock().unwrap().refusals.push(problem);
+    };
+    thread::scope(|scope| {
+        for caller in 0..8 {
+            scope.spawn(move || take_part(caller));
+        }
+    });
+    setbacks.into_inner().unwrap()
 }
 
 #[test]
@@ -85,31 +127,15 @@ fn a_malformed_argument_is_rejected_and_the_show_survives() {
 
 #[test]
 fn buyers_who_race_for_an_exhibitor_get_one_slot_each_until_they_run_out() {
-    let show = Mutex::new(show_with_slots(5));
-    let all_proposed = std::sync::Barrier::new(8);
-    thread::scope(|scope| {
-        for buyer in 0..8 {
-            let (show, all_proposed) = (&show, &all_proposed);
-            scope.spawn(move || {
-                let propose =
-                    || show.lock().unwrap().propose(&request(buyer), NOW, &Effort::with_defaults());
-                let mut answer = propose();
-                all_proposed.wait();
-                while let Ok(offer) = &answer {
-                    let outcome = show.lock().unwrap().accept(&offer.proposal, NOW);
-                    match outcome {
-                        Err(Error::Failed(Problem::Stale(_))) => answer = propose(),
-                        other => return other.unwrap(),
-                    }
-                }
-                assert!(matches!(answer, Err(Error::Failed(Problem::NoRoom))));
-            });
-        }
-    });
+    let mut show = show_with_slots(5);
+    let setbacks = race(
+        &mut show,
+        |show, buyer| show.propose(&request(buyer), NOW, &Effort::with_defaults()),
+        |show, offer| show.accept(&offer.proposal, NOW),
+    );
 
-    let diary = show.lock().unwrap().diary(ACME).unwrap();
-    let slots: Vec<Span> = diary.into_iter().map(|meeting| meeting.slot).collect();
-    assert_eq!(slots, (0..5).map(slot).collect::<Vec<_>>());
+    assert_eq!(setbacks.refusals, vec![Problem::NoRoom; 3]);
+    assert_eq!(slots_taken(&show, ACME), (0..5).map(slot).collect::<Vec<_>>());
 }
 
 #[test]
@@ -132,61 +158,33 @@ fn late_buyers_who_race_for_an_exhibitors_free_slots_all_keep_their_meetings() {
     for buyer in 0..8 {
         book(&mut show, buyer);
     }
-    let (show, all_proposed) = (Mutex::new(show), std::sync::Barrier::new(8));
     let late = [Span { start: 0, end: slot(8).start }];
-    thread::scope(|scope| {
-        for buyer in (0..8).map(PersonId) {
-            let (show, all_proposed, late) = (&show, &all_proposed, &late);
-            scope.spawn(move || {
-                let effort = Effort::with_defaults();
-                let propose = || show.lock().unwrap().propose_absence(buyer, late, NOW, &effort);
-                let mut offer = propose().unwrap();
-                all_proposed.wait();
-                loop {
-                    let outcome = show.lock().unwrap().accept_absence(&offer.proposal, NOW);
-                    match outcome {
-                        Err(Error::Failed(Problem::Stale(ACME))) => offer = propose().unwrap(),
-                        other => return other.unwrap(),
-                    }
-                }
-            });
-        }
-    });
+    let setbacks = race(
+        &mut show,
+        |show, buyer| show.propose_absence(PersonId(buyer), &late, NOW, &Effort::with_defaults()),
+        |show, offer| show.accept_absence(&offer.proposal, NOW),
+    );
 
-    let diary = show.lock().unwrap().diary(ACME).unwrap();
-    let slots: Vec<Span> = diary.into_iter().map(|meeting| meeting.slot).collect();
-    assert_eq!(slots, (8..16).map(slot).collect::<Vec<_>>());
+    assert_eq!(setbacks.refusals, []);
+    assert!(setbacks.stale.iter().all(|&person| person == ACME));
+    assert_eq!(slots_taken(&show, ACME), (8..16).map(slot).collect::<Vec<_>>());
 }
 
 #[test]
 fn desks_that_race_to_add_an_absence_lose_none_if_they_read_the_list_again() {
     let mut show = show_with_slots(9);
     let meeting = book(&mut show, 0);
-    let (show, all_proposed) = (Mutex::new(show), std::sync::Barrier::new(8));
-    thread::scope(|scope| {
-        for desk in 0..8 {
-            let (show, all_proposed, buyer) = (&show, &all_proposed, meeting.buyer);
-            scope.spawn(move || {
-                let propose = || {
-                    let show = show.lock().unwrap();
-                    let mut absences = show.person(buyer).unwrap().absences;
-                    absences.push(slot(desk));
-                    show.propose_absence(buyer, &absences, NOW, &Effort::with_defaults()).unwrap()
-                };
-                let mut offer = propose();
-                all_proposed.wait();
-                loop {
-                    let outcome = show.lock().unwrap().accept_absence(&offer.proposal, NOW);
-                    match outcome {
-                        Err(Error::Failed(Problem::Stale(_))) => offer = propose(),
-                        other => return other.unwrap(),
-                    }
-                }
-            });
-        }
-    });
+    let setbacks = race(
+        &mut show,
+        |show, desk| {
+            let mut absences = show.person(meeting.buyer).unwrap().absences;
+            absences.push(slot(desk));
+            show.propose_absence(meeting.buyer, &absences, NOW, &Effort::with_defaults())
+        },
+        |show, offer| show.accept_absence(&offer.proposal, NOW),
+    );
 
-    let show = show.into_inner().unwrap();
+    assert_eq!(setbacks.refusals, []);
     let mut absences = show.person(meeting.buyer).unwrap().absences;
     absences.sort_by_key(|away| away.start);
     assert_eq!(absences, (0..8).map(slot).collect::<Vec<_>>());
@@ -206,7 +204,7 @@ fn a_stand_that_cannot_be_reached_in_time_is_not_moved() {
 fn callers_who_race_to_move_a_stand_move_it_once_and_make_its_proposals_stale() {
     let mut show = show_with_slots(8);
     let moved: Vec<_> = (0..4).map(|buyer| Meeting { hall: 1, ..book(&mut show, buyer) }).collect();
-    let (show, all_proposed) = (Mutex::new(show), std::sync::Barrier::new(4));
+    let (show, all_proposed) = (Mutex::new(show), Barrier::new(4));
     let listed = Mutex::new(vec![]);
     thread::scope(|scope| {
         for buyer in 4..8 {

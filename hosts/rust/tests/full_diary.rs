@@ -1,12 +1,9 @@
 //! Asks for stands that are full but for the lunch that all of their buyers take.
+mod common;
+
+use common::{slot, NOW};
 use std::time::{Duration, Instant};
 use stet_diary::{stet::Error, *};
-
-const NOW: i32 = -1;
-
-fn slot(index: i64) -> Span {
-    Span { start: 30 * index as i32, end: 30 * index as i32 + 20 }
-}
 
 /// Returns a show whose buyers are numbered up from 0, and whose exhibitors go down from -1.
 fn show_with_lunch(slots: i64, lunch: &[Span], buyers: i64, exhibitors: i64) -> Show {

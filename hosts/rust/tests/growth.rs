@@ -1,13 +1,11 @@
 //! Checks that a call's time grows no faster than the show, since it holds up every other caller.
+mod common;
+
+use common::{slot, NOW};
 use std::time::{Duration, Instant};
 use stet_diary::*;
 
-const NOW: i32 = -1;
 const MEETINGS_EACH: i64 = 20;
-
-fn slot(index: i64) -> Span {
-    Span { start: 30 * index as i32, end: 30 * index as i32 + 20 }
-}
 
 /// Returns a show of so many buyers and as many exhibitors, whose last slot is free for everyone.
 fn busy_show(buyers: i64) -> Snapshot {
