@@ -166,5 +166,5 @@ Small shows are also run beside a model that tries every timetable and shares no
 | quota.stet | Shortfalls |
 | proved.stet | The rules that span several calls |
 | proofs/ | Why the search's answers are acceptable (search.stet) and the best (best.stet), why a full diary has no room (full_diary.stet), why the answers add up to a proposal (booking.stet and rescue.stet), and the prover's saved proofs |
-| model.tests | The slow model |
+| model.tests, trial.tests, random_shows.tests | The slow model, the random calls that are checked against it, and the tests that make them |
 | hosts/rust/ | The Rust caller and its tests, which test/hosts.sh runs |
