@@ -43,59 +43,6 @@ pub fn Model.allows(self, meeting: Meeting, others: [Meeting]) -> Bool {
   })
 }
 
-// Returns true if the meetings that are left can join those in `timetable`, with so many moves.
-fn Model.can_finish(self, timetable: List<Meeting>, left: [Meeting], moves: Int) -> Bool {
-  was = left.first() else return true
-  for slot in @venue.slots {
-    is_move = slot != was.slot
-    if is_move and (moves == 0 or was.is_pinned or min(was.slot.start, slot.start) <= @now) {
-      continue
-    }
-
-    meeting = Meeting { ..was, slot }
-
-    // allow(may-not-terminate): One fewer meeting is left each time.
-    if @allows(meeting, timetable)
-        and @can_finish(timetable + [meeting], left[1..], moves - Int(is_move)) {
-      return true
-    }
-  }
-
-  false
-}
-
-// Returns the fewest moves that make room, and the earliest booking that they allow.
-pub fn Model.best(self, request: Request, max_moves: Int) -> (Int, Meeting)? {
-  Request { id, buyer, exhibitor, hall, is_pinned, .. } = request
-  for moves in 0..=max_moves {
-    for slot in @venue.slots.sorted_by(slot => slot.start) {
-      if slot.start <= @now or (request.slot else slot) != slot { continue }
-      booking = Meeting { id, buyer, exhibitor, hall, slot, is_pinned }
-      if @allows(booking, []) and @can_finish([booking], @meetings, moves) {
-        return (moves, booking)
-      }
-    }
-  }
-
-  none
-}
-
-// Returns true if a pair's meeting, with those of one of them that haven't begun, would outnumber
-// the slots that at least one of those meetings could use.
-pub fn Model.either_is_full(self, pair: [PersonId; 2], timetable: [Meeting]) -> Bool {
-  pair.any(person => {
-    var pairs: List<[PersonId; 2]> = [pair]
-    for meeting in timetable {
-      if parties(meeting).has(person) and meeting.slot.start > @now { pairs.push(parties(meeting)) }
-    }
-
-    pairs.size > Set.of(@venue.slots).count(slot => {
-      slot.start > @now
-        and pairs.any(both => both.all(party => not is_during(slot, @absences[Int(party)])))
-    })
-  })
-}
-
 // Returns every way that the meetings that are left can join `timetable`, with so many moves.
 fn Model.ways_to_finish(
   self,
@@ -119,6 +66,38 @@ fn Model.ways_to_finish(
   }
 
   ways
+}
+
+// Returns the fewest moves that make room, and the earliest booking that they allow.
+pub fn Model.best(self, request: Request, max_moves: Int) -> (Int, Meeting)? {
+  Request { id, buyer, exhibitor, hall, is_pinned, .. } = request
+  for moves in 0..=max_moves {
+    for slot in @venue.slots.sorted_by(slot => slot.start) {
+      if slot.start <= @now or (request.slot else slot) != slot { continue }
+      booking = Meeting { id, buyer, exhibitor, hall, slot, is_pinned }
+      if @allows(booking, []) and not @ways_to_finish([booking], @meetings, moves).is_empty() {
+        return (moves, booking)
+      }
+    }
+  }
+
+  none
+}
+
+// Returns true if a pair's meeting, with those of one of them that haven't begun, would outnumber
+// the slots that at least one of those meetings could use.
+pub fn Model.either_is_full(self, pair: [PersonId; 2], timetable: [Meeting]) -> Bool {
+  pair.any(person => {
+    var pairs: List<[PersonId; 2]> = [pair]
+    for meeting in timetable {
+      if parties(meeting).has(person) and meeting.slot.start > @now { pairs.push(parties(meeting)) }
+    }
+
+    pairs.size > Set.of(@venue.slots).count(slot => {
+      slot.start > @now
+        and pairs.any(both => both.all(party => not is_during(slot, @absences[Int(party)])))
+    })
+  })
 }
 
 // Returns every timetable that the best rescue of a meeting could leave, or none if it has no
@@ -183,6 +162,23 @@ pub fn Model.with_absences(self, person: PersonId, absences: List<Span>) -> Mode
 pub fn Model.after(self, moves: [Move]) -> List<Meeting> {
   @meetings.filter(meeting => not moves.any(move => move.meeting == meeting))
     + moves.map(move => Meeting { ..move.meeting, slot: move.to })
+}
+
+// Returns the meetings once the moves and any bookings were made, or none if that breaks a rule.
+pub fn Model.after_accepting(self, moves: [Move], bookings: [Meeting]) -> List<Meeting>? {
+  if bookings.any(booking => booking.slot.start <= @now or @has(booking.id)) { return none }
+  if moves.any(
+    move => move.meeting.is_pinned or min(move.meeting.slot.start, move.to.start) <= @now
+  ) {
+    return none
+  }
+
+  meetings = @after(moves) + bookings
+  for at, meeting in meetings {
+    if not @allows(meeting, meetings[..at]) { return none }
+  }
+
+  meetings
 }
 
 pub fn Model.has(self, id: MeetingId) -> Bool { @meetings.any(meeting => meeting.id == id) }

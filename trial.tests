@@ -112,8 +112,7 @@ fn Trial.propose_in_a_hurry(edit self, request: Request, effort: Effort, proposa
   expect offer.proposal == proposal
 }
 
-// Sends a proposal that's made up at random, to a copy of the show.
-fn Trial.accept_made_up(edit self, id: MeetingId) {
+fn Trial.make_up_booking(edit self, id: MeetingId) {
   booking = Meeting {
     id,
     buyer: PersonId(@rng.below(buyer_count)),
@@ -122,31 +121,43 @@ fn Trial.accept_made_up(edit self, id: MeetingId) {
     slot: @any_slot(),
   }
 
-  var moves = List<Move>(), after = List<Meeting>()
-  for meeting in copy @model.meetings {
-    if @rng.below(4) == 0 {
-      moves.push(Move { meeting, to: @any_slot() })
-    } else {
-      after.push(meeting)
-    }
-  }
+  moves = @any_moves()
+  proposal = draft(@show, booking, moves)
+  expected = @model.after_accepting(moves, [booking])
+  @send_made_up(expected, (edit show, now) => show.accept(proposal, now))
+  if expected is not none and not moves.is_empty() { @seen.add("made up and accepted") }
+}
 
-  after.extend(moves.map(move => Meeting { ..move.meeting, slot: move.to }) + [booking])
-  var is_valid = booking.slot.start > @model.now and not @model.has(id) and moves.all(move => {
-    not move.meeting.is_pinned and min(move.meeting.slot.start, move.to.start) > @model.now
-  })
+fn Trial.make_up_absence(edit self) {
+  person = PersonId(@rng.below(person_count))
+  absences = @any_absences(40)
+  moves = @any_moves()
+  proposal = draft_absence(@show, person, absences, moves)
+  expected = @model.with_absences(person, absences).after_accepting(moves, [])
+  @send_made_up(expected, (edit show, now) => show.accept_absence(proposal, now))
+  if expected is not none and not moves.is_empty() { @seen.add("absence made up and accepted") }
+}
 
-  for at, meeting in after { is_valid = is_valid and @model.allows(meeting, after[..at]) }
-
+// Sends a proposal that's made up at random to a copy of the show. It has to leave the expected
+// meetings, or if there are none, be refused and change nothing.
+fn Trial.send_made_up(self, expected: List<Meeting>?, send: fn(edit Show, i32) fails Problem) {
   var show = copy @show
-  if is_valid {
-    show.accept(draft(show, booking, moves), @model.now)
-    expect Set.of(show.snapshot().meetings) == Set.of(after)
-    if not moves.is_empty() { @seen.add("made up and accepted") }
+  if expected is some(meetings) {
+    send(edit show, @model.now)
+    expect Set.of(show.snapshot().meetings) == Set.of(meetings)
   } else {
-    expect show.accept(draft(show, booking, moves), @model.now) fails
+    expect send(edit show, @model.now) fails
     expect show.snapshot() == @show.snapshot()
   }
+}
+
+fn Trial.any_moves(edit self) -> List<Move> {
+  var moves = List<Move>()
+  for meeting in copy @model.meetings {
+    if @rng.below(4) == 0 { moves.push(Move { meeting, to: @any_slot() }) }
+  }
+
+  moves
 }
 
 fn Trial.any_slot(edit self) -> Span { @model.venue.slots[@rng.below(@model.venue.slots.size)] }
@@ -334,35 +345,6 @@ fn Trial.accept_absence(edit self) {
   }
 }
 
-// Sends a proposal of an absence that's made up at random, to a copy of the show.
-fn Trial.accept_made_up_absence(edit self) {
-  person = PersonId(@rng.below(person_count))
-  absences = @any_absences(40)
-  var moves = List<Move>()
-  for meeting in copy @model.meetings {
-    if @rng.below(4) == 0 { moves.push(Move { meeting, to: @any_slot() }) }
-  }
-
-  model = @model.with_absences(person, absences)
-  after = model.after(moves)
-  var is_valid = moves.all(move => {
-    not move.meeting.is_pinned and min(move.meeting.slot.start, move.to.start) > model.now
-  })
-
-  for at, meeting in after { is_valid = is_valid and model.allows(meeting, after[..at]) }
-
-  var show = copy @show
-  proposal = draft_absence(show, person, absences, moves)
-  if is_valid {
-    show.accept_absence(proposal, model.now)
-    expect Set.of(show.snapshot().meetings) == Set.of(after)
-    if not moves.is_empty() { @seen.add("absence made up and accepted") }
-  } else {
-    expect show.accept_absence(proposal, model.now) fails
-    expect show.snapshot() == @show.snapshot()
-  }
-}
-
 fn Trial.move_stand(edit self) {
   exhibitor = PersonId(buyer_count + @rng.below(person_count - buyer_count))
   (from, to) = (@rng.below(3), @rng.below(3))
@@ -439,7 +421,7 @@ pub fn run_trial(
   for step in 0..40 {
     // Now and then, a request has the id of the one before.
     id = MeetingId(step - Int(trial.rng.below(8) == 0))
-    trial.accept_made_up(id)
+    trial.make_up_booking(id)
     match trial.rng.below(20) {
       0..=9 => {
         trial.propose(id)
@@ -454,7 +436,7 @@ pub fn run_trial(
     }
 
     if proposes_absences {
-      trial.accept_made_up_absence()
+      trial.make_up_absence()
       if trial.rng.below(2) == 0 { trial.propose_absence() }
       if trial.rng.below(3) == 0 { trial.accept_absence() }
     }
