@@ -412,37 +412,42 @@ fn Trial.compare(self) {
   expect @show.shortfalls() == @model.shortfalls(@model.meetings)
 }
 
-pub fn run_trial(
-  seed: u64,
-  proposes_absences: Bool = false,
-  moves_stands: Bool = false,
-) -> Set<Text> {
-  var trial = Trial.new(seed, if proposes_absences { 6 } else { 5 })
+// Makes one of the calls that every trial has, or lets some time pass.
+fn Trial.take_step(edit self, id: MeetingId) {
+  @make_up_booking(id)
+  match @rng.below(20) {
+    0..=9 => {
+      @propose(id)
+      @accept()
+    }
+    10..=11 => @propose(id)
+    12..=13 => @accept()
+    14..=15 => @cancel_or_pin()
+    16..=17 => @set_absences()
+    18 => @show = Show.restore(@show.snapshot())
+    else => @model.now += i32(@rng.below(8))
+  }
+}
+
+// Something else that a trial may do after each step.
+pub type Extra = make_up_absence | propose_absence | accept_absence | move_stand
+
+fn Trial.take_extra(edit self, extra: Extra) {
+  match extra {
+    :make_up_absence => @make_up_absence()
+    :propose_absence => if @rng.below(2) == 0 { @propose_absence() }
+    :accept_absence => if @rng.below(3) == 0 { @accept_absence() }
+    :move_stand => if @rng.below(2) == 0 { @move_stand() }
+  }
+}
+
+// Returns the cases that came up.
+pub fn run_trial(seed: u64, slot_count: Size, extras: [Extra]) -> Set<Text> {
+  var trial = Trial.new(seed, slot_count)
   for step in 0..40 {
     // Now and then, a request has the id of the one before.
-    id = MeetingId(step - Int(trial.rng.below(8) == 0))
-    trial.make_up_booking(id)
-    match trial.rng.below(20) {
-      0..=9 => {
-        trial.propose(id)
-        trial.accept()
-      }
-      10..=11 => trial.propose(id)
-      12..=13 => trial.accept()
-      14..=15 => trial.cancel_or_pin()
-      16..=17 => trial.set_absences()
-      18 => trial.show = Show.restore(trial.show.snapshot())
-      else => trial.model.now += i32(trial.rng.below(8))
-    }
-
-    if proposes_absences {
-      trial.make_up_absence()
-      if trial.rng.below(2) == 0 { trial.propose_absence() }
-      if trial.rng.below(3) == 0 { trial.accept_absence() }
-    }
-
-    if moves_stands and trial.rng.below(2) == 0 { trial.move_stand() }
-
+    trial.take_step(MeetingId(step - Int(trial.rng.below(8) == 0)))
+    for extra in extras { trial.take_extra(extra) }
     trial.compare()
   }
 
