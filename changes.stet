@@ -129,6 +129,8 @@ pub fn put_all(edit meetings: Map<MeetingId, Meeting>, changes: Changes) {
     meetings.get(id) == if changes.has(id) { changes.get(id) } else { (old meetings).get(id) }
   }
 
+  claim if changes.is_empty() { identical(meetings, old meetings) }
+
   for id, meeting in changes { meetings[id] = meeting }
 }
 

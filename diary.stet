@@ -492,6 +492,8 @@ fn Show.apply(edit self, changes: Changes, absence: Absence? = none) {
     @meetings.get(id) == if changes.has(id) { changes.get(id) } else { (old @meetings).get(id) }
   }
 
+  claim if changes.is_empty() { identical(@meetings, old @meetings) }
+
   claim every id, was in old @people {
     @people[id].absences
       == if absence is some(new) and new.person == id { new.spans } else { was.absences }

@@ -100,18 +100,19 @@ export fn Show.move_stand(
   claim if from == to { identical(self, old self) }
 
   check_stand(self, exhibitor, from, to)
-  moved = meetings_to_go(self, exhibitor, from, to, now)
-  if moved.is_empty() {
-    // A proposal that's waiting may still name the old hall.
-    if from != to { @people[exhibitor].revision += 1 }
-    return moved
-  }
+  if from == to { return [] }
 
+  moved = meetings_to_go(self, exhibitor, from, to, now)
   changes = Map.of(moved, meeting => (meeting.id, meeting))
   prove are_changes_for(changes, move, self)
   proof changes_fit(self, move, changes)
   check_fit(self, changes)
+
+  // The exhibitor's diary has to change whether or not any meeting goes, since a proposal that's
+  // waiting may still name the old hall.
+  revision = @people[exhibitor].revision
   @apply(changes)
+  if @people[exhibitor].revision == revision { @people[exhibitor].revision += 1 }
   moved
 }
 
@@ -123,6 +124,7 @@ fn meetings_to_go(
   to: Hall,
   now: Minute,
 ) -> List<Meeting> fails Problem {
+  proved require from != to
   claim succeeds == show.people.has(exhibitor)
   claim if succeeds and show.people[exhibitor].role is :exhibitor {
     lists_those_to_go(result, StandMove { exhibitor, from, to, now }, show)
@@ -133,8 +135,7 @@ fn meetings_to_go(
     every i in 0..j { diary[i].slot.start < diary[j].slot.start }
   }
 
-  going =
-    diary.filter(meeting => meeting.hall == from and from != to and not meeting.slot.has_begun(now))
+  going = diary.filter(meeting => meeting.hall == from and not meeting.slot.has_begun(now))
   prove every j in 0..going.size {
     every i in 0..j { going[i].slot.start < going[j].slot.start }
   }
