@@ -1,13 +1,44 @@
 # Trade Show Meeting Diary
 
-A library, called from Rust, that keeps the diaries of a trade show's buyers and exhibitors. When a pair has no free slot in common, it finds the shortest chain of moves that opens one. It returns that as a proposal to accept, along with the buyers who'd still be short of their quota. It rearranges the diaries around a new absence in the same way, and moves a stand's meetings to another hall. Your service keeps the messages, the storage and the clock.
+This library keeps the diaries of a trade show's buyers and exhibitors, for an organizer's service that's written in Rust. Hosted buyers have their travel paid in return for a quota of meetings, so a request is worth fitting in even when the pair have no free slot in common. The library finds the shortest chain of moves that opens one. It returns that as a proposal to accept, along with the buyers who'd still be short of their quota.
 
-## Try it
+It can also rearrange the diaries around a new absence, and move a stand's meetings to another hall. Your service keeps the messages, the storage and the clock.
+
+## Book a meeting
+This program starts a show, proposes a meeting and accepts it.
+```rust
+use stet_diary::{Effort, MeetingId, PersonId, Request, Role, Show, Span, Venue};
+
+fn main() -> Result<(), Box<dyn std::error::Error>> {
+    // Times here are minutes since midnight. There's one hall, with slots at 9:00 and 9:30.
+    let slots = vec![Span { start: 540, end: 560 }, Span { start: 570, end: 590 }];
+    let mut show = Show::new(&Venue { slots, walks: vec![vec![0]] })?;
+
+    let (ann, acme) = (PersonId(1), PersonId(2));
+    show.add_person(ann, &Role::Buyer { quota: 2 })?;
+    show.add_person(acme, &Role::Exhibitor)?;
+
+    // Proposing changes nothing. The meeting is booked when the proposal is accepted.
+    let (hall, now) = (0, 480);
+    let request = Request::with_defaults(MeetingId(1), ann, acme, hall);
+    let offer = show.propose(&request, now, &Effort::with_defaults())?;
+    show.accept(&offer.proposal, now)?;
+
+    println!("Ann meets Acme at minute {}.", offer.proposal.booking.slot.start);
+    println!("She needs {} more for her quota.", offer.still_short[0].missing);
+    Ok(())
+}
+```
+The library is written in Stet, which builds it as a crate. To run the program, give these commands in this folder.
 ```sh
 stet build --lib rust diary.stet -o dist/rust
-cargo run --manifest-path hosts/rust/Cargo.toml
+cargo run --manifest-path hosts/rust/Cargo.toml --bin first_meeting
 ```
-That runs [a small organizer](hosts/rust/src/main.rs), which is the place to start your own from. Ann can only meet at 9:00, so Bob's two meetings swap to let her in. Then two flights are late, and a stand is moved:
+```text
+Ann meets Acme at minute 540.
+She needs 1 more for her quota.
+```
+Leave out `--bin first_meeting` to run [a small organizer](hosts/rust/src/main.rs), which also handles refusals, and is the place to start your own from. Ann can only meet at 9:00, so Bob's two meetings swap to let her in. Then two flights are late, and a stand is moved.
 ```text
 Bob with Acme: 9:00
   still short: Ann, Bob, Cat
