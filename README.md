@@ -97,6 +97,8 @@ Give `propose_absence` the person's whole list of absences, with any that they h
 
 - `Stranded` lists each covered meeting that has begun, is pinned or has no room, with the reason. Cancel just those, and the same request gets a proposal. Or unpin one, and ask again.
 - **Going one at a time may strand a meeting that a wider search could save.** An earlier rescue can take the only slot that a later one could use. A higher `max_moves` may help.
+- **A stranded meeting may fit if it's requested again once the absence is accepted,** since a later rescue can make room for it. So ask for it again before you tell the buyer that it's lost.
+- **An absence that reaches into the past strands any meeting that it covers there, even one that was held.** Cancelling that meeting takes it off the buyer's quota.
 - If any rescue runs out of steps, the answer is `OutOfSteps`, and nothing is called stranded. The absence isn't recorded, so try again with more steps.
 
 ### A stand that moves
@@ -104,7 +106,12 @@ Give `propose_absence` the person's whole list of absences, with any that they h
 
 - **If the new hall would leave anyone too little time to walk, the answer is `Clash`, and no meeting goes.** It names a meeting that was to go, and one that it would clash with. There may be more.
 - After a `Clash`, **cancel, then move the stand, and then rebook.** Cancel either meeting and ask again, until the stand has moved. Only then request the cancelled ones, each in the hall where its stand now is. Before that, there may be no room for a meeting that fits afterward.
+- **Stands move one at a time, so two that have to leave a hall may block each other.** If Ann has Acme and then Bolt with no time to walk between halls, moving either stand is a `Clash`, though she'd have no walk once both had moved. Cancel one of her meetings, move both stands, and then request it again.
 - Proposals that touch those buyers go stale, and so do all that touch the exhibitor, even if no meeting goes. Naming the same hall twice changes nothing. Each later request still names its own hall.
+
+### Storing a show
+- **Store a snapshot after each change,** even a stand's move that lists no meetings. Restoring an older one loses what came after it, and can let a proposal be accepted a second time.
+- **Guard the snapshots and proposals that you store, since damage that keeps the rules isn't noticed.** A snapshot that has lost a meeting is restored without it, and a proposal that was rewritten may be accepted.
 
 ### Speed
 In a test with 7,000 people, 48 slots and 80,000 requests, booking them all took about 6 s, the slowest search 4 ms, and restoring the show 0.3 s. A search that used up the default steps took 10 ms, and refusing a full diary of 279 slots took under 1 ms. In that show, 1,000 absences of two hours took 0.3 s, or about as long as booking their meetings anew. Asking to move each of its 3,000 stands took 0.2 s in all.
