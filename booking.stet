@@ -10,7 +10,7 @@ import ./meeting { Meeting, MeetingId }
 import ./person { PersonId }
 import ./problem { Problem }
 import ./proposal { Proposal, add_diaries, has_room, is_acceptable, is_fresh, touches }
-import ./request { Request, answers, check_request, is_as_requested }
+import ./request { Request, check_request, is_as_requested }
 import ./search { Effort, find_plan, has_no_plan, is_best_plan }
 import ./timetable { Plan, Timetable }
 import ./venue { Minute }

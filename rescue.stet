@@ -10,8 +10,7 @@ import ./meeting { Meeting, MeetingId, can_both_be_held, covers, is_covered }
 import ./person { Absence, PersonId }
 import ./problem { Problem, Stranded, StrandedReason }
 import ./proposal {
-  AbsenceProposal, add_diaries, clashes_with_none, is_acceptable, is_fresh, is_moved, may_be_made,
-  touches,
+  AbsenceProposal, add_diaries, is_acceptable, is_fresh, is_moved, may_be_made, touches,
 }
 import ./request { Request }
 import ./search { Effort, find_plan, has_no_plan, is_best_plan }

@@ -34,7 +34,6 @@ proof fn rivals_are_plans(timetable: Timetable, request: Request, now: Minute) {
     } by {
       plan = Plan { booking: rival.booking, moves: rival.moves }
       is_accepted_if_allowed(rival, plan, timetable, now)
-      prove answers(plan, timetable, request, now)
     }
   }
 }

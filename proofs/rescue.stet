@@ -69,9 +69,4 @@ proof fn finished_timetable_is_acceptable(
   prove every id, meeting in timetable.show.meetings {
     is_moved(proposal.moves, id) or timetable.held(id) == meeting
   }
-
-  prove every move in proposal.moves {
-    timetable.could_hold(move.moved())
-      and clashes_with_none(proposal.moves, timetable.show, move.moved())
-  }
 }
